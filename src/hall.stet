@@ -1,0 +1,90 @@
+// The state that all connections share: the rooms, and an outbox for each client. A change runs on
+// a draft, so if it fails or panics, the state stays as it was.
+import shared_state { SharedState, Table, Tx, Visitor }
+import tasks
+import ./command { Request, refused }
+import ./room { ClientId, Room }
+
+pub const max_outbox_size = 64 << 10  // A client that falls further behind is disconnected.
+const output_added = tasks.Notify.new()
+
+pub shared port Shared = SharedState<Hall>
+
+// What a client has yet to be sent. If `is_last` is set, its connection ends after that.
+pub data Outbox { text: Text = "", is_last: Bool = false }
+
+data Client { room: Text? = none, outbox: Outbox = Outbox {} }
+
+// A room lasts only while a client is in it, so the listener's limit on clients bounds both tables.
+pub type Hall {
+  clients: Table<ClientId, Client> = Table(),
+  rooms: Table<Text, Room> = Table(),
+  connections_so_far: Int = 0,
+}
+
+fn Hall.visit_tables(edit self, edit visitor: Visitor) {
+  @clients.visit(edit visitor)
+  @rooms.visit(edit visitor)
+}
+
+pub fn new() -> SharedState<Hall> { shared_state.new(Hall {}, Hall.visit_tables) }
+
+// What a client's task waits on for more output.
+pub fn output_signal(client: ClientId) -> tasks.Notify { output_added.derive(Int(client)) }
+
+pub fn Hall.connect(edit self) -> ClientId {
+  @connections_so_far += 1
+  client = ClientId(@connections_so_far)
+  @clients.put(client, Client {})
+  client
+}
+
+pub fn Hall.disconnect(edit self, edit tx: Tx, client: ClientId) {
+  joined = copy @clients.at(client).room
+  if joined is some(room_name) {
+    @rooms.at_to_edit(room_name).disconnect(client)
+    @deliver_messages(edit tx, room_name)
+    if @rooms.at(room_name).is_deserted() { @rooms.remove(room_name) }
+  }
+
+  @clients.remove(client)
+}
+
+pub fn Hall.join(edit self, edit tx: Tx, client: ClientId, room_name: Str, name: Str) {
+  if @clients.at(client).room is not none { fail refused("You're already in a room.") }
+  @rooms.get_or_insert(room_name, Room()).join(client, name)
+  @clients.at_to_edit(client).room = room_name
+  @deliver_messages(edit tx, room_name)
+}
+
+pub fn Hall.handle(edit self, edit tx: Tx, client: ClientId, request: Request) {
+  room_name = @clients.at(client).room else fail refused("First type: join ROOM NAME")
+  @rooms.at_to_edit(room_name).handle(client, request)
+  @deliver_messages(edit tx, room_name)
+}
+
+pub fn Hall.has_output(self, client: ClientId) -> Bool { @clients.at(client).outbox.text != "" }
+
+pub fn Hall.take_output(edit self, client: ClientId) -> Outbox {
+  replace(edit @clients.at_to_edit(client).outbox, Outbox {})
+}
+
+pub fn Hall.tell(edit self, edit tx: Tx, client: ClientId, text: Str) {
+  edit outbox = @clients.at_to_edit(client).outbox
+  if outbox.is_last { return }
+  outbox.is_last = outbox.text.size + text.size > max_outbox_size
+  outbox.text.add(if outbox.is_last { "! You fell too far behind.\n" } else { "{text}\n" })
+  tx.wake_all(output_signal(client))
+}
+
+// Sends a last line, after which the connection ends.
+pub fn Hall.dismiss(edit self, edit tx: Tx, client: ClientId, text: Str) {
+  @tell(edit tx, client, text)
+  @clients.at_to_edit(client).outbox.is_last = true
+}
+
+fn Hall.deliver_messages(edit self, edit tx: Tx, room_name: Str) {
+  for message in @rooms.at_to_edit(room_name).take_messages() {
+    @tell(edit tx, message.to, message.text)
+  }
+}

@@ -1,0 +1,78 @@
+// Handles one connection: it sends what's in the client's outbox, and runs each line that arrives.
+import net
+import shared_state
+import tasks
+import server/listener
+import ./command { Refused, refused }
+import ./hall { Shared }
+import ./room { ClientId }
+
+const max_line_size = 512
+
+const welcome = """
+  Welcome to Boxes, Padlocks and Cousins.
+  Type `join ROOM NAME` to play, or `help`.
+  """
+
+pub const options: listener.Options = listener.Options {
+  idle_timeout: 1h,
+  shutdown_timeout: 4s,
+  files_per_connection: 0,
+  memory_per_connection: 2 * hall.max_outbox_size,
+  limits: tasks.Limits { cpu: :per_slice(10s), memory: 4 << 20 },
+}
+
+// However the connection ends, its Session is dropped, and the client leaves its room.
+unique type Session { client: ClientId } cleanup disconnect(client)
+
+fn disconnect(client: ClientId) {
+  shared_state.change(Shared, (state, tx) => state.disconnect(edit tx, client))
+}
+
+pub fn handle_connection(edit connection: listener.Connection) {
+  session = Session { client: shared_state.change(Shared, (state, _) => state.connect()) }
+  client = session.client
+  tell(client, welcome)
+  loop {
+    outbox = shared_state.change(Shared, (state, _) => state.take_output(session.client))
+    connection.send(outbox.text)
+    if outbox.is_last { return }
+
+    connection.mark_idle()
+    serve_line(edit connection, client) catch Refused(e) { tell(client, "! {e.reason}") }
+  }
+}
+
+// Runs the client's next line, unless there's output to send before one comes.
+fn serve_line(edit connection: listener.Connection, client: ClientId) {
+  received = connection.read_line_or(
+    max_line_size,
+    hall.output_signal(client),
+    () => shared_state.read(Shared, state => state.has_output(client)),
+  ) catch :too_long {
+    connection.skip_line()
+    fail refused("A line can have at most {max_line_size} bytes.")
+  }
+
+  line = received else return
+  typed = command.parse(line) else return
+  shared_state.change(Shared, (state, tx) => match typed {
+    :help => state.tell(edit tx, client, command.help)
+    :quit => state.dismiss(edit tx, client, "Goodbye.")
+    :join(room_name, name) => state.join(edit tx, client, room_name, name)
+    :in_room(request) => state.handle(edit tx, client, request)
+  })
+}
+
+fn tell(client: ClientId, text: Str) {
+  shared_state.change(Shared, (state, tx) => state.tell(edit tx, client, text))
+}
+
+pub fn send_goodbye(socket: net.Conn, reason: listener.EndReason) {
+  match reason {
+    :full => _ = Net.write(socket, "! The server is full. Try again later.\n")
+    :draining => _ = Net.write(socket, "! The server is shutting down.\n")
+    :idle => _ = Net.write(socket, "! You've been silent for too long.\n")
+    :too_long | :stopped(_) | :closed | :aborted => {}
+  }
+}

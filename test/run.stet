@@ -1,0 +1,28 @@
+// Tries the built server on real sockets. PROGRAM is its path, and PORT is a free port.
+import exec
+import net
+import settings
+
+fn main() {
+  program = Env.get("PROGRAM") else panic("PROGRAM isn't set")
+  port = settings.port("PORT") else panic("PORT isn't set")
+  command = exec.any_program(program, ["--listen", "127.0.0.1:{port}"])
+  :started(server) = exec.start(command, exec.Start { output: :pipe, error: :inherit })
+    else panic("the server didn't start")
+  if Exec.stream(server, :output)?.next() is none { panic("the server didn't start") }
+
+  client = net.connect("127.0.0.1", port)
+  client.add("join attic ann\n".bytes)
+  _ = read_until(client, "ann joins.")
+
+  if exec.stop(server, :term, 10s) is not :exited(0) { panic("the server didn't stop cleanly") }
+}
+
+fn read_until(client: net.Conn, wanted: Str) -> Text {
+  var received = ""
+  while not received.contains(wanted) {
+    received.add((client.next() else panic("the connection ended early")).utf8_lossy())
+  }
+
+  received
+}
