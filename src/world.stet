@@ -1,0 +1,208 @@
+// Where everything is, and what a relative's hands can do to it. Turns and scores are in game.stet.
+import ./things { BoxName, Color, Place, Places, Seat, Tag, Thing, Trip }
+
+pub const kit_size = 3  // how many boxes, padlocks and keys each relative starts with
+
+pub type Move =
+  | put(Thing, BoxName)
+  | lock(BoxName, Color)
+  | unlock(BoxName, Color)
+  | open(BoxName)
+  | send(Thing, to: Seat)
+
+pub type Obstacle =
+  | not_in_hand(Thing)
+  | locked(BoxName)
+  | into_itself
+  | not_on(BoxName, Color)
+  | nothing_to_open(BoxName)
+  | to_oneself
+
+// For proofs only: a number for each box, which grows as other boxes are put in it.
+spec data Bulk { amount: Int }
+
+spec fn bulk_of(bulks: SpecMap<BoxName, Bulk>, box: BoxName) -> Int {
+  bulks.get(box)?.amount else 0
+}
+
+// `places` gives each thing one place. The claims rule out a place that leads nowhere.
+pub type World { pub readonly places: Places, bulks: ProofOnly<SpecMap<BoxName, Bulk>> }
+  // Whatever is in a box or on one, that box is in the game too.
+  claim every _, place in @places {
+    if place is :inside(box) | :on(box) { @places.has(:box(box)) }
+  }
+  // Only padlocks hang on boxes.
+  claim every thing, place in @places {
+    if place is :on(_) { thing is :padlock(_) }
+  }
+  // A box is bulkier than any box in it, so none is inside itself, however deep the nesting.
+  claim every inner: BoxName, outer: BoxName {
+    if @places.get(:box(inner)) == :inside(outer) {
+      bulk_of(@bulks, inner) < bulk_of(@bulks, outer)
+    }
+  }
+
+pub fn World.new(relatives: Int) -> World {
+  require 0 <= relatives <= things.max_relatives
+
+  var places = Places()
+  for at in 0..relatives * kit_size {
+    hand = Place.hand(at / kit_size)
+    places[:box(BoxName.all[at])] = hand
+    places[:padlock(Color.all[at])] = hand
+    places[:key(Color.all[at])] = hand
+  }
+
+  World { places, bulks: proof_only(SpecMap()) }
+}
+
+pub fn World.holds(self, seat: Seat, thing: Thing) -> Bool { @places.get(thing) == :hand(seat) }
+
+pub fn World.buy_present(edit self, seat: Seat, tag: Tag) {
+  require not @places.has(:present(tag))
+
+  @places[:present(tag)] = :hand(seat)
+}
+
+pub fn World.make(edit self, seat: Seat, move: Move) fails Obstacle {
+  claim if fails { identical(@places, old @places) }
+
+  // Nothing is lost, and nothing appears.
+  claim every thing: Thing { @places.has(thing) == (old @places).has(thing) }
+
+  // A relative moves only what's in their hand, or in or on a box that's there.
+  claim every thing, place in old @places {
+    @places.get(thing) == place
+      or place == :hand(seat)
+      or (place is :inside(box) | :on(box) and (old self).holds(seat, :box(box)))
+  }
+
+  // Nothing goes into a box or comes out, unless the relative has the key to every padlock on it.
+  claim every thing: Thing, box: BoxName, color: Color {
+    if ((old @places).get(thing) == :inside(box)) != (@places.get(thing) == :inside(box))
+        and (old @places).get(:padlock(color)) == :on(box) {
+      (old self).holds(seat, :key(color))
+    }
+  }
+
+  // A padlock comes off only with its own key.
+  claim every box: BoxName, color: Color {
+    if (old @places).get(:padlock(color)) == :on(box) and not (old self).holds(seat, :key(color)) {
+      @places.get(:padlock(color)) == :on(box)
+    }
+  }
+
+  match move {
+    :put(thing, box) => @put(seat, thing, box)
+    :lock(box, color) => @lock(seat, box, color)
+    :unlock(box, color) => @unlock(seat, box, color)
+    :open(box) => @open(seat, box)
+    :send(thing, to) => @send(seat, thing, to)
+  }
+}
+
+fn World.need(self, seat: Seat, thing: Thing) fails Obstacle {
+  if not @holds(seat, thing) { fail Obstacle.not_in_hand(thing) }
+}
+
+fn World.put(edit self, seat: Seat, thing: Thing, box: BoxName) fails Obstacle {
+  @need(seat, thing)
+  @need(seat, :box(box))
+  if thing == :box(box) { fail Obstacle.into_itself }
+  if @places.any((_, place) => place == :on(box)) { fail Obstacle.locked(box) }
+  @places[thing] = :inside(box)
+  if thing is :box(inner) {
+    spec amount = max(bulk_of(@bulks, box), bulk_of(@bulks, inner) + 1)
+    @bulks = proof_only(@bulks.with_entry(box, Bulk { amount }))
+  }
+}
+
+// A padlock snaps shut without its key.
+fn World.lock(edit self, seat: Seat, box: BoxName, color: Color) fails Obstacle {
+  @need(seat, :box(box))
+  @need(seat, :padlock(color))
+  @places[:padlock(color)] = :on(box)
+}
+
+fn World.unlock(edit self, seat: Seat, box: BoxName, color: Color) fails Obstacle {
+  @need(seat, :box(box))
+  if @places.get(:padlock(color)) != :on(box) { fail Obstacle.not_on(box, color) }
+  @need(seat, :key(color))
+  @places[:padlock(color)] = :hand(seat)
+}
+
+// Takes off every padlock, and tips out the contents. Boxes that were inside stay as they are.
+fn World.open(edit self, seat: Seat, box: BoxName) fails Obstacle {
+  // A box with anything in it or on it opens exactly when every padlock on it can be unlocked.
+  claim succeeds
+    == ((old self).holds(seat, :box(box))
+      and (any _, place in old @places { is_part_of(place, box) })
+      and every color: Color {
+        if (old @places).get(:padlock(color)) == :on(box) { (old self).holds(seat, :key(color)) }
+      })
+
+  claim if succeeds {
+    every thing, place in old @places {
+      @places.get(thing)
+        == if place == :inside(box) or place == :on(box) { :hand(seat) } else { place }
+    }
+  }
+
+  @need(seat, :box(box))
+  for thing, place in @places {
+    if place == :on(box) and thing is :padlock(color) { @need(seat, :key(color)) }
+  }
+
+  if not @places.any((_, place) => is_part_of(place, box)) { fail Obstacle.nothing_to_open(box) }
+  for _, edit place in @places {
+    if is_part_of(place, box) { place = :hand(seat) }
+  }
+}
+
+fn is_part_of(place: Place, box: BoxName) -> Bool { place == :inside(box) or place == :on(box) }
+
+fn World.send(edit self, seat: Seat, thing: Thing, to: Seat) fails Obstacle {
+  @need(seat, thing)
+  if to == seat { fail Obstacle.to_oneself }
+  @places[thing] = :post(Trip { from: seat, to })
+}
+
+// Holds a parcel back from the next delivery. Returns false if it isn't in the post, or has already
+// been held on this trip.
+pub fn World.delay(edit self, parcel: Thing) -> Bool {
+  claim result == ((old @places).get(parcel) is some(:post(trip)) and trip.progress == :on_time)
+  claim every thing: Thing {
+    (result and thing == parcel) or @places.get(thing) == (old @places).get(thing)
+  }
+
+  claim if result and (old @places).get(parcel) is some(:post(trip)) {
+    @places.get(parcel) == :post(Trip { ..trip, progress: :held })
+  }
+
+  some(:post(trip)) = @places.get(parcel) else return false
+  if trip.progress != :on_time { return false }
+  @places[parcel] = :post(Trip { ..trip, progress: :held })
+  true
+}
+
+pub fn World.deliver(edit self) {
+  claim every thing: Thing { @places.has(thing) == (old @places).has(thing) }
+
+  // Each parcel reaches the relative that it was sent to, unless it was held this very night.
+  claim every thing, place in old @places {
+    match place {
+      :post(trip) if trip.progress == :held =>
+        @places.get(thing) == :post(Trip { ..trip, progress: :overdue })
+      :post(trip) => @holds(trip.to, thing)
+      else => @places.get(thing) == place
+    }
+  }
+
+  for _, edit place in @places {
+    :post(trip) = place else continue
+    place = match trip.progress {
+      :held => :post(Trip { ..trip, progress: :overdue })
+      :on_time | :overdue => :hand(trip.to)
+    }
+  }
+}
