@@ -1,0 +1,80 @@
+// What the cousin knows, and can see in the post.
+import ./reach
+import ./things { BoxName, Color, Places, Tag, Thing }
+
+pub type Cousin { pub readonly keys: Set<Color>, pub readonly seen: Set<Tag> }
+
+// All that the cousin is shown of the post: the things in sight, and which of the boxes open.
+pub data Sight { places: Places, opened: List<BoxName> }
+
+pub fn Cousin.new(keys: [Color]) -> Cousin { Cousin { keys: Set.of(keys), seen: Set() } }
+
+pub fn Cousin.sight(self, places: Places) -> Sight {
+  claim result.opened == reach.openable_boxes(places, :cousin(@keys))
+
+  // A thing is shown if it's uncovered, or is a padlock on a box that is. Nothing else is.
+  claim every thing: Thing {
+    result.places.get(thing)
+      == if is_in_sight(places, @keys, result.opened, thing) { places.get(thing) } else { none }
+  }
+
+  // The cousin never sees what a relative is holding.
+  claim every _, place in result.places { place is not :hand(_) }
+
+  searcher = reach.Searcher.cousin(@keys)
+  opened = reach.openable_boxes(places, searcher)
+  visible = places.filter((thing, place) => {
+    outer = if place is :on(box) { Thing.box(box) } else { thing }
+    reach.can_touch(places, searcher, opened, outer)
+  })
+
+  Sight { places: visible, opened }
+}
+
+spec fn is_in_sight(places: Places, keys: Set<Color>, opened: [BoxName], thing: Thing) -> Bool {
+  match places.get(thing) {
+    some(:on(box)) => reach.is_uncovered(places, :cousin(keys), opened, :box(box))
+    else => reach.is_uncovered(places, :cousin(keys), opened, thing)
+  }
+}
+
+// Goes through the post, and remembers every key and present that's found.
+pub fn Cousin.peek(edit self, places: Places) {
+  spec searcher = reach.Searcher.cousin(old @keys)
+  spec opened = reach.openable_boxes(places, searcher)
+  claim every color: Color {
+    @keys.has(color) == reach.is_obtained(places, searcher, opened, color)
+  }
+
+  claim every tag: Tag {
+    @seen.has(tag)
+      == ((old @seen).has(tag) or reach.is_uncovered(places, searcher, opened, :present(tag)))
+  }
+
+  sight = @sight(places)
+  @keys.extend(Color.all.filter(color => sight.places.get(:key(color)) is some(:inside(_))))
+  for thing, place in sight.places {
+    invariant every tag: Tag {
+      @seen.has(tag)
+        == ((old @seen).has(tag)
+          or (not _rest.has(:present(tag))
+            and reach.is_uncovered(places, searcher, opened, :present(tag))))
+    }
+
+    if thing is :present(tag) and place is not :on(_) { @seen.add(tag) }
+  }
+}
+
+// Returns false if that key isn't being mailed by itself.
+pub fn Cousin.copy_key(edit self, places: Places, color: Color) -> Bool {
+  claim result == (places.get(:key(color)) is some(:post(_)))
+  claim every other: Color {
+    @keys.has(other) == ((old @keys).has(other) or (result and other == color))
+  }
+
+  claim identical(@seen, old @seen)
+
+  if places.get(:key(color)) is not some(:post(_)) { return false }
+  @keys.add(color)
+  true
+}
