@@ -51,6 +51,12 @@ pub fn openable_boxes(places: Places, who: Searcher) -> List<BoxName> {
   }
 }
 
+// Whether a relative has the thing in hand, or could unpack it.
+pub fn can_get_at(places: Places, seat: Seat, thing: Thing) -> Bool {
+  who = Searcher.relative(seat)
+  can_touch(places, who, openable_boxes(places, who), thing)
+}
+
 fn can_open(places: Places, who: Searcher, opened: [BoxName], box: BoxName) -> Bool {
   claim result == may_open(places, who, opened, box)
 
@@ -71,7 +77,7 @@ pub fn can_touch(places: Places, who: Searcher, opened: [BoxName], thing: Thing)
   }
 }
 
-pub fn has_key(places: Places, who: Searcher, opened: [BoxName], color: Color) -> Bool {
+fn has_key(places: Places, who: Searcher, opened: [BoxName], color: Color) -> Bool {
   claim result == is_obtained(places, who, opened, color)
 
   // A loose key in the post is no use to the cousin until it's copied.

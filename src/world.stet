@@ -1,4 +1,5 @@
 // Where everything is, and what a relative's hands can do to it. Turns and scores are in game.stet.
+import ./reach
 import ./things { BoxName, Color, Place, Places, Seat, Tag, Thing, Trip }
 
 pub const kit_size = 3  // how many boxes, padlocks and keys each relative starts with
@@ -205,4 +206,19 @@ pub fn World.deliver(edit self) {
       :on_time | :overdue => :hand(trip.to)
     }
   }
+}
+
+// Takes a present out of play, if its recipient can get at it. Boxes and padlocks are left as they
+// were, so that a birthday doesn't undo anyone's packing.
+pub fn World.unwrap(edit self, recipient: Seat, tag: Tag) {
+  claim every thing: Thing {
+    @places.get(thing)
+      == if thing == :present(tag) and reach.can_get_at(old @places, recipient, thing) {
+        :unwrapped
+      } else {
+        (old @places).get(thing)
+      }
+  }
+
+  if reach.can_get_at(@places, recipient, :present(tag)) { @places[:present(tag)] = :unwrapped }
 }

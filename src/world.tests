@@ -68,3 +68,13 @@ test "a parcel can be delayed once on each trip" {
   world.make(bob, :send(:box(:tin), ann))
   expect world.delay(:box(:tin))
 }
+
+test "a present is unwrapped only by someone who can unlock its box" {
+  var world = packed_tin()
+  world.mail(ann, :box(:tin), bob)
+  world.unwrap(bob, 1)
+  expect world.places[gift] == :inside(:tin)
+  world.mail(ann, :key(:red), bob)
+  world.unwrap(bob, 1)
+  expect world.places[gift] == :unwrapped and world.places[:padlock(:red)] == :on(:tin)
+}
