@@ -1,0 +1,183 @@
+// One game: its days, nights and birthdays, and whose turn it is.
+import ./cousin { Cousin }
+import ./presents { Outcome, Relatives }
+import ./things { Color, Seat, Tag, Thing }
+import ./world { Move, World }
+
+pub const moves_per_day = 3
+
+// The family leaves its shopping later each year.
+pub const days_by_year = [4, 3, 2]
+
+pub type Role = cousin | relative(Seat)
+pub type Phase = day | night | over
+pub type Trick = copy_key(Color) | delay(Thing)
+
+pub type Foul =
+  | not_your_turn
+  | no_such_relative
+  | already_sent
+  | no_loose_key
+  | no_delays_left
+  | cannot_delay
+
+// What a relative may still do today.
+pub data Turn { moves_left: Size = moves_per_day, has_sent: Bool = false }
+
+pub type Game {
+  pub readonly relatives: Relatives,
+  pub readonly world: World,
+  pub readonly cousin: Cousin,
+  pub readonly delays_left: Size,
+  pub readonly year: Int = 1,
+  pub readonly day: Int = 1,
+  pub readonly phase: Phase = :day,
+  pub readonly turns: List<Turn>,
+  cousin_has_moved: Bool = false,
+  pub readonly outcomes: List<Outcome> = [],  // in the order of the presents' tags
+}
+  claim 1 <= @year <= presents.years and @turns.size == @relatives
+
+  // Each present that has been bought has a place, and the rest have none.
+  claim every tag: Tag {
+    @world.places.has(:present(tag)) == (tag <= @year * @relatives)
+  }
+
+  // Each present has one outcome once its birthday has passed, and that never changes.
+  claim @outcomes.size == @relatives * if @phase == :over { presents.years } else { @year - 1 }
+  claim every method { (old @outcomes).is_prefix_of(@outcomes) }
+
+// The cousin begins with copies of `copied_keys`.
+pub fn Game.new(relatives: Relatives, copied_keys: [Color]) -> Game {
+  var world = World(relatives)
+  go_shopping(edit world, relatives, 1)
+  Game {
+    relatives,
+    world,
+    cousin: Cousin(copied_keys),
+    delays_left: relatives + 1,
+    turns: List.filled(relatives, Turn {}),
+  }
+}
+
+fn go_shopping(edit world: World, relatives: Relatives, year: Int) {
+  claim every tag: Tag {
+    world.places.has(:present(tag))
+      == ((old world.places).has(:present(tag)) or (year - 1) * relatives < tag <= year * relatives)
+  }
+
+  for at, present in presents.of_year(relatives, year) {
+    invariant every tag: Tag {
+      world.places.has(:present(tag))
+        == ((old world.places).has(:present(tag)) or 0 < tag - (year - 1) * relatives <= at)
+    }
+
+    world.buy_present(present.giver, present.tag)
+  }
+}
+
+pub fn Game.is_waiting_for(self, role: Role) -> Bool {
+  match role {
+    :relative(seat) => @phase == :day and seat < @relatives and @turns[seat].moves_left > 0
+    :cousin => @phase == :night
+      and not @cousin_has_moved
+      and @world.places.any((_, place) => place is :post(_))
+  }
+}
+
+// How many deliveries there are still to come before the birthday.
+pub fn Game.nights_left(self) -> Int { days_by_year[@year - 1] - @day + 1 }
+
+pub fn Game.play(edit self, seat: Seat, move: Move) {
+  claim if fails { identical(self, old self) }
+  claim if succeeds {
+    old @phase == :day
+      and old @turns[seat].moves_left > 0
+      and @turns[seat].moves_left == old @turns[seat].moves_left - 1
+  }
+
+  if not @is_waiting_for(:relative(seat)) { fail Foul.not_your_turn }
+  if move is :send(_, to) {
+    if to >= @relatives { fail Foul.no_such_relative }
+    if @turns[seat].has_sent { fail Foul.already_sent }
+  }
+
+  @world.make(seat, move)
+  @turns[seat].moves_left -= 1
+  if move is :send(_, _) {
+    @turns[seat].has_sent = true
+    @cousin.peek(@world.places)
+  }
+}
+
+pub fn Game.meddle(edit self, trick: Trick) {
+  claim if fails { identical(self, old self) }
+  claim if succeeds {
+    old @phase == :night and not old @cousin_has_moved and @cousin_has_moved
+  }
+
+  if not @is_waiting_for(:cousin) { fail Foul.not_your_turn }
+  match trick {
+    :copy_key(color) => {
+      if not @cousin.copy_key(@world.places, color) { fail Foul.no_loose_key }
+      @cousin.peek(@world.places)
+    }
+    :delay(parcel) => {
+      if @delays_left == 0 { fail Foul.no_delays_left }
+      if not @world.delay(parcel) { fail Foul.cannot_delay }
+      @delays_left -= 1
+    }
+  }
+
+  @cousin_has_moved = true
+}
+
+pub fn Game.end_turn(edit self, role: Role) {
+  if not @is_waiting_for(role) { fail Foul.not_your_turn }
+  match role {
+    :relative(seat) => @turns[seat].moves_left = 0
+    :cousin => @cousin_has_moved = true
+  }
+}
+
+// Ends the day or the night. Moves that weren't made are lost.
+pub fn Game.advance(edit self) {
+  require @phase != :over
+
+  if @phase == :day {
+    @phase = :night
+    @cousin_has_moved = false
+    return
+  }
+
+  @world.deliver()
+  @turns = List.filled(@relatives, Turn {})
+  @phase = :day
+  if @nights_left() > 1 { @day += 1 } else { @celebrate() }
+}
+
+// Scores the year's presents, and begins the next year if there is one.
+fn Game.celebrate(edit self) {
+  proved require @phase != :over
+  claim @outcomes
+    == old @outcomes + presents.of_year(@relatives, old @year)
+      .map(present => presents.judge(present, old @world.places, old @cousin))
+
+  due = presents.of_year(@relatives, @year)
+  @outcomes.append(due.map(present => presents.judge(present, @world.places, @cousin)))
+
+  // A present from an earlier year is unwrapped too, if it has turned up, but isn't scored again.
+  for tag in 1..@outcomes.size + 1 {
+    invariant every thing: Thing { @world.places.has(thing) == (old @world.places).has(thing) }
+
+    @world.unwrap(presents.present_for(@relatives, tag).recipient, tag)
+  }
+
+  if @year == presents.years {
+    @phase = :over
+  } else {
+    @year += 1
+    @day = 1
+    go_shopping(edit @world, @relatives, @year)
+  }
+}
