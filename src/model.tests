@@ -1,0 +1,226 @@
+// Plays random games against a plain model, in which a box really holds its contents. The model is
+// written from the rules, and calls none of the game's code.
+import random
+import ./game { Game, Trick }
+import ./presents { Outcome }
+import ./things { BoxName, Color, Thing }
+import ./world { Move }
+
+data Item { thing: Thing, locks: List<Color> = [], contents: List<Item> = [] }
+data Parcel { item: Item, to: Int, nights: Int = 1, was_delayed: Bool = false }
+
+data Model {
+  hands: List<List<Item>>,
+  keys: Set<Color>,
+  post: List<Parcel> = [],
+  seen: Set<Thing> = Set(),
+}
+
+fn Item.uncover(self, keys: Set<Color>) -> List<Thing> {
+  if not @locks.all(color => keys.has(color)) { return [@thing] }
+  [@thing] + @contents.flat_map(item => item.uncover(keys))
+}
+
+// Returns what's uncovered, and adds the keys that are found in boxes to `keys`.
+fn rummage(items: [Item], edit keys: Set<Color>) -> List<Thing> {
+  for _ in Color.all {
+    for thing in items.flat_map(item => copy item.uncover(keys)[1..]) {
+      if thing is :key(color) { keys.add(color) }
+    }
+  }
+
+  items.flat_map(item => item.uncover(keys))
+}
+
+fn pick_up(edit hand: List<Item>, thing: Thing) -> Item? {
+  hand.remove(try hand.find_where(item => item.thing == thing))
+}
+
+fn keys_in(hand: [Item]) -> Set<Color> {
+  Set.of(Color.all.filter(color => hand.any(item => item.thing == :key(color))))
+}
+
+// Returns none if the move can't be made.
+fn Model.after(take self, seat: Int, move: Move) -> Model? {
+  edit hand = @hands[seat]
+  keys = keys_in(hand)
+  match move {
+    :put(thing, name) => {
+      item = try pick_up(edit hand, thing)
+      var box = try pick_up(edit hand, :box(name))
+      if not box.locks.is_empty() { return none }
+      box.contents.push(item)
+      hand.push(box)
+    }
+    :lock(name, color) => {
+      _ = try pick_up(edit hand, :padlock(color))
+      var box = try pick_up(edit hand, :box(name))
+      box.locks.push(color)
+      hand.push(box)
+    }
+    :unlock(name, color) => {
+      var box = try pick_up(edit hand, :box(name))
+      if not keys.has(color) { return none }
+      _ = box.locks.remove(try box.locks.find(color))
+      hand.extend([box, Item { thing: :padlock(color) }])
+    }
+    :open(name) => {
+      box = try pick_up(edit hand, :box(name))
+      if box == Item { thing: box.thing } or box.locks.any(color => not keys.has(color)) {
+        return none
+      }
+
+      hand.append(box.contents + box.locks.map(color => Item { thing: :padlock(color) }))
+      hand.push(Item { thing: box.thing })
+    }
+    :send(thing, to) => {
+      if to == seat { return none }
+      item = try pick_up(edit hand, thing)
+      @post.push(Parcel { item, to })
+    }
+  }
+
+  self
+}
+
+// Returns false if the trick can't be played.
+fn Model.meddle(edit self, trick: Trick) -> Bool {
+  match trick {
+    :copy_key(color) => {
+      if not @post.any(parcel => parcel.item.thing == :key(color)) { return false }
+      @keys.add(color)
+    }
+    :delay(thing) => {
+      edit parcel = @post.first_where(parcel => parcel.item.thing == thing) else return false
+      if parcel.was_delayed { return false }
+      parcel.was_delayed = true
+      parcel.nights += 1
+    }
+  }
+
+  true
+}
+
+fn Model.deliver(edit self) {
+  for edit parcel in @post {
+    parcel.nights -= 1
+    if parcel.nights == 0 { @hands[parcel.to].push(parcel.item) }
+  }
+
+  @post.retain(parcel => parcel.nights > 0)
+}
+
+fn Model.judge(self, present: Thing, recipient: Int) -> Outcome {
+  if @seen.has(present) { return :spoiled }
+  var keys = keys_in(@hands[recipient])
+  if rummage(@hands[recipient], edit keys).has(present) { :surprise } else { :late }
+}
+
+// Lets the model's cousin peek, and checks that the game's cousin knows and sees just the same.
+fn Model.compare_cousins(edit self, real: Game) {
+  uncovered = rummage(@post.map(parcel => parcel.item), edit @keys)
+  @seen.extend(uncovered.filter(thing => thing is :present(_)))
+  expect real.cousin.keys == @keys
+  expect Set.of(real.cousin.seen.map(tag => Thing.present(tag))) == @seen
+  shown = real.cousin.sight(real.world.places).places.filter((_, place) => place is not :on(_))
+  expect Set.of(shown.keys()) == Set.of(uncovered)
+}
+
+// Few boxes and colors are in use, so that moves often meet.
+fn random_move(edit rng: random.Rng, hand: [Item], relatives: Int) -> Move {
+  box = BoxName.all[rng.below(relatives) * 3 + rng.below(2)]
+  color = Color.all[rng.below(relatives) * 3 + rng.below(2)]
+  thing = rng.choice(hand)?.thing else :key(color)
+  packed = rng.choice(hand.filter(item => not item.contents.is_empty()))?.thing else thing
+  match rng.below(12) {
+    0..=1 => :put(thing, box)
+    2 => :put(hand.last_where(item => item.thing is :present(_))?.thing else thing, box)
+    3..=6 => :lock(if packed is :box(name) { name } else { box }, color)
+    7 => :unlock(box, color)
+    8 => :open(box)
+    9 => :send(:key(color), rng.below(relatives))
+    else => :send(packed, rng.below(relatives))
+  }
+}
+
+fn play_day(edit real: Game, edit model: Model, edit rng: random.Rng) {
+  for seat in 0..real.relatives {
+    var moves = 0, has_sent = false
+    for _ in 0..10 {
+      move = random_move(edit rng, model.hands[seat], real.relatives)
+      is_send = move is :send(_, _)
+      expected = if moves == 3 or (is_send and has_sent) { none } else { model.after(seat, move) }
+      was_made = {
+        real.play(seat, move)
+        true
+      } catch _ {
+        false
+      }
+
+      expect was_made == (expected is not none)
+      model = expected else continue
+      moves += 1
+      has_sent = has_sent or is_send
+      model.compare_cousins(real)
+    }
+  }
+}
+
+fn play_night(edit real: Game, edit model: Model, edit rng: random.Rng) {
+  thing = rng.choice(model.post)?.item.thing else :box(:tin)
+  trick: Trick = if thing is :key(color) { :copy_key(color) } else { :delay(thing) }
+  may_try = trick is :copy_key(_) or real.delays_left > 0
+  was_played = {
+    real.meddle(trick)
+    true
+  } catch _ {
+    false
+  }
+
+  expect was_played == (may_try and model.meddle(trick))
+  model.compare_cousins(real)
+}
+
+fn Item.drop(edit self, gone: Thing) {
+  @contents.retain(item => item.thing != gone)
+  for edit item in @contents { item.drop(gone) }
+}
+
+test "whole games agree with the model" (seed: u64, relatives: presents.Relatives) {
+  var rng = random.new(seed), real = Game(relatives, [:red, :teal])
+  var model = Model { hands: List.filled(relatives, []), keys: Set.of([Color.red, Color.teal]) }
+  for at in 0..3 * relatives {
+    kit: List<Thing> = [:box(BoxName.all[at]), :padlock(Color.all[at]), :key(Color.all[at])]
+    model.hands[at / 3].append(kit.map(thing => Item { thing }))
+  }
+
+  var bought = List<(Thing, Int)>(), outcomes = List<Outcome>()
+  for year, days in [4, 3, 2] {
+    for giver in 0..relatives {
+      present = Thing.present(bought.size + 1)
+      model.hands[giver].push(Item { thing: present })
+      bought.push((present, (giver + 1 + year % (relatives - 1)) % relatives))
+    }
+
+    for _ in 0..days {
+      play_day(edit real, edit model, edit rng)
+      real.advance()
+      play_night(edit real, edit model, edit rng)
+      real.advance()
+      model.deliver()
+    }
+
+    for at, (present, recipient) in bought {
+      if at == outcomes.size { outcomes.push(model.judge(present, recipient)) }
+      edit hand = model.hands[recipient]
+      var keys = keys_in(hand)
+      is_unwrapped = rummage(hand, edit keys).has(present)
+      if not is_unwrapped { continue }
+      expect real.world.places[present] == :unwrapped
+      hand.retain(item => item.thing != present)
+      for edit item in hand { item.drop(present) }
+    }
+
+    expect real.outcomes == outcomes
+  }
+}
