@@ -1,0 +1,186 @@
+// Puts a game into words. Who gets to read them is up to room.stet.
+import ./cousin { Cousin, Sight }
+import ./game { Foul, Game }
+import ./presents
+import ./things { BoxName, Color, Places, Seat, Tag, Thing }
+import ./world { Move, Obstacle }
+
+// One for each Tag.
+pub const gift_ideas: List<Text> = [
+  "a kite",
+  "a ukulele",
+  "a pair of roller skates",
+  "a telescope",
+  "a knitted octopus",
+  "a jar of pickled walnuts",
+  "a garden gnome",
+  "a waffle iron",
+  "a unicycle",
+  "a cactus in a hat",
+  "a ship in a bottle",
+  "an alarming sweater",
+]
+
+// The words that differ from game to game. `names` is by Seat, and `gifts` is in order of Tag.
+pub data Cast { names: List<Text>, cousin: Text, gifts: List<Text> }
+
+// What anyone may read.
+
+pub fn heading(game: Game) -> Text {
+  score = presents.score(game.outcomes)
+  birthday = if game.nights_left() == 1 { "tomorrow" } else { "in {game.nights_left()} days" }
+  "== Year {game.year}, {game.phase.name} {game.day}. Birthday {birthday}. "
+    + "Family {score.family}, cousin {score.cousin}. Delays left: {game.delays_left}. =="
+}
+
+// The next delivery, which names only the outside of each parcel.
+pub fn Cast.delivery(self, game: Game) -> List<Text> {
+  game.world.places.filter_map((thing, place) => {
+    :post(trip) = place else return none
+    news = if trip.progress == :held { "Held up" } else { "Delivered" }
+    "{news}: {thing.label()}, from {@names[trip.from]} to {@names[trip.to]}."
+  })
+}
+
+pub fn Cast.birthday(self, game: Game, year: Int) -> Text {
+  lines = presents.of_year(game.relatives, year).map(present => {
+    outcome = game.outcomes[present.tag - 1]
+    gift = @gifts[present.tag - 1]
+    story = match outcome {
+      :surprise => "is {gift}. What a surprise! (family +{outcome.family_points})"
+      :late => "is late, or still locked up. (cousin +{outcome.cousin_points})"
+      :spoiled => "is {gift}, as {@cousin} has told everyone. (cousin +{outcome.cousin_points})"
+    }
+
+    "  gift{present.tag}, from {@names[present.giver]} to {@names[present.recipient]}, {story}"
+  })
+
+  "** Happy birthday, everyone! **\n{lines.join("\n")}"
+}
+
+pub fn Cast.ending(self, game: Game) -> Text {
+  score = presents.score(game.outcomes)
+  verdict = if score.family > score.cousin {
+    "The family wins"
+  } else if score.family < score.cousin {
+    "Cousin {@cousin} wins"
+  } else {
+    "It's a draw"
+  }
+
+  "== {verdict}. Family {score.family}, cousin {score.cousin}. ==\n"
+    + "Keys in {@cousin}'s pockets: {key_labels(game.cousin.keys)}."
+}
+
+// What only the family may read.
+
+pub fn Cast.hand(self, game: Game, seat: Seat) -> Text {
+  places = game.world.places
+  held = places.filter((_, place) => place == :hand(seat)).keys()
+  var lines: List<Text> = ["{@names[seat]} has:"]
+  for kind in ["presents", "boxes", "padlocks", "keys"] {
+    items = held
+      .filter(thing => kind_of(thing) == kind)
+      .map(thing => @describe(places, BoxName.all, thing))
+    if not items.is_empty() { lines.push("  {kind.pad_end(9)} {items.join(", ")}") }
+  }
+
+  if held.is_empty() { lines.push("  nothing") }
+  lines.join("\n")
+}
+
+pub fn Cast.family_view(self, game: Game) -> Text {
+  hands = List.filled_by(game.relatives, seat => @hand(game, seat))
+  "{hands.join("\n")}\n{@post(game.world.places, BoxName.all)}"
+}
+
+// Tells of a move that has just been made.
+pub fn Cast.move(self, game: Game, seat: Seat, move: Move) -> Text {
+  deed = match move {
+    :put(thing, box) => "puts {thing.label()} in the {box.name}"
+    :lock(box, color) => "snaps the {color.name} padlock on the {box.name}"
+    :unlock(box, color) => "takes the {color.name} padlock off the {box.name}"
+    :open(box) => "opens the {box.name} and empties it"
+    :send(thing, to) => "mails {@describe(game.world.places, BoxName.all, thing)} to {@names[to]}"
+  }
+
+  "{@names[seat]} {deed}. {game.turns[seat].moves_left.with_noun("move", "moves")} left."
+}
+
+// What only the cousin may read. These aren't given the Game, so they can't show what's hidden.
+
+pub fn Cast.cousin_view(self, cousin: Cousin, sight: Sight) -> Text {
+  "{@post(sight.places, sight.opened)}\nYour keys: {key_labels(cousin.keys)}."
+}
+
+pub fn Cast.discoveries(self, before: Cousin, after: Cousin) -> List<Text> {
+  keys = after.keys.difference(before.keys).map(color => "You pocket a copy of {color.name}-key.")
+  keys + after.seen.difference(before.seen)
+    .map(tag => "You peek at gift{tag}. It's {@gifts[tag - 1]}!")
+}
+
+// Why a move was refused.
+
+pub fn obstacle_text(obstacle: Obstacle) -> Text {
+  match obstacle {
+    :not_in_hand(thing) => "That takes {thing.label()}, which isn't loose in your hand."
+    :locked(box) => "The {box.name} is locked, so nothing can go in."
+    :into_itself => "A box can't go inside itself."
+    :not_on(box, color) => "The {color.name} padlock isn't on the {box.name}."
+    :nothing_to_open(box) => "The {box.name} is already unlocked and empty."
+    :to_oneself => "You can't mail things to yourself."
+  }
+}
+
+pub table foul_text(foul: Foul) -> Str {
+  :not_your_turn    => "It isn't your turn."
+  :no_such_relative => "No relative has that name."
+  :already_sent     => "You can mail only one parcel a day."
+  :no_loose_key     => "That key isn't loose in the post."
+  :no_delays_left   => "You've used all your delays."
+  :cannot_delay     => "That isn't a parcel in the post, or it has been delayed already."
+}
+
+fn Cast.post(self, places: Places, opened: [BoxName]) -> Text {
+  parcels = places.filter_map((thing, place) => {
+    :post(trip) = place else return none
+    note = if trip.progress == :on_time { "" } else { " (delayed)" }
+    "  {@names[trip.from]} to {@names[trip.to]}{note}: {@describe(places, opened, thing)}"
+  })
+
+  if parcels.is_empty() { "The post is empty." } else { "In the post:\n{parcels.join("\n")}" }
+}
+
+// As in `tin [locked: red, blue; holds: gift1 for bob, crate [holds: pink-key]]`.
+fn Cast.describe(self, places: Places, opened: [BoxName], thing: Thing) -> Text {
+  if thing is :present(tag) { return "gift{tag} for {@recipient(tag)}" }
+  :box(box) = thing else return thing.label()
+  locks = places.filter((_, place) => place == :on(box)).map((padlock, _) => padlock.label())
+  contents = places
+    .filter((_, place) => place == :inside(box))
+    .map((item, _) => @describe(places, opened, item))
+
+  var notes = List<Text>()
+  if not locks.is_empty() { notes.push("locked: {locks.join(", ")}") }
+  if not contents.is_empty() { notes.push("holds: {contents.join(", ")}") }
+  if not opened.has(box) {
+    notes.push("won't open")
+  } else if contents.is_empty() and not locks.is_empty() {
+    notes.push("empty")
+  }
+
+  if notes.is_empty() { box.name } else { "{box.name} [{notes.join("; ")}]" }
+}
+
+fn Cast.recipient(self, tag: Tag) -> Text {
+  @names[presents.present_for(@names.size, tag).recipient]
+}
+
+table kind_of(thing: Thing) -> Str {
+  :present(_) => "presents"
+  :box(_)     => "boxes"
+  :padlock(_) => "padlocks"
+  :key(_)     => "keys"
+}
+
+fn key_labels(keys: Set<Color>) -> Text { keys.map(color => Thing.key(color).label()).join(", ") }

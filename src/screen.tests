@@ -1,0 +1,58 @@
+const cast = Cast { names: ["ann", "bob"], cousin: "cy", gifts: gift_ideas }
+
+// Ann has mailed the crate, locked with pink. It holds the tin, which is locked with red.
+fn nested_parcel(copied_keys: [Color]) -> Game {
+  var game = Game(2, copied_keys)
+  game.play(0, :put(:present(1), :tin))
+  game.play(0, :lock(:tin, :red))
+  game.play(0, :put(:box(:tin), :crate))
+  game.advance()
+  game.advance()
+  game.play(0, :lock(:crate, :pink))
+  game.play(0, :send(:box(:crate), 1))
+  game
+}
+
+fn parcel_as_cousin_sees_it(copied_keys: [Color]) -> Text {
+  game = nested_parcel(copied_keys)
+  cast.cousin_view(game.cousin, game.cousin.sight(game.world.places)).lines()[1].trim()
+}
+
+expect gift_ideas.size == things.max_relatives * presents.years
+
+test "the cousin is shown as deep as the keys go" {
+  expect parcel_as_cousin_sees_it([:red]) == "ann to bob: crate [locked: pink; won't open]"
+  expect parcel_as_cousin_sees_it([:pink])
+    == "ann to bob: crate [locked: pink; holds: tin [locked: red; won't open]]"
+  expect parcel_as_cousin_sees_it([:pink, :red])
+    == "ann to bob: crate [locked: pink; holds: tin [locked: red; holds: gift1 for bob]]"
+}
+
+test "the family is shown all its things, and nothing of what the cousin knows" {
+  game = nested_parcel(each(List<Color>(), [Color.red, Color.pink]))
+  expect heading(game)
+    == "== Year 1, day 2. Birthday in 3 days. Family 0, cousin 0. Delays left: 3. =="
+  expect cast.family_view(game) == """
+    ann has:
+      boxes     hatbox
+      padlocks  orange
+      keys      red-key, pink-key, orange-key
+    bob has:
+      presents  gift2 for ann
+      boxes     trunk, chest, carton
+      padlocks  blue, teal, purple
+      keys      blue-key, teal-key, purple-key
+    In the post:
+      ann to bob: crate [locked: pink; holds: tin [locked: red; holds: gift1 for bob]]
+    """
+}
+
+test "a birthday tells what became of each present" {
+  var game = nested_parcel([:red, :pink])
+  for _ in 0..6 { game.advance() }
+  expect cast.birthday(game, 1) == """
+    ** Happy birthday, everyone! **
+      gift1, from ann to bob, is a kite, as cy has told everyone. (cousin +2)
+      gift2, from bob to ann, is late, or still locked up. (cousin +1)
+    """
+}
