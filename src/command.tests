@@ -13,3 +13,15 @@ test "any line is either read or refused" (line: List<u8>) {
     return
   }
 }
+
+test "small words are optional" {
+  expect parse(each("put red-key in tin", "put red-key tin"))
+    == :in_room(:act(:pack(:put(:key(:red), :tin))))
+  expect parse(each("unlock tin with red-key", "unlock tin red"))
+    == :in_room(:act(:pack(:unlock(:tin, :red))))
+  expect parse(each("send gift2 to Bob", "send gift2 bob"))
+    == :in_room(:act(:send(:present(2), "bob")))
+}
+
+expect parse("lock tin") fails Refused { reason: "Type it as: lock BOX with COLOR" }
+expect parse("open red") fails Refused { reason: "No box is called red." }

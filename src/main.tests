@@ -69,3 +69,67 @@ test "a shutdown tells the players, and doesn't wait for them" with scenarios {
     expect receive("ann") == "! The server is shutting down.\n"
   })
 }
+
+// Starts a game in which cy is the cousin.
+fn start_game() {
+  gather("attic", ["ann", "bob", "cy"])
+  expect send("cy", "cousin\nstart\n").contains("The family is ann, bob. The nosy cousin is cy.")
+  for name in ["ann", "bob"] { expect receive(name).contains("{name} has:") }
+}
+
+test "a game needs three players, and takes no more once it has begun" with scenarios {
+  with_server(() => {
+    gather("cellar", ["di", "ed"])
+    expect send("di", "start\n") == "! It takes at least 3 players.\n"
+    start_game()
+    expect send("flo", "join attic flo\n").ends_with("! A game is going on in that room.\n")
+    expect send("ann", "start\n") == "! The game has already begun.\n"
+  })
+}
+
+test "the cousin hears what's said, but not whispers or packing" with scenarios {
+  with_server(() => {
+    start_game()
+    _ = send("ann", "whisper it's in the tin\nput gift1 in tin\nsay nothing to see\n")
+    expect receive("cy") == "<ann> nothing to see\n"
+    expect receive("bob")
+      == "<ann, whispering> it's in the tin\n"
+        + "ann puts gift1 in the tin. 2 moves left.\n<ann> nothing to see\n"
+  })
+}
+
+test "a whole game, in which the cousin lets one double-locked present by" with scenarios {
+  with_server(() => {
+    start_game()
+    for (ann, bob) in [
+      ("put gift1 tin\nlock tin red\nlock tin pink", "send gift2 ann\ndone"),
+      ("send tin bob\ndone", "done"),
+      ("send red-key bob\ndone", "done"),
+      ("send pink-key bob\ndone", "done"),
+    ] {
+      _ = send("ann", "{ann}\n")
+      _ = send("bob", "{bob}\n")
+      expect send("cy", "done\n").contains("Delivered: ")
+    }
+
+    birthday = receive("ann")
+    expect birthday.contains("What a surprise!") and birthday.contains("as cy has told everyone")
+    for _ in 0..5 {
+      for name in ["ann", "bob"] { _ = send(name, "done\n") }
+    }
+
+    expect receive("cy").contains("== Cousin cy wins. Family 1, cousin 6. ==")
+    expect send("bob", "cousin\nstart\n").contains("The family is ann, cy.")
+  })
+}
+
+test "relatives who finish at once bring on just one night" with scenarios {
+  with_server(() => {
+    start_game()
+    lines = [("ann", "send gift1 bob\ndone\n"), ("bob", "send gift2 ann\ndone\n")]
+    _ = simulate(only: [], () => tasks.map(lines, ((name, text)) => send(name, text)))
+    heard = receive("cy")
+    expect heard.count("You peek at") == 2 and heard.count("== Year 1, night 1.") == 1
+    expect not heard.contains("Delivered")
+  })
+}

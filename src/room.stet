@@ -1,7 +1,10 @@
-// One room: who is in it, and who is told what.
+// One room: who is in it, which connection each of them has, and the game that they're playing.
 import ./command { Request, refused }
+import ./host { Audience, Host }
+import ./things
 
-const max_players = 5
+const min_players = 3
+const max_players = things.max_relatives + 1
 
 pub type ClientId = distinct Int
 
@@ -10,7 +13,12 @@ pub data Message { to: ClientId, text: Text }
 
 data Player { name: Text, client: ClientId }
 
-pub type Room { players: List<Player> = [], unsent: List<Message> = [] }
+pub type Room {
+  players: List<Player> = [],
+  volunteer: Text? = none,  // who has asked to be the cousin in the next game
+  host: Host? = none,       // the game in progress
+  unsent: List<Message> = [],
+}
 
 pub fn Room.new() -> Room { Room {} }
 
@@ -19,23 +27,75 @@ pub fn Room.is_deserted(self) -> Bool { @players.is_empty() }
 pub fn Room.take_messages(edit self) -> List<Message> { replace(edit @unsent, []) }
 
 pub fn Room.join(edit self, client: ClientId, name: Str) {
+  if @host is not none { fail refused("A game is going on in that room.") }
   if @players.any(player => player.name == name) { fail refused("That name is taken here.") }
   if @players.size >= max_players { fail refused("That room is full.") }
   @players.push(Player { name, client })
-  @tell_all("{name} joins. In the room: {@players.map(player => player.name).join(", ")}.")
+  @tell_all("{name} joins. In the room: {@names().join(", ")}.")
+  if @players.size == min_players { @tell_all("That's enough to play. Anyone can type `start`.") }
 }
 
 pub fn Room.disconnect(edit self, client: ClientId) {
   player = @players.remove(@position_of(client))
+  if @volunteer == player.name { @volunteer = none }
   @tell_all("{player.name} leaves.")
+  if @host.take() is not none { @tell_all("The game is abandoned.") }
 }
 
 pub fn Room.handle(edit self, client: ClientId, request: Request) {
-  player = @players[@position_of(client)]
+  name = copy @players[@position_of(client)].name
   match request {
-    :say(text) => @tell_all("<{player.name}> {text}")
+    :say(text) => @tell_all("<{name}> {text}")
+    :volunteer => @volunteer_as_cousin(name)
+    :start => @start()
+    :look => @unsent.push(Message { to: client, text: @look(name) })
+    :act(action) => {
+      edit host = @host else fail refused("No game is going on. Type `start` to begin one.")
+      host.act(host.role_of(name), action)
+    }
+  }
+
+  @run_game()
+}
+
+fn Room.volunteer_as_cousin(edit self, name: Str) {
+  if @host is not none { fail refused("Wait for this game to end.") }
+  @volunteer = name
+  @tell_all("{name} will be the cousin.")
+}
+
+fn Room.start(edit self) {
+  if @host is not none { fail refused("The game has already begun.") }
+  if @players.size < min_players { fail refused("It takes at least {min_players} players.") }
+  cousin = @volunteer.take() else @players[Random.below(@players.size)].name
+  relatives = @names().filter(name => name != cousin)
+  @host = Host(relatives, cousin, seed: Random.below(1 << 62))
+}
+
+fn Room.look(self, name: Str) -> Text {
+  host = @host else return "In the room: {@names().join(", ")}."
+  host.look(host.role_of(name))
+}
+
+// Moves the game on once everyone has moved, and passes its notices to those who may read them.
+fn Room.run_game(edit self) {
+  edit host = @host else return
+  if host.waiting_for().is_empty() { host.advance() }
+  for notice in host.take_notices() {
+    for player in @players {
+      if notice.audience.includes(host.role_of(player.name)) {
+        @unsent.push(Message { to: player.client, text: notice.text })
+      }
+    }
+  }
+
+  if host.is_over() {
+    @host = none
+    @tell_all("Type `start` to play again.")
   }
 }
+
+fn Room.names(self) -> List<Text> { @players.map(player => player.name) }
 
 fn Room.position_of(self, client: ClientId) -> Int {
   @players.find_where(player => player.client == client)

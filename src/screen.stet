@@ -1,4 +1,4 @@
-// Puts a game into words. Who gets to read them is up to room.stet.
+// Puts a game into words. Who gets to read them is up to host.stet.
 import ./cousin { Cousin, Sight }
 import ./game { Foul, Game }
 import ./presents
@@ -94,6 +94,11 @@ pub fn Cast.family_view(self, game: Game) -> Text {
   "{hands.join("\n")}\n{@post(game.world.places, BoxName.all)}"
 }
 
+pub fn Cast.moves_left(self, game: Game) -> Text {
+  counts = List.filled_by(game.relatives, seat => "{@names[seat]} {game.turns[seat].moves_left}")
+  "Moves left: {counts.join(", ")}."
+}
+
 // Tells of a move that has just been made.
 pub fn Cast.move(self, game: Game, seat: Seat, move: Move) -> Text {
   deed = match move {
@@ -141,7 +146,8 @@ pub table foul_text(foul: Foul) -> Str {
   :cannot_delay     => "That isn't a parcel in the post, or it has been delayed already."
 }
 
-fn Cast.post(self, places: Places, opened: [BoxName]) -> Text {
+// Lists the parcels among `places`, which for the cousin is only what's in sight.
+pub fn Cast.post(self, places: Places, opened: [BoxName]) -> Text {
   parcels = places.filter_map((thing, place) => {
     :post(trip) = place else return none
     note = if trip.progress == :on_time { "" } else { " (delayed)" }

@@ -11,7 +11,7 @@ const max_line_size = 512
 
 const welcome = """
   Welcome to Boxes, Padlocks and Cousins.
-  Type `join ROOM NAME` to play, or `help`.
+  Type `join ROOM NAME` to play, or `rules` or `help`.
   """
 
 pub const options: listener.Options = listener.Options {
@@ -58,6 +58,7 @@ fn serve_line(edit connection: listener.Connection, client: ClientId) {
   typed = command.parse(line) else return
   shared_state.change(Shared, (state, tx) => match typed {
     :help => state.tell(edit tx, client, command.help)
+    :rules => state.tell(edit tx, client, command.rules)
     :quit => state.dismiss(edit tx, client, "Goodbye.")
     :join(room_name, name) => state.join(edit tx, client, room_name, name)
     :in_room(request) => state.handle(edit tx, client, request)

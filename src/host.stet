@@ -1,0 +1,150 @@
+// Runs one game for its players: it takes their moves, and decides who is told what. All that the
+// cousin learns of the post comes through `cousin_view` and `tell_cousin_about_post`.
+import random
+import ./command { Action, refused }
+import ./cousin { Cousin }
+import ./game { Foul, Game, Role, Trick }
+import ./screen { Cast }
+import ./things { Color, Seat, Thing }
+import ./world { Move, Obstacle }
+
+pub type Audience = everyone | family | only(Role)
+
+pub data Notice { audience: Audience, text: Text }
+
+pub type Host { game: Game, cast: Cast, notices: List<Notice> = [] }
+
+pub fn Audience.includes(self, role: Role) -> Bool {
+  match self {
+    :everyone => true
+    :family => role != :cousin
+    :only(reader) => role == reader
+  }
+}
+
+// Deals a game, in which the cousin begins with a copy of one key of each relative's.
+pub fn Host.new(relatives: [Text], cousin: Str, seed: Int) -> Host {
+  var rng = random.new(seed), gifts = copy screen.gift_ideas
+  rng.shuffle(edit gifts)
+  copied_keys = List.filled_by(
+    relatives.size,
+    seat => Color.all[seat * world.kit_size + rng.below(world.kit_size)],
+  )
+
+  cast = Cast { names: relatives, cousin, gifts }
+  var host = Host { game: Game(relatives.size, copied_keys), cast }
+  host.tell(:everyone, "The family is {relatives.join(", ")}. The nosy cousin is {cousin}.")
+  host.tell(:only(:cousin), host.cousin_view())
+  host.announce_phase()
+  host
+}
+
+pub fn Host.is_over(self) -> Bool { @game.phase == :over }
+
+pub fn Host.take_notices(edit self) -> List<Notice> { replace(edit @notices, []) }
+
+pub fn Host.role_of(self, name: Str) -> Role {
+  if @cast.names.find_where(each => each == name) is some(seat) { :relative(seat) } else { :cousin }
+}
+
+pub fn Host.look(self, role: Role) -> Text {
+  view = match role {
+    :cousin => @cousin_view()
+    :relative(_) => "{@cast.family_view(@game)}\n{@cast.moves_left(@game)}"
+  }
+
+  "{screen.heading(@game)}\n{view}"
+}
+
+pub fn Host.act(edit self, role: Role, action: Action) {
+  match action {
+    :pack(move) => @play(role, move)
+    :send(thing, to) => @send(role, thing, to)
+    :meddle(trick) => @meddle(role, trick)
+    :done => @end_turn(role)
+    :whisper(text) => {
+      :relative(seat) = role else fail refused("Only a relative can do that.")
+      @tell(:family, "<{@cast.names[seat]}, whispering> {text}")
+    }
+  }
+}
+
+fn Host.send(edit self, role: Role, thing: Thing, name: Str) {
+  :relative(to) = @role_of(name) else fail refused(screen.foul_text(:no_such_relative))
+  before = copy @game.cousin
+  @play(role, :send(thing, to))
+  @tell_cousin_about_post(before)
+}
+
+fn Host.play(edit self, role: Role, move: Move) {
+  :relative(seat) = role else fail refused("Only a relative can do that.")
+  @game.play(seat, move) catch e {
+    fail refused(match e {
+      Foul(foul) => screen.foul_text(foul)
+      Obstacle(obstacle) => screen.obstacle_text(obstacle)
+    })
+  }
+
+  @tell(:family, @cast.move(@game, seat, move))
+}
+
+fn Host.meddle(edit self, role: Role, trick: Trick) {
+  if role != :cousin { fail refused("Only the cousin can do that.") }
+  before = copy @game.cousin
+  @game.meddle(trick) catch foul { fail refused(screen.foul_text(foul)) }
+  if trick is :copy_key(_) { @tell_cousin_about_post(before) }
+}
+
+fn Host.end_turn(edit self, role: Role) {
+  @game.end_turn(role) catch foul { fail refused(screen.foul_text(foul)) }
+  if role is :relative(seat) { @tell(:family, "{@cast.names[seat]} is done for the day.") }
+}
+
+// Everyone who still has a move to make in this day or night.
+pub fn Host.waiting_for(self) -> List<Role> {
+  roles = List.filled_by(@game.relatives, seat => Role.relative(seat)) + [Role.cousin]
+  roles.filter(role => @game.is_waiting_for(role))
+}
+
+// Moves on to the next day or night in which somebody has a move, or to the game's end.
+pub fn Host.advance(edit self) {
+  if @game.phase == :day {
+    @game.advance()
+    if @game.is_waiting_for(:cousin) { return @announce_phase() }
+  }
+
+  for line in @cast.delivery(@game) { @tell(:everyone, line) }
+  year = @game.year
+  is_birthday = @game.nights_left() == 1
+  @game.advance()
+  if is_birthday { @tell(:everyone, @cast.birthday(@game, year)) }
+  @announce_phase()
+}
+
+fn Host.announce_phase(edit self) {
+  if @is_over() { return @tell(:everyone, "\n{@cast.ending(@game)}") }
+  @tell(:everyone, "\n{screen.heading(@game)}")
+  if @game.phase == :night {
+    @tell(:family, "{@cast.cousin} is going through the post...")
+    @tell(:only(:cousin), "{@cousin_view()}\nYour move: copy KEY, delay THING or done.")
+    return
+  }
+
+  @tell(:only(:cousin), "The family is packing...")
+  for seat in 0..@game.relatives {
+    prompt = "You have {game.moves_per_day} moves: put, lock, unlock, open, send or done."
+    @tell(:only(:relative(seat)), "{@cast.hand(@game, seat)}\n{prompt}")
+  }
+}
+
+fn Host.cousin_view(self) -> Text {
+  @cast.cousin_view(@game.cousin, @game.cousin.sight(@game.world.places))
+}
+
+fn Host.tell_cousin_about_post(edit self, before: Cousin) {
+  sight = @game.cousin.sight(@game.world.places)
+  @tell(:only(:cousin), @cast.post(sight.places, sight.opened))
+  for line in @cast.discoveries(before, @game.cousin) { @tell(:only(:cousin), line) }
+}
+
+fn Host.tell(edit self, audience: Audience, text: Str) { @notices.push(Notice { audience, text }) }

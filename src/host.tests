@@ -1,0 +1,74 @@
+const ann = Role.relative(0)
+const bob = Role.relative(1)
+
+fn new_host(copied_keys: [Color] = []) -> Host {
+  cast = Cast { names: ["ann", "bob"], cousin: "cy", gifts: screen.gift_ideas }
+  Host { game: Game(2, copied_keys), cast }
+}
+
+fn Host.transcript(self, role: Role) -> Text {
+  @notices.filter(notice => notice.audience.includes(role)).map(notice => notice.text).join("\n")
+}
+
+// All that the cousin is told or can find out, if Ann makes `secret` and mails a locked tin.
+fn overheard(secret: Move) -> Text {
+  var host = new_host()
+  host.play(ann, secret)
+  host.play(ann, :lock(:tin, :red))
+  host.send(ann, :box(:tin), "bob")
+  host.advance()
+  var answers = host.look(:cousin)
+  for trick in [Trick.copy_key(:pink), Trick.delay(:box(:crate)), Trick.delay(:present(1))] {
+    host.meddle(:cousin, trick) catch e { answers.add(e.reason) }
+  }
+
+  host.advance()
+  host.transcript(:cousin) + answers
+}
+
+test "the cousin can't tell what's in a box that won't open" {
+  thing = each(Thing.present(1), Thing.key(:pink), Thing.box(:crate), Thing.padlock(:pink))
+  expect overheard(:put(thing, :tin)) == overheard(:lock(:hatbox, :pink))
+}
+
+// Ann mails her present, locked with red, and Bob mails a key, which the cousin may copy.
+fn night_with(copied_keys: [Color], copies: Bool) -> Host {
+  var host = new_host(copied_keys)
+  host.play(ann, :put(:present(1), :tin))
+  host.play(ann, :lock(:tin, :red))
+  host.send(ann, :box(:tin), "bob")
+  host.send(bob, :key(:blue), "ann")
+  host.advance()
+  if copies { host.meddle(:cousin, :copy_key(:blue)) } else { host.end_turn(:cousin) }
+  host.advance()
+  host
+}
+
+test "the cousin is told of a peek and a copy, and the family of neither" {
+  nosy = night_with([:red], true)
+  expect nosy.transcript(:cousin).contains("You peek at gift1. It's a kite!")
+  expect nosy.transcript(:cousin).contains("You pocket a copy of blue-key.")
+  innocent = night_with([], false)
+  expect nosy.transcript(ann) == innocent.transcript(ann) and nosy.look(bob) == innocent.look(bob)
+}
+
+test "each side is kept to its own moves" {
+  var host = new_host()
+  expect host.play(:cousin, :lock(:tin, :red)) fails command.Refused { .. }
+  expect host.send(ann, :key(:red), each("cy", "zed")) fails command.Refused { .. }
+  host.send(ann, :key(:red), "bob")
+  host.advance()
+  expect host.meddle(bob, :copy_key(:red)) fails command.Refused { .. }
+  expect host.waiting_for() == [:cousin]
+}
+
+test "there's no night when the post is empty" {
+  var host = new_host()
+  host.advance()
+  expect host.game.day == 2 and host.waiting_for() == [ann, bob]
+}
+
+test "the cousin is dealt one key of each relative's" (seed: Int) {
+  keys = Host(["ann", "bob", "di", "ed"], "cy", seed).game.cousin.keys
+  expect keys.map(color => Int(color) / 3).sorted() == [0, 1, 2, 3]
+}
