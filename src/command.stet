@@ -5,7 +5,13 @@ import ./world { Move }
 
 const max_name_size = 16
 
-pub type Command = help | rules | quit | join(room: Text, name: Text) | in_room(Request)
+pub type Command =
+  | help
+  | rules
+  | quit
+  | join(room: Text, name: Text)
+  | rejoin(room: Text, ticket: Text)
+  | in_room(Request)
 
 // What a player can ask of the room that they're in.
 pub type Request = say(Text) | volunteer | start | look | act(Action)
@@ -21,6 +27,7 @@ pub fn refused(reason: Str) -> Refused { Refused { reason } }
 pub const help = """
   Anyone:
     join ROOM NAME          enter a room, which is made if it's new
+    rejoin ROOM TICKET      get back into a game after being cut off
     cousin                  ask to be the cousin in the next game
     start                   begin a game, with 3 to 5 players
     look                    see all that you're allowed to
@@ -73,6 +80,7 @@ pub fn parse(bytes: [u8]) -> Command? {
     ["rules"] => :rules
     ["quit"] => :quit
     ["join", room, name] => :join(parse_name(room), parse_name(name))
+    ["rejoin", room, ticket] => :rejoin(room, ticket)
     else => :in_room(parse_request(words, speech))
   }
 }

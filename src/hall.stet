@@ -52,7 +52,19 @@ pub fn Hall.disconnect(edit self, edit tx: Tx, client: ClientId) {
 
 pub fn Hall.join(edit self, edit tx: Tx, client: ClientId, room_name: Str, name: Str) {
   if @clients.at(client).room is not none { fail refused("You're already in a room.") }
-  @rooms.get_or_insert(room_name, Room()).join(client, name)
+  @rooms.get_or_insert(room_name, Room(room_name)).join(client, name)
+  @clients.at_to_edit(client).room = room_name
+  @deliver_messages(edit tx, room_name)
+}
+
+pub fn Hall.rejoin(edit self, edit tx: Tx, client: ClientId, room_name: Str, ticket: Str) {
+  if @clients.at(client).room is not none { fail refused("You're already in a room.") }
+  edit joined = @rooms.get_to_edit(room_name) else fail room.bad_ticket()
+  if joined.rejoin(client, ticket) is some(replaced) {
+    @clients.at_to_edit(replaced).room = none
+    @dismiss(edit tx, replaced, "! You've rejoined from somewhere else.")
+  }
+
   @clients.at_to_edit(client).room = room_name
   @deliver_messages(edit tx, room_name)
 }

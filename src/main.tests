@@ -13,11 +13,16 @@ fn send(connection: Str, text: Str) -> Text {
 
 fn receive(connection: Str) -> Text { send(connection, "") }
 
-// Joins each player on a connection of the same name, and reads all that they've been sent.
+// Joins on a connection of the same name, and returns the line that would rejoin.
+fn join(room: Str, name: Str) -> Text {
+  reply = send(name, "join {room} {name}\n")
+  (_, rest) = reply.cut_text("connect again and type: ")
+  (rest else panic("{name} couldn't join")).lines()[0] + "\n"
+}
+
+// Joins each player, and reads all that they've been sent.
 fn gather(room: Str, names: [Str]) {
-  for name in names {
-    expect send(name, "join {room} {name}\n").contains("{name} joins.")
-  }
+  for name in names { _ = join(room, name) }
 
   for name in names { _ = receive(name) }
 }
@@ -70,11 +75,13 @@ test "a shutdown tells the players, and doesn't wait for them" with scenarios {
   })
 }
 
-// Starts a game in which cy is the cousin.
-fn start_game() {
-  gather("attic", ["ann", "bob", "cy"])
+// Starts a game in which cy is the cousin, and returns the line with which ann can rejoin it.
+fn start_game() -> ignorable Text {
+  rejoin = join("attic", "ann")
+  gather("attic", ["bob", "cy"])
   expect send("cy", "cousin\nstart\n").contains("The family is ann, bob. The nosy cousin is cy.")
   for name in ["ann", "bob"] { expect receive(name).contains("{name} has:") }
+  rejoin
 }
 
 test "a game needs three players, and takes no more once it has begun" with scenarios {
@@ -131,5 +138,39 @@ test "relatives who finish at once bring on just one night" with scenarios {
     heard = receive("cy")
     expect heard.count("You peek at") == 2 and heard.count("== Year 1, night 1.") == 1
     expect not heard.contains("Delivered")
+  })
+}
+
+test "only a player's own ticket gets their place back" with scenarios {
+  with_server(() => {
+    rejoin = start_game()
+    _ = send("ann", "put gift1 tin\n")
+    close("ann")
+    expect receive("cy") == "ann is away, and may come back.\n"
+    expect send("spy", "join attic ann\n").ends_with("! A game is going on in that room.\n")
+    expect send("spy", "rejoin attic {"0".repeat(32)}\n").starts_with("! That ticket is no good")
+    expect send("cy", rejoin) == "! You're already in a room.\n"
+    expect send("phone", rejoin).contains("tin [holds: gift1 for bob]")
+    expect send("phone", "lock tin red\n") == "ann snaps the red padlock on the tin. 1 move left.\n"
+  })
+}
+
+test "of two who rejoin at once, one keeps the place, and the old connection ends" with scenarios {
+  with_server(() => {
+    rejoin = start_game()
+    _ = simulate(only: [], () => tasks.map(["phone", "laptop"], name => send(name, rejoin)))
+    expect write_bytes("ann", "", 1s).is_closed()
+    expect receive("bob") == "ann is back.\nann is back.\n"
+    replies = ["phone", "laptop"].map(name => send(name, "say hi\n"))
+    expect replies.count(reply => reply.contains("<ann> hi")) == 1
+  })
+}
+
+test "a game ends when its last player has gone" with scenarios {
+  with_server(() => {
+    rejoin = start_game()
+    for name in ["ann", "bob", "cy"] { close(name) }
+    expect send("phone", rejoin).contains("! That ticket is no good")
+    expect send("phone", "join attic ann\n").contains("In the room: ann.")
   })
 }

@@ -1,5 +1,7 @@
 // One room: who is in it, which connection each of them has, and the game that they're playing.
-import ./command { Request, refused }
+import codec
+import sha256
+import ./command { Refused, Request, refused }
 import ./host { Audience, Host }
 import ./things
 
@@ -11,18 +13,22 @@ pub type ClientId = distinct Int
 // One or more lines for a client, without the last line's ending.
 pub data Message { to: ClientId, text: Text }
 
-data Player { name: Text, client: ClientId }
+// A player who is cut off during a game keeps their place, and can come back with their ticket.
+type Presence = here(ClientId) | away
+
+data Player { name: Text, ticket: Text, presence: Presence }
 
 pub type Room {
+  name: Text,
   players: List<Player> = [],
   volunteer: Text? = none,  // who has asked to be the cousin in the next game
   host: Host? = none,       // the game in progress
   unsent: List<Message> = [],
 }
 
-pub fn Room.new() -> Room { Room {} }
+pub fn Room.new(name: Str) -> Room { Room { name } }
 
-pub fn Room.is_deserted(self) -> Bool { @players.is_empty() }
+pub fn Room.is_deserted(self) -> Bool { @players.all(player => player.presence is :away) }
 
 pub fn Room.take_messages(edit self) -> List<Message> { replace(edit @unsent, []) }
 
@@ -30,16 +36,36 @@ pub fn Room.join(edit self, client: ClientId, name: Str) {
   if @host is not none { fail refused("A game is going on in that room.") }
   if @players.any(player => player.name == name) { fail refused("That name is taken here.") }
   if @players.size >= max_players { fail refused("That room is full.") }
-  @players.push(Player { name, client })
+  ticket = codec.hex(Random.bytes(16))
+  @players.push(Player { name, ticket, presence: :here(client) })
+  @tell(client, "If you're cut off in a game, connect again and type: rejoin {@name} {ticket}")
   @tell_all("{name} joins. In the room: {@names().join(", ")}.")
   if @players.size == min_players { @tell_all("That's enough to play. Anyone can type `start`.") }
 }
 
+// Gives `client` the place of whoever has this ticket. Returns their old client if it's still
+// connected, since a dead connection can take a long time to be noticed.
+pub fn Room.rejoin(edit self, client: ClientId, ticket: Str) -> ClientId? {
+  at = @players.find_where(player => sha256.constant_time_eq(player.ticket, ticket))
+    else fail bad_ticket()
+  before = replace(edit @players[at].presence, :here(client))
+  @tell_all("{@players[at].name} is back.")
+  @tell(client, @look(@players[at].name))
+  if before is :here(replaced) { replaced } else { none }
+}
+
+pub fn bad_ticket() -> Refused { refused("That ticket is no good, or its game is over.") }
+
 pub fn Room.disconnect(edit self, client: ClientId) {
-  player = @players.remove(@position_of(client))
+  at = @position_of(client)
+  if @host is not none {
+    @players[at].presence = :away
+    return @tell_all("{@players[at].name} is away, and may come back.")
+  }
+
+  player = @players.remove(at)
   if @volunteer == player.name { @volunteer = none }
   @tell_all("{player.name} leaves.")
-  if @host.take() is not none { @tell_all("The game is abandoned.") }
 }
 
 pub fn Room.handle(edit self, client: ClientId, request: Request) {
@@ -48,7 +74,7 @@ pub fn Room.handle(edit self, client: ClientId, request: Request) {
     :say(text) => @tell_all("<{name}> {text}")
     :volunteer => @volunteer_as_cousin(name)
     :start => @start()
-    :look => @unsent.push(Message { to: client, text: @look(name) })
+    :look => @tell(client, @look(name))
     :act(action) => {
       edit host = @host else fail refused("No game is going on. Type `start` to begin one.")
       host.act(host.role_of(name), action)
@@ -83,14 +109,15 @@ fn Room.run_game(edit self) {
   if host.waiting_for().is_empty() { host.advance() }
   for notice in host.take_notices() {
     for player in @players {
-      if notice.audience.includes(host.role_of(player.name)) {
-        @unsent.push(Message { to: player.client, text: notice.text })
+      if player.presence is :here(client) and notice.audience.includes(host.role_of(player.name)) {
+        @unsent.push(Message { to: client, text: notice.text })
       }
     }
   }
 
   if host.is_over() {
     @host = none
+    @players.retain(player => player.presence is :here(_))
     @tell_all("Type `start` to play again.")
   }
 }
@@ -98,10 +125,14 @@ fn Room.run_game(edit self) {
 fn Room.names(self) -> List<Text> { @players.map(player => player.name) }
 
 fn Room.position_of(self, client: ClientId) -> Int {
-  @players.find_where(player => player.client == client)
+  @players.find_where(player => player.presence == :here(client))
     else panic("the hall sends a client only to the room that it's in")
 }
 
+fn Room.tell(edit self, client: ClientId, text: Str) { @unsent.push(Message { to: client, text }) }
+
 fn Room.tell_all(edit self, text: Str) {
-  for player in @players { @unsent.push(Message { to: player.client, text }) }
+  for player in @players {
+    if player.presence is :here(client) { @unsent.push(Message { to: client, text }) }
+  }
 }

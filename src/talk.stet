@@ -61,6 +61,7 @@ fn serve_line(edit connection: listener.Connection, client: ClientId) {
     :rules => state.tell(edit tx, client, command.rules)
     :quit => state.dismiss(edit tx, client, "Goodbye.")
     :join(room_name, name) => state.join(edit tx, client, room_name, name)
+    :rejoin(room_name, ticket) => state.rejoin(edit tx, client, room_name, ticket)
     :in_room(request) => state.handle(edit tx, client, request)
   })
 }
