@@ -75,6 +75,27 @@ pub fn Hall.handle(edit self, edit tx: Tx, client: ClientId, request: Request) {
   @deliver_messages(edit tx, room_name)
 }
 
+// Keeps each room's clock, until it's canceled. A panic in one room doesn't stop the others.
+pub fn keep_time() {
+  while tasks.sleep(1s) is :woke {
+    now = Clock.monotonic()
+    due = shared_state.read(Shared, hall => hall.rooms.keys_where((_, each) => each.has_alarm(now)))
+    for room_name in due {
+      tasks.isolated(() => {
+        shared_state.change(Shared, (hall, tx) => hall.sound_alarm(edit tx, room_name, now))
+      }) catch report {
+        Log.line("a room's timer failed: {report}")
+      }
+    }
+  }
+}
+
+fn Hall.sound_alarm(edit self, edit tx: Tx, room_name: Str, now: MonotonicTime) {
+  edit due = @rooms.get_to_edit(room_name) else return  // Its last player may have just left.
+  due.sound_alarm(now)
+  @deliver_messages(edit tx, room_name)
+}
+
 pub fn Hall.has_output(self, client: ClientId) -> Bool { @clients.at(client).outbox.text != "" }
 
 pub fn Hall.take_output(edit self, client: ClientId) -> Outbox {

@@ -100,6 +100,12 @@ fn Host.end_turn(edit self, role: Role) {
   if role is :relative(seat) { @tell(:family, "{@cast.names[seat]} is done for the day.") }
 }
 
+pub fn Host.end_all_turns(edit self) {
+  for role in @waiting_for() {
+    @game.end_turn(role) catch _ { panic("a role that's waited for can end its turn") }
+  }
+}
+
 // Everyone who still has a move to make in this day or night.
 pub fn Host.waiting_for(self) -> List<Role> {
   roles = List.filled_by(@game.relatives, seat => Role.relative(seat)) + [Role.cousin]

@@ -1,6 +1,6 @@
 // These tests run the real main on a simulated network and clock.
 import tasks
-import server/scenarios { checkpoint, close, send_sigterm, write_bytes }
+import server/scenarios { checkpoint, close, send_sigterm, wait, write_bytes }
 
 fn with_server(scenario: fn()) {
   scenarios.run(main, settings: ["--listen", "127.0.0.1:8090"], scenario)
@@ -172,5 +172,37 @@ test "a game ends when its last player has gone" with scenarios {
     for name in ["ann", "bob", "cy"] { close(name) }
     expect send("phone", rejoin).contains("! That ticket is no good")
     expect send("phone", "join attic ann\n").contains("In the room: ann.")
+  })
+}
+
+test "a day or a night ends after five minutes, with one warning" with scenarios {
+  with_server(() => {
+    start_game()
+    _ = send("ann", "send red-key bob\n")
+    wait(270s)
+    expect receive("ann") == "60 seconds left for this turn.\n"
+    wait(30s)
+    expect receive("ann").starts_with("Time's up.\n\n== Year 1, night 1.")
+    wait(5m)
+    expect receive("ann").contains("Time's up.\nDelivered: red-key, from ann to bob.\n")
+  })
+}
+
+test "the game waits a minute for a player who's away, and then no longer" with scenarios {
+  with_server(() => {
+    start_game()
+    close("ann")
+    _ = send("bob", "done\n")
+    wait(55s)
+    expect receive("bob") == ""
+    wait(5s)
+    expect receive("bob").contains("== Year 1, day 2.")
+    for _ in 0..8 {
+      _ = send("bob", "done\n")
+      wait(2s)
+    }
+
+    expect receive("cy").contains("== Cousin cy wins. Family 0, cousin 6. ==")
+    expect send("cy", "look\n") == "In the room: bob, cy.\n"
   })
 }

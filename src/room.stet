@@ -8,32 +8,45 @@ import ./things
 const min_players = 3
 const max_players = things.max_relatives + 1
 
+const turn_time = 5m  // the longest that a day or a night can last
+const warning_time = 1m
+const away_time = 1m  // how long the game waits for a player who has been cut off
+
 pub type ClientId = distinct Int
 
 // One or more lines for a client, without the last line's ending.
 pub data Message { to: ClientId, text: Text }
 
 // A player who is cut off during a game keeps their place, and can come back with their ticket.
-type Presence = here(ClientId) | away
+type Presence = here(ClientId) | away(since: MonotonicTime)
 
 data Player { name: Text, ticket: Text, presence: Presence }
+
+// The time limit of a day or a night.
+data Timer { deadline: MonotonicTime, has_warned: Bool = false }
+
+type Alarm = warning | time_up
+
+fn Timer.start() -> Timer { Timer { deadline: Clock.monotonic() + turn_time } }
+
+data Playing { host: Host, timer: Timer }
 
 pub type Room {
   name: Text,
   players: List<Player> = [],
   volunteer: Text? = none,  // who has asked to be the cousin in the next game
-  host: Host? = none,       // the game in progress
+  playing: Playing? = none,
   unsent: List<Message> = [],
 }
 
 pub fn Room.new(name: Str) -> Room { Room { name } }
 
-pub fn Room.is_deserted(self) -> Bool { @players.all(player => player.presence is :away) }
+pub fn Room.is_deserted(self) -> Bool { @players.all(player => player.presence is :away(_)) }
 
 pub fn Room.take_messages(edit self) -> List<Message> { replace(edit @unsent, []) }
 
 pub fn Room.join(edit self, client: ClientId, name: Str) {
-  if @host is not none { fail refused("A game is going on in that room.") }
+  if @playing is not none { fail refused("A game is going on in that room.") }
   if @players.any(player => player.name == name) { fail refused("That name is taken here.") }
   if @players.size >= max_players { fail refused("That room is full.") }
   ticket = codec.hex(Random.bytes(16))
@@ -58,8 +71,8 @@ pub fn bad_ticket() -> Refused { refused("That ticket is no good, or its game is
 
 pub fn Room.disconnect(edit self, client: ClientId) {
   at = @position_of(client)
-  if @host is not none {
-    @players[at].presence = :away
+  if @playing is not none {
+    @players[at].presence = :away(Clock.monotonic())
     return @tell_all("{@players[at].name} is away, and may come back.")
   }
 
@@ -76,8 +89,8 @@ pub fn Room.handle(edit self, client: ClientId, request: Request) {
     :start => @start()
     :look => @tell(client, @look(name))
     :act(action) => {
-      edit host = @host else fail refused("No game is going on. Type `start` to begin one.")
-      host.act(host.role_of(name), action)
+      edit playing = @playing else fail refused("No game is going on. Type `start` to begin one.")
+      playing.host.act(playing.host.role_of(name), action)
     }
   }
 
@@ -85,28 +98,65 @@ pub fn Room.handle(edit self, client: ClientId, request: Request) {
 }
 
 fn Room.volunteer_as_cousin(edit self, name: Str) {
-  if @host is not none { fail refused("Wait for this game to end.") }
+  if @playing is not none { fail refused("Wait for this game to end.") }
   @volunteer = name
   @tell_all("{name} will be the cousin.")
 }
 
 fn Room.start(edit self) {
-  if @host is not none { fail refused("The game has already begun.") }
+  if @playing is not none { fail refused("The game has already begun.") }
   if @players.size < min_players { fail refused("It takes at least {min_players} players.") }
   cousin = @volunteer.take() else @players[Random.below(@players.size)].name
   relatives = @names().filter(name => name != cousin)
-  @host = Host(relatives, cousin, seed: Random.below(1 << 62))
+  host = Host(relatives, cousin, seed: Random.below(1 << 62))
+  @playing = Playing { host, timer: Timer.start() }
 }
 
 fn Room.look(self, name: Str) -> Text {
-  host = @host else return "In the room: {@names().join(", ")}."
-  host.look(host.role_of(name))
+  playing = @playing else return "In the room: {@names().join(", ")}."
+  playing.host.look(playing.host.role_of(name))
+}
+
+pub fn Room.has_alarm(self, now: MonotonicTime) -> Bool { @alarm(now) is not none }
+
+fn Room.alarm(self, now: MonotonicTime) -> Alarm? {
+  playing = try @playing
+  waiting_for = playing.host.waiting_for()
+  may_still_move = @players.any(player => {
+    has_gone = player.presence is :away(since) and now >= since + away_time
+    not has_gone and waiting_for.has(playing.host.role_of(player.name))
+  })
+
+  if now >= playing.timer.deadline or not may_still_move { return :time_up }
+  is_late = now + warning_time >= playing.timer.deadline
+  if is_late and not playing.timer.has_warned { :warning } else { none }
+}
+
+pub fn Room.sound_alarm(edit self, now: MonotonicTime) {
+  alarm = @alarm(now) else return
+  edit playing = @playing else panic("only a game has alarms")
+  match alarm {
+    :warning => {
+      playing.timer.has_warned = true
+      @tell_all("{warning_time.seconds()} seconds left for this turn.")
+    }
+    :time_up => {
+      playing.host.end_all_turns()
+      @tell_all("Time's up.")
+      @run_game()
+    }
+  }
 }
 
 // Moves the game on once everyone has moved, and passes its notices to those who may read them.
 fn Room.run_game(edit self) {
-  edit host = @host else return
-  if host.waiting_for().is_empty() { host.advance() }
+  edit playing = @playing else return
+  edit host = playing.host
+  if host.waiting_for().is_empty() {
+    host.advance()
+    playing.timer = Timer.start()
+  }
+
   for notice in host.take_notices() {
     for player in @players {
       if player.presence is :here(client) and notice.audience.includes(host.role_of(player.name)) {
@@ -116,7 +166,7 @@ fn Room.run_game(edit self) {
   }
 
   if host.is_over() {
-    @host = none
+    @playing = none
     @players.retain(player => player.presence is :here(_))
     @tell_all("Type `start` to play again.")
   }
