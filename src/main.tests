@@ -206,3 +206,13 @@ test "the game waits a minute for a player who's away, and then no longer" with 
     expect send("cy", "look\n") == "In the room: bob, cy.\n"
   })
 }
+
+test "a flood of lines is slowed to ten a second" with scenarios {
+  with_server(() => {
+    gather("attic", ["ann", "bob"])
+    _ = write_bytes("ann", "say hi\n".repeat(1000), 10ms)
+    wait(5s)
+    heard = write_bytes("bob", "", 10ms).bytes().utf8_lossy().count("<ann> hi")
+    expect 95 <= heard <= 105
+  })
+}

@@ -1,5 +1,6 @@
 // Handles one connection: it sends what's in the client's outbox, and runs each line that arrives.
 import net
+import rate_limit
 import shared_state
 import tasks
 import server/listener
@@ -8,6 +9,9 @@ import ./hall { Shared }
 import ./room { ClientId }
 
 const max_line_size = 512
+
+// Faster lines are slowed, so that one player can't flood another's outbox and cut them off.
+const pace = rate_limit.BucketLimit { n: 10, per: 1s, burst: 50 }
 
 const welcome = """
   Welcome to Boxes, Padlocks and Cousins.
@@ -32,6 +36,7 @@ fn disconnect(client: ClientId) {
 pub fn handle_connection(edit connection: listener.Connection) {
   session = Session { client: shared_state.change(Shared, (state, _) => state.connect()) }
   client = session.client
+  var allowance = rate_limit.Bucket.full(pace, Clock.monotonic())
   tell(client, welcome)
   loop {
     outbox = shared_state.change(Shared, (state, _) => state.take_output(session.client))
@@ -39,12 +44,18 @@ pub fn handle_connection(edit connection: listener.Connection) {
     if outbox.is_last { return }
 
     connection.mark_idle()
-    serve_line(edit connection, client) catch Refused(e) { tell(client, "! {e.reason}") }
+    serve_line(edit connection, edit allowance, client) catch Refused(e) {
+      tell(client, "! {e.reason}")
+    }
   }
 }
 
 // Runs the client's next line, unless there's output to send before one comes.
-fn serve_line(edit connection: listener.Connection, client: ClientId) {
+fn serve_line(
+  edit connection: listener.Connection,
+  edit allowance: rate_limit.Bucket,
+  client: ClientId,
+) {
   received = connection.read_line_or(
     max_line_size,
     hall.output_signal(client),
@@ -55,6 +66,11 @@ fn serve_line(edit connection: listener.Connection, client: ClientId) {
   }
 
   line = received else return
+  while allowance.try_take(pace, Clock.monotonic()) is :wait(delay) {
+    connection.flush()
+    if tasks.sleep(delay) is not :woke { fail listener.EndReason.draining }
+  }
+
   typed = command.parse(line) else return
   shared_state.change(Shared, (state, tx) => match typed {
     :help => state.tell(edit tx, client, command.help)

@@ -1,0 +1,67 @@
+test "a client that falls too far behind is cut off, and the others aren't" {
+  var hall = Hall {}, tx = Tx.for_test()
+  (slow, quick) = (hall.connect(), hall.connect())
+  hall.join(edit tx, slow, "attic", "ann")
+  hall.join(edit tx, quick, "attic", "bob")
+  for _ in 0..200 {
+    hall.handle(edit tx, quick, :say("x".repeat(500)))
+    expect not hall.take_output(quick).is_last
+  }
+
+  backlog = hall.take_output(slow)
+  expect backlog.is_last and backlog.text.ends_with("! You fell too far behind.\n")
+  expect backlog.text.size < max_outbox_size + 100
+}
+
+type VisitorNumber = Int where 0 <= it < 6
+
+// What one of a few visitors does. A line is built from words that the game knows.
+type Step = reconnect | wait | line(Verb, Noun, Noun)
+
+type Verb =
+  | join
+  | start
+  | cousin
+  | look
+  | done
+  | put
+  | lock
+  | unlock
+  | open
+  | send
+  | delay
+  | whisper
+
+type Noun = tin | trunk | red | blue | gift1 | gift2 | p0 | p1 | p2
+
+test "whatever visitors do, nothing panics, and nothing is left when they've gone" (
+  steps: List<(VisitorNumber, Step)>,
+) {
+  var hall = Hall {}, tx = Tx.for_test()
+  var clients = List.filled_by(6, _ => hall.connect())
+  for at in 0..3 { hall.join(edit tx, clients[at], "attic", "p{at}") }
+  hall.handle(edit tx, clients[0], :start)
+  for (at, step) in steps {
+    match step {
+      :reconnect => {
+        hall.disconnect(edit tx, clients[at])
+        clients[at] = hall.connect()
+      }
+      :wait => for _ in 0..3 { hall.sound_alarm(edit tx, "attic", Clock.monotonic() + 1h) }
+      :line(:join, name, _) => hall.join(edit tx, clients[at], "attic", name.name) catch _ {}
+      :line(verb, first, second) => for line in [
+        "{verb.name}",
+        "{verb.name} {first.name}",
+        "{verb.name} {first.name} {second.name}",
+      ] {
+        typed = command.parse(line) catch _ { continue }
+        if typed is some(:in_room(request)) {
+          hall.handle(edit tx, clients[at], request) catch _ {}
+        }
+      }
+    }
+  }
+
+  for client in clients { hall.disconnect(edit tx, client) }
+  expect hall.rooms.is_empty() and hall.clients.is_empty()
+}
