@@ -1,7 +1,14 @@
-// Tries the built server on real sockets. PROGRAM is its path, and PORT is a free port.
+// Plays 100 games of five at once on the built server, over real sockets. PROGRAM is its path, and
+// PORT is a free port.
 import exec
 import net
 import settings
+import tasks
+
+const rooms = 100
+
+// What the first relative mails on each of the nine days: its presents, in full view, and decoys.
+const parcels = ["gift1", "tin", "red", "red-key", "gift5", "crate", "pink", "gift9", "pink-key"]
 
 fn main() {
   program = Env.get("PROGRAM") else panic("PROGRAM isn't set")
@@ -11,17 +18,47 @@ fn main() {
     else panic("the server didn't start")
   if Exec.stream(server, :output)?.next() is none { panic("the server didn't start") }
 
-  client = net.connect("127.0.0.1", port)
-  client.add("join attic ann\n".bytes)
-  _ = read_until(client, "ann joins.")
+  endings = tasks.map_index(rooms, room => play_game(port, room))
+  if not endings.all(ending => ending.contains("Cousin p4 wins. Family 0, cousin 15.")) {
+    panic("a game had the wrong score")
+  }
 
   if exec.stop(server, :term, 10s) is not :exited(0) { panic("the server didn't stop cleanly") }
 }
 
-fn read_until(client: net.Conn, wanted: Str) -> Text {
+// Returns the last that the cousin is told.
+fn play_game(port: net.Port, room: Int) -> Text {
+  var players = List<net.Conn>()
+  for at in 0..5 {
+    player = net.connect("127.0.0.1", port)
+    _ = ask(player, "join room{room} p{at}", "p{at} joins.")
+    players.push(player)
+  }
+
+  cousin = players[4]
+  speech = "x".repeat(508)  // This makes the longest line that's allowed.
+  _ = ask(cousin, "say {speech}", "<p4> {speech}\n")
+  var morning = ask(cousin, "cousin\nstart", "The family is packing")
+  for day, parcel in parcels {
+    _ = ask(players[0], "send {parcel} to p1", "p0 mails {parcel}")
+    for relative in players[..4] { relative.add("done\n".bytes) }
+    _ = read_until(cousin, "Your move")
+    is_last = day == parcels.size - 1
+    morning = ask(cousin, "done", if is_last { "play again" } else { "The family is packing" })
+  }
+
+  morning
+}
+
+fn ask(player: net.Conn, line: Str, wanted: Str) -> Text {
+  player.add("{line}\n".bytes)
+  read_until(player, wanted)
+}
+
+fn read_until(player: net.Conn, wanted: Str) -> Text {
   var received = ""
   while not received.contains(wanted) {
-    received.add((client.next() else panic("the connection ended early")).utf8_lossy())
+    received.add((player.next() else panic("the connection ended early")).utf8_lossy())
   }
 
   received
