@@ -18,6 +18,7 @@ pub type Foul =
   | no_such_relative
   | already_sent
   | no_loose_key
+  | key_already_copied
   | no_delays_left
   | cannot_delay
 
@@ -119,6 +120,7 @@ pub fn Game.meddle(edit self, trick: Trick) {
   if not @is_waiting_for(:cousin) { fail Foul.not_your_turn }
   match trick {
     :copy_key(color) => {
+      if @cousin.keys.has(color) { fail Foul.key_already_copied }
       if not @cousin.copy_key(@world.places, color) { fail Foul.no_loose_key }
       @cousin.peek(@world.places)
     }

@@ -43,6 +43,13 @@ test "a box that's delayed can be opened with the key that catches it up" {
   expect game.outcomes == [:spoiled, :late]
 }
 
+test "the cousin can't waste a night on a key that's already copied" {
+  var game = Game(2, [:red])
+  game.play(ann, :send(:key(:red), bob))
+  game.advance()
+  expect game.meddle(:copy_key(:red)) fails Foul.key_already_copied
+}
+
 expect first_night([:red]).cousin.seen.has(1)
 
 test "a relative has three moves a day, and one parcel" {

@@ -1,5 +1,6 @@
-// Runs one game for its players: it takes their moves, and decides who is told what. All that the
-// cousin learns of the post comes through `cousin_view` and `tell_cousin_about_post`.
+// Runs one game for its players: it takes their moves, and decides who is told what. What the
+// cousin is told of a parcel's insides has to come from `Cousin.sight`, and never from the world
+// itself.
 import random
 import ./command { Action, refused }
 import ./cousin { Cousin }
@@ -34,6 +35,7 @@ pub fn Host.new(relatives: [Text], cousin: Str, seed: Int) -> Host {
   cast = Cast { names: relatives, cousin, gifts }
   var host = Host { game: Game(relatives.size, copied_keys), cast }
   host.tell(:everyone, "The family is {relatives.join(", ")}. The nosy cousin is {cousin}.")
+  host.tell(:everyone, host.cast.calendar(host.game))
   host.tell(:only(:cousin), host.cousin_view())
   host.announce_phase()
   host
@@ -53,7 +55,7 @@ pub fn Host.look(self, role: Role) -> Text {
     :relative(_) => "{@cast.family_view(@game)}\n{@cast.moves_left(@game)}"
   }
 
-  "{screen.heading(@game)}\n{view}"
+  "{screen.heading(@game)}\n{@cast.calendar(@game)}\n{view}"
 }
 
 pub fn Host.act(edit self, role: Role, action: Action) {
@@ -62,22 +64,26 @@ pub fn Host.act(edit self, role: Role, action: Action) {
     :send(thing, to) => @send(role, thing, to)
     :meddle(trick) => @meddle(role, trick)
     :done => @end_turn(role)
-    :whisper(text) => {
-      :relative(seat) = role else fail refused("Only a relative can do that.")
-      @tell(:family, "<{@cast.names[seat]}, whispering> {text}")
-    }
+    :whisper(text) => @tell(:family, "<{@cast.names[seat_of(role)]}, whispering> {text}")
   }
 }
 
+fn seat_of(role: Role) -> Seat {
+  if role is :relative(seat) { seat } else { fail refused("Only a relative can do that.") }
+}
+
 fn Host.send(edit self, role: Role, thing: Thing, name: Str) {
+  from = seat_of(role)
   :relative(to) = @role_of(name) else fail refused(screen.foul_text(:no_such_relative))
   before = copy @game.cousin
   @play(role, :send(thing, to))
-  @tell_cousin_about_post(before)
+  sight = @game.cousin.sight(@game.world.places)
+  @tell(:only(:cousin), @cast.parcel_arrives(sight, thing, from, to))
+  @tell_discoveries(before)
 }
 
 fn Host.play(edit self, role: Role, move: Move) {
-  :relative(seat) = role else fail refused("Only a relative can do that.")
+  seat = seat_of(role)
   @game.play(seat, move) catch e {
     fail refused(match e {
       Foul(foul) => screen.foul_text(foul)
@@ -92,7 +98,10 @@ fn Host.meddle(edit self, role: Role, trick: Trick) {
   if role != :cousin { fail refused("Only the cousin can do that.") }
   before = copy @game.cousin
   @game.meddle(trick) catch foul { fail refused(screen.foul_text(foul)) }
-  if trick is :copy_key(_) { @tell_cousin_about_post(before) }
+  if trick is :copy_key(_) {
+    @tell_discoveries(before)
+    @tell(:only(:cousin), @cousin_view())
+  }
 }
 
 fn Host.end_turn(edit self, role: Role) {
@@ -147,9 +156,7 @@ fn Host.cousin_view(self) -> Text {
   @cast.cousin_view(@game.cousin, @game.cousin.sight(@game.world.places))
 }
 
-fn Host.tell_cousin_about_post(edit self, before: Cousin) {
-  sight = @game.cousin.sight(@game.world.places)
-  @tell(:only(:cousin), @cast.post(sight.places, sight.opened))
+fn Host.tell_discoveries(edit self, before: Cousin) {
   for line in @cast.discoveries(before, @game.cousin) { @tell(:only(:cousin), line) }
 }
 

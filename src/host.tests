@@ -48,6 +48,7 @@ test "the cousin is told of a peek and a copy, and the family of neither" {
   nosy = night_with([:red], true)
   expect nosy.transcript(:cousin).contains("You peek at gift1. It's a kite!")
   expect nosy.transcript(:cousin).contains("You pocket a copy of blue-key.")
+  expect nosy.look(:cousin).ends_with("You know that gift1 is a kite.")
   innocent = night_with([], false)
   expect nosy.transcript(ann) == innocent.transcript(ann) and nosy.look(bob) == innocent.look(bob)
 }

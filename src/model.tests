@@ -87,7 +87,8 @@ fn Model.after(take self, seat: Int, move: Move) -> Model? {
 fn Model.meddle(edit self, trick: Trick) -> Bool {
   match trick {
     :copy_key(color) => {
-      if not @post.any(parcel => parcel.item.thing == :key(color)) { return false }
+      is_loose = @post.any(parcel => parcel.item.thing == :key(color))
+      if not is_loose or @keys.has(color) { return false }
       @keys.add(color)
     }
     :delay(thing) => {

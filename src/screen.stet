@@ -33,6 +33,18 @@ pub fn heading(game: Game) -> Text {
     + "Family {score.family}, cousin {score.cousin}. Delays left: {game.delays_left}. =="
 }
 
+// Who gives what to whom, this year and after, so that padlocks can be sent ahead.
+pub fn Cast.calendar(self, game: Game) -> Text {
+  lines = List.filled_by(presents.years - game.year + 1, ahead => {
+    year = game.year + ahead
+    pairs = presents.of_year(game.relatives, year)
+      .map(present => "gift{present.tag} {@names[present.giver]} to {@names[present.recipient]}")
+    "Year {year}: {pairs.join(", ")}."
+  })
+
+  lines.join("\n")
+}
+
 // The next delivery, which names only the outside of each parcel.
 pub fn Cast.delivery(self, game: Game) -> List<Text> {
   game.world.places.filter_map((thing, place) => {
@@ -115,7 +127,13 @@ pub fn Cast.move(self, game: Game, seat: Seat, move: Move) -> Text {
 // What only the cousin may read. These aren't given the Game, so they can't show what's hidden.
 
 pub fn Cast.cousin_view(self, cousin: Cousin, sight: Sight) -> Text {
-  "{@post(sight.places, sight.opened)}\nYour keys: {key_labels(cousin.keys)}."
+  peeks = cousin.seen.map(tag => "gift{tag} is {@gifts[tag - 1]}")
+  gossip = if peeks.is_empty() { "" } else { "\nYou know that {peeks.join(", ")}." }
+  "{@post(sight.places, sight.opened)}\nYour keys: {key_labels(cousin.keys)}.{gossip}"
+}
+
+pub fn Cast.parcel_arrives(self, sight: Sight, parcel: Thing, from: Seat, to: Seat) -> Text {
+  "{@names[from]} mails {@describe(sight.places, sight.opened, parcel)} to {@names[to]}."
 }
 
 pub fn Cast.discoveries(self, before: Cousin, after: Cousin) -> List<Text> {
@@ -138,16 +156,16 @@ pub fn obstacle_text(obstacle: Obstacle) -> Text {
 }
 
 pub table foul_text(foul: Foul) -> Str {
-  :not_your_turn    => "It isn't your turn."
-  :no_such_relative => "No relative has that name."
-  :already_sent     => "You can mail only one parcel a day."
-  :no_loose_key     => "That key isn't loose in the post."
-  :no_delays_left   => "You've used all your delays."
-  :cannot_delay     => "That isn't a parcel in the post, or it has been delayed already."
+  :not_your_turn      => "It isn't your turn."
+  :no_such_relative   => "No relative has that name."
+  :already_sent       => "You can mail only one parcel a day."
+  :no_loose_key       => "That key isn't loose in the post."
+  :key_already_copied => "You already have a copy of that key."
+  :no_delays_left     => "You've used all your delays."
+  :cannot_delay       => "That isn't a parcel in the post, or it has been delayed already."
 }
 
-// Lists the parcels among `places`, which for the cousin is only what's in sight.
-pub fn Cast.post(self, places: Places, opened: [BoxName]) -> Text {
+fn Cast.post(self, places: Places, opened: [BoxName]) -> Text {
   parcels = places.filter_map((thing, place) => {
     :post(trip) = place else return none
     note = if trip.progress == :on_time { "" } else { " (delayed)" }

@@ -56,3 +56,12 @@ test "a birthday tells what became of each present" {
       gift2, from bob to ann, is late, or still locked up. (cousin +1)
     """
 }
+
+test "the calendar has the years that are left" {
+  var game = Game(3, [])
+  for _ in 0..8 { game.advance() }
+  expect Cast { ..cast, names: ["ann", "bob", "di"] }.calendar(game) == """
+    Year 2: gift4 ann to di, gift5 bob to ann, gift6 di to bob.
+    Year 3: gift7 ann to bob, gift8 bob to di, gift9 di to ann.
+    """
+}
