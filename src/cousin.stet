@@ -38,18 +38,25 @@ spec fn is_in_sight(places: Places, keys: Set<Color>, opened: [BoxName], thing: 
   }
 }
 
+// Whether `after` knows what `before` did, and what's in the post and its `opened` boxes, and no
+// more.
+pub spec fn has_peeked(before: Cousin, after: Cousin, places: Places, opened: [BoxName]) -> Bool {
+  searcher = reach.Searcher.cousin(before.keys)
+  keys_match = every color: Color {
+    after.keys.has(color) == reach.is_obtained(places, searcher, opened, color)
+  }
+
+  keys_match and every tag: Tag {
+    after.seen.has(tag)
+      == (before.seen.has(tag) or reach.is_uncovered(places, searcher, opened, :present(tag)))
+  }
+}
+
 // Goes through the post, and remembers every key and present that's found.
 pub fn Cousin.peek(edit self, places: Places) {
   spec searcher = reach.Searcher.cousin(old @keys)
   spec opened = reach.openable_boxes(places, searcher)
-  claim every color: Color {
-    @keys.has(color) == reach.is_obtained(places, searcher, opened, color)
-  }
-
-  claim every tag: Tag {
-    @seen.has(tag)
-      == ((old @seen).has(tag) or reach.is_uncovered(places, searcher, opened, :present(tag)))
-  }
+  claim has_peeked(old self, self, places, opened)
 
   sight = @sight(places)
   @keys.extend(Color.all.filter(color => sight.places.get(:key(color)) is some(:inside(_))))

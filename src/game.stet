@@ -1,6 +1,7 @@
 // One game: its days, nights and birthdays, and whose turn it is.
 import ./cousin { Cousin }
 import ./presents { Outcome, Relatives }
+import ./reach
 import ./things { Color, Seat, Tag, Thing }
 import ./world { Move, World }
 
@@ -95,6 +96,16 @@ pub fn Game.play(edit self, seat: Seat, move: Move) {
     old @phase == :day
       and old @turns[seat].moves_left > 0
       and @turns[seat].moves_left == old @turns[seat].moves_left - 1
+  }
+
+  // The cousin goes through the post whenever something is mailed.
+  claim if succeeds and move is :send(_, _) {
+    cousin.has_peeked(
+      old @cousin,
+      @cousin,
+      @world.places,
+      reach.openable_boxes(@world.places, :cousin(old @cousin.keys)),
+    )
   }
 
   if not @is_waiting_for(:relative(seat)) { fail Foul.not_your_turn }

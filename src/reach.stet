@@ -53,6 +53,9 @@ pub fn openable_boxes(places: Places, who: Searcher) -> List<BoxName> {
 
 // Whether a relative has the thing in hand, or could unpack it.
 pub fn can_get_at(places: Places, seat: Seat, thing: Thing) -> Bool {
+  claim result
+    == is_uncovered(places, :relative(seat), openable_boxes(places, :relative(seat)), thing)
+
   who = Searcher.relative(seat)
   can_touch(places, who, openable_boxes(places, who), thing)
 }

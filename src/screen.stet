@@ -176,6 +176,7 @@ fn Cast.post(self, places: Places, opened: [BoxName]) -> Text {
 }
 
 // As in `tin [locked: red, blue; holds: gift1 for bob, crate [holds: pink-key]]`.
+// allow(may-not-terminate): a World has twelve boxes at most, and none is ever inside itself.
 fn Cast.describe(self, places: Places, opened: [BoxName], thing: Thing) -> Text {
   if thing is :present(tag) { return "gift{tag} for {@recipient(tag)}" }
   :box(box) = thing else return thing.label()

@@ -57,7 +57,11 @@ pub fn World.new(relatives: Int) -> World {
   World { places, bulks: proof_only(SpecMap()) }
 }
 
-pub fn World.holds(self, seat: Seat, thing: Thing) -> Bool { @places.get(thing) == :hand(seat) }
+pub fn World.holds(self, seat: Seat, thing: Thing) -> Bool {
+  claim result == (@places.get(thing) is some(:hand(holder)) and holder == seat)
+
+  @places.get(thing) == :hand(seat)
+}
 
 pub fn World.buy_present(edit self, seat: Seat, tag: Tag) {
   require not @places.has(:present(tag))
@@ -137,7 +141,7 @@ fn World.open(edit self, seat: Seat, box: BoxName) fails Obstacle {
   // A box with anything in it or on it opens exactly when every padlock on it can be unlocked.
   claim succeeds
     == ((old self).holds(seat, :box(box))
-      and (any _, place in old @places { is_part_of(place, box) })
+      and (any _, place in old @places { place == :inside(box) or place == :on(box) })
       and every color: Color {
         if (old @places).get(:padlock(color)) == :on(box) { (old self).holds(seat, :key(color)) }
       })
