@@ -18,3 +18,27 @@
 4. Each present is scored once, and is a surprise only if it came in time and the cousin never saw it.
 5. Nobody moves my things or plays out of turn, and a move that's refused costs me nothing.
 6. Nobody can hold up a parcel, or the game, for ever.
+
+## Other rules that a player would notice
+- Relatives take their turns at the same time. A turn ends with its third move, or with `done`.
+- There's no night when the post is empty.
+- The family sees all its own things and moves, but not the cousin's keys, copies or peeks. It learns
+  of a peek on the birthday, and of the keys when the game ends.
+- The cousin is always shown a parcel's sender, addressee and outermost thing, and its padlocks.
+- A relative's key works only while it's loose in their hand, and isn't used up. A key can be locked
+  in its own box, for good.
+- `open` gives its player the padlocks and the contents. Boxes that were inside stay shut.
+- On a birthday, recipients also use keys that they can unpack, at no cost in moves. Only the present
+  comes out, and its boxes stay locked as they were.
+- A late present stays in play, but is never scored again, even if it arrives or is seen.
+- Equal scores are a draw.
+- Copying a key that the cousin already has is refused, and doesn't use up the night.
+- A day or a night lasts at most 5 minutes, with a warning a minute before. Unused moves are lost.
+- A player who quits or is cut off in a game keeps their place, which only their ticket gets back.
+  Once they've been away for a minute, turns don't wait for them. Rejoining ends the old connection.
+- Nobody can join a game that has begun. A room and its game end when the last player has gone.
+- Names of rooms and players are up to 16 letters and digits, and case is ignored.
+- A line has at most 512 bytes of UTF-8, with no control characters. A refusal begins with `!`, and
+  leaves the connection open.
+- After a burst of 50, a client's lines are slowed to 10 a second. A client is disconnected if it
+  falls 64 KB behind, takes none of its waiting output for a minute, or is silent for an hour.
