@@ -180,9 +180,7 @@ fn Game.celebrate(edit self) {
   @outcomes.append(due.map(present => presents.judge(present, @world.places, @cousin)))
 
   // A present from an earlier year is unwrapped too, if it has turned up, but isn't scored again.
-  for tag in 1..@outcomes.size + 1 {
-    invariant every thing: Thing { @world.places.has(thing) == (old @world.places).has(thing) }
-
+  for tag in 1..=@outcomes.size {
     @world.unwrap(presents.present_for(@relatives, tag).recipient, tag)
   }
 

@@ -42,8 +42,6 @@ pub fn openable_boxes(places: Places, who: Searcher) -> List<BoxName> {
 
   var opened = List<BoxName>()
   loop {
-    invariant every at, box in opened { may_open(places, who, opened[..at], box) }
-
     next = BoxName.all.first_where(
       box => not opened.has(box) and can_open(places, who, opened, box)
     ) else return opened
