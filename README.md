@@ -55,15 +55,16 @@ Proved, for every call that returns:
   Only a key that's mailed by itself can be copied.
 - Every present that has been bought is in exactly one place. No move or delivery loses or adds a
   thing, and no box is ever inside itself.
-- Each present gets one outcome, on its birthday, which never changes. It's spoiled exactly when the
+- Each present gets one outcome, as its year ends, which never changes. It's spoiled exactly when the
   cousin has seen it, and is otherwise a surprise exactly when its recipient can get at it.
-- A relative moves only their own things, by day and with a move to spare. The cousin moves once a
+- A relative moves only their own things, by day and with a move to spare. The cousin moves only at
   night. A refused move changes nothing.
 - A parcel can be delayed once on a trip, and otherwise reaches its addressee at the next delivery.
 
 Only tested:
-- That other legal moves are accepted and do what they say, the limits on parcels and delays, and the
-  cousin's second look after copying a key. Random games are compared with a plain model.
+- That other legal moves are accepted and do what they say, the numbers of days, moves, parcels and
+  delays, and the cousin's second look after copying a key. Random games are compared with a plain
+  model.
 - Adding up the points, the wording of every screen, and sending each line to just the right players.
 - Reading commands, rooms, tickets, time limits, and slow or flooding clients. A script plays 100
   games at once on the built server.
