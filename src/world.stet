@@ -45,6 +45,7 @@ pub type World { pub readonly places: Places, bulks: ProofOnly<SpecMap<BoxName, 
 
 pub fn World.new(relatives: Int) -> World {
   require 0 <= relatives <= things.max_relatives
+  claim every _, place in result.places { place is :hand(seat) and seat < relatives }
 
   var places = Places()
   for at in 0..relatives * kit_size {
@@ -65,11 +66,53 @@ pub fn World.holds(self, seat: Seat, thing: Thing) -> Bool {
 
 pub fn World.buy_present(edit self, seat: Seat, tag: Tag) {
   require not @places.has(:present(tag))
+  claim every thing: Thing {
+    @places.get(thing)
+      == if thing == :present(tag) { :hand(seat) } else { (old @places).get(thing) }
+  }
 
   @places[:present(tag)] = :hand(seat)
 }
 
+// The rules of the five moves, for claims: when each can be made, and where it puts things.
+
+pub spec fn is_possible(places: Places, seat: Seat, move: Move) -> Bool {
+  hand = Place.hand(seat)
+  match move {
+    :put(thing, box) => places.get(thing) == hand
+      and places.get(:box(box)) == hand
+      and thing != :box(box)
+      and every color: Color { places.get(:padlock(color)) != :on(box) }
+    :lock(box, color) => places.get(:box(box)) == hand and places.get(:padlock(color)) == hand
+    :unlock(box, color) => places.get(:box(box)) == hand
+      and places.get(:padlock(color)) == :on(box)
+      and places.get(:key(color)) == hand
+    :open(box) => places.get(:box(box)) == hand
+      and (any _, place in places { place == :inside(box) or place == :on(box) })
+      and every color: Color {
+        if places.get(:padlock(color)) == :on(box) { places.get(:key(color)) == hand }
+      }
+    :send(thing, to) => places.get(thing) == hand and to != seat
+  }
+}
+
+pub spec fn is_made(before: Places, after: Places, seat: Seat, move: Move) -> Bool {
+  every thing: Thing {
+    place = before.get(thing)
+    after.get(thing) == match move {
+      :put(packed, box) if thing == packed => :inside(box)
+      :lock(box, color) if thing == :padlock(color) => :on(box)
+      :unlock(_, color) if thing == :padlock(color) => :hand(seat)
+      :open(box) if place == :inside(box) or place == :on(box) => :hand(seat)
+      :send(parcel, to) if thing == parcel => :post(Trip { from: seat, to, progress: :on_time })
+      else => place
+    }
+  }
+}
+
 pub fn World.make(edit self, seat: Seat, move: Move) fails Obstacle {
+  claim succeeds == is_possible(old @places, seat, move)
+  claim if succeeds { is_made(old @places, @places, seat, move) }
   claim if fails { identical(@places, old @places) }
 
   // Nothing is lost, and nothing appears.
@@ -80,6 +123,15 @@ pub fn World.make(edit self, seat: Seat, move: Move) fails Obstacle {
     @places.get(thing) == place
       or place == :hand(seat)
       or (place is :inside(box) | :on(box) and (old self).holds(seat, :box(box)))
+  }
+
+  // There's no way round the cousin: a thing that moves stays with this relative, or is in the
+  // post.
+  claim every thing, place in @places {
+    (old @places).get(thing) == place
+      or place == :hand(seat)
+      or (place is :inside(box) | :on(box) and @holds(seat, :box(box)))
+      or place is :post(_)
   }
 
   // Nothing goes into a box or comes out, unless the relative has the key to every padlock on it.

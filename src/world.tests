@@ -78,3 +78,14 @@ test "a present is unwrapped only by someone who can unlock its box" {
   world.unwrap(bob, 1)
   expect world.places[gift] == :unwrapped and world.places[:padlock(:red)] == :on(:tin)
 }
+
+test "whatever is sent waits in the post until it's delivered" {
+  var world = World(2)
+  tag = each(1..=12)
+  world.buy_present(ann, tag)
+  parcel = each(Thing.present(tag), Thing.box(:tin), Thing.padlock(:red), Thing.key(:red))
+  world.make(ann, :send(parcel, bob))
+  expect world.places[parcel] == :post(Trip { from: ann, to: bob })
+  world.deliver()
+  expect world.holds(bob, parcel)
+}
