@@ -7,7 +7,11 @@ pub type Cousin { pub readonly keys: Set<Color>, pub readonly seen: Set<Tag> }
 // All that the cousin is shown of the post: the things in sight, and which of the boxes open.
 pub data Sight { places: Places, opened: List<BoxName> }
 
-pub fn Cousin.new(keys: [Color]) -> Cousin { Cousin { keys: Set.of(keys), seen: Set() } }
+pub fn Cousin.new(keys: [Color]) -> Cousin {
+  claim result.seen.is_empty() and every color: Color { result.keys.has(color) == keys.has(color) }
+
+  Cousin { keys: Set.of(keys), seen: Set() }
+}
 
 pub fn Cousin.sight(self, places: Places) -> Sight {
   claim result.opened == reach.openable_boxes(places, :cousin(@keys))
@@ -75,13 +79,20 @@ pub fn Cousin.peek(edit self, places: Places) {
 // Returns false if that key isn't being mailed by itself.
 pub fn Cousin.copy_key(edit self, places: Places, color: Color) -> Bool {
   claim result == (places.get(:key(color)) is some(:post(_)))
-  claim every other: Color {
-    @keys.has(other) == ((old @keys).has(other) or (result and other == color))
-  }
-
-  claim identical(@seen, old @seen)
+  claim identical(self, if result { (old self).with_key(color) } else { old self })
 
   if places.get(:key(color)) is not some(:post(_)) { return false }
-  @keys.add(color)
+  self = @with_key(color)
   true
+}
+
+pub fn Cousin.with_key(take self, color: Color) -> Cousin {
+  claim every other: Color {
+    result.keys.has(other) == ((old @keys).has(other) or other == color)
+  }
+
+  claim identical(result.seen, old @seen)
+
+  @keys.add(color)
+  self
 }

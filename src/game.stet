@@ -91,15 +91,28 @@ pub fn Game.is_waiting_for(self, role: Role) -> Bool {
 pub fn Game.nights_left(self) -> Int { days_by_year[@year - 1] - @day + 1 }
 
 pub fn Game.play(edit self, seat: Seat, move: Move) {
-  claim if fails { identical(self, old self) }
-  claim if succeeds {
-    old @phase == :day
+  spec is_send = move is :send(_, _)
+  claim succeeds
+    == (old @phase == :day
+      and seat < @relatives
       and old @turns[seat].moves_left > 0
-      and @turns[seat].moves_left == old @turns[seat].moves_left - 1
+      and world.is_possible(old @world.places, seat, move)
+      and if move is :send(_, to) { to < @relatives and not old @turns[seat].has_sent })
+
+  claim if fails { identical(self, old self) }
+  claim identical(self, Game { ..old self, world: @world, cousin: @cousin, turns: @turns })
+  claim if succeeds { world.is_made(old @world.places, @world.places, seat, move) }
+  claim if succeeds {
+    @turns[seat].moves_left == old @turns[seat].moves_left - 1
+      and @turns[seat].has_sent == (old @turns[seat].has_sent or is_send)
+      and every other, turn in @turns { other == seat or turn == old @turns[other] }
   }
 
+  // The cousin learns nothing from packing.
+  claim is_send or identical(@cousin, old @cousin)
+
   // The cousin goes through the post whenever something is mailed.
-  claim if succeeds and move is :send(_, _) {
+  claim if succeeds and is_send {
     cousin.has_peeked(
       old @cousin,
       @cousin,
@@ -123,9 +136,33 @@ pub fn Game.play(edit self, seat: Seat, move: Move) {
 }
 
 pub fn Game.meddle(edit self, trick: Trick) {
+  claim succeeds
+    == (old @phase == :night and not old @cousin_has_moved and match trick {
+      :copy_key(color) =>
+        (old @world.places).get(:key(color)) is some(:post(_)) and not (old @cousin.keys).has(color)
+      :delay(parcel) => old @delays_left > 0
+        and (old @world.places).get(parcel) is some(:post(trip))
+        and trip.progress == :on_time
+    })
+
   claim if fails { identical(self, old self) }
-  claim if succeeds {
-    old @phase == :night and not old @cousin_has_moved and @cousin_has_moved
+
+  // With a new key, the cousin goes through the post again, and moves nothing.
+  claim if succeeds and trick is :copy_key(color) {
+    armed = (old @cousin).with_key(color)
+    opened = reach.openable_boxes(@world.places, :cousin(armed.keys))
+    cousin.has_peeked(armed, @cousin, @world.places, opened)
+      and identical(self, Game { ..old self, cousin: @cousin, cousin_has_moved: true })
+  }
+
+  // A delay holds up just that parcel, and the cousin learns nothing from it.
+  claim if succeeds and trick is :delay(parcel) {
+    world.is_delayed(old @world.places, @world.places, parcel) and identical(self, Game {
+      ..old self,
+      world: @world,
+      delays_left: old @delays_left - 1,
+      cousin_has_moved: true,
+    })
   }
 
   if not @is_waiting_for(:cousin) { fail Foul.not_your_turn }
@@ -146,6 +183,15 @@ pub fn Game.meddle(edit self, trick: Trick) {
 }
 
 pub fn Game.end_turn(edit self, role: Role) {
+  claim succeeds == (old self).is_waiting_for(role)
+  claim if fails { identical(self, old self) }
+  claim identical(self, Game { ..old self, turns: @turns, cousin_has_moved: @cousin_has_moved })
+
+  // It ends this player's turn, and nobody else's.
+  claim every other: Role {
+    @is_waiting_for(other) == (other != role and (old self).is_waiting_for(other))
+  }
+
   if not @is_waiting_for(role) { fail Foul.not_your_turn }
   match role {
     :relative(seat) => @turns[seat].moves_left = 0

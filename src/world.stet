@@ -224,17 +224,20 @@ fn World.send(edit self, seat: Seat, thing: Thing, to: Seat) fails Obstacle {
   @places[thing] = :post(Trip { from: seat, to })
 }
 
+pub spec fn is_delayed(before: Places, after: Places, parcel: Thing) -> Bool {
+  every thing: Thing {
+    after.get(thing) == match before.get(thing) {
+      some(:post(trip)) if thing == parcel => :post(Trip { ..trip, progress: :held })
+      else => before.get(thing)
+    }
+  }
+}
+
 // Holds a parcel back from the next delivery. Returns false if it isn't in the post, or has already
 // been held on this trip.
 pub fn World.delay(edit self, parcel: Thing) -> Bool {
   claim result == ((old @places).get(parcel) is some(:post(trip)) and trip.progress == :on_time)
-  claim every thing: Thing {
-    (result and thing == parcel) or @places.get(thing) == (old @places).get(thing)
-  }
-
-  claim if result and (old @places).get(parcel) is some(:post(trip)) {
-    @places.get(parcel) == :post(Trip { ..trip, progress: :held })
-  }
+  claim if result { is_delayed(old @places, @places, parcel) } else { identical(self, old self) }
 
   some(:post(trip)) = @places.get(parcel) else return false
   if trip.progress != :on_time { return false }
