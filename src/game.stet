@@ -2,7 +2,7 @@
 import ./cousin { Cousin }
 import ./presents { Outcome, Relatives }
 import ./reach
-import ./things { Color, Seat, Tag, Thing }
+import ./things { Color, Place, Places, Seat, Tag, Thing }
 import ./world { Move, World }
 
 pub const moves_per_day = 3
@@ -39,19 +39,46 @@ pub type Game {
   pub readonly outcomes: List<Outcome> = [],  // in the order of the presents' tags
 }
   claim 1 <= @year <= presents.years and @turns.size == @relatives
+  claim 1 <= @day <= days_by_year[@year - 1]
 
   // Each present that has been bought has a place, and the rest have none.
   claim every tag: Tag {
     @world.places.has(:present(tag)) == (tag <= @year * @relatives)
   }
 
+  // Nothing is held by, or on its way to, a relative who isn't in the game.
+  claim every _, place in @world.places {
+    match place {
+      :hand(seat) => seat < @relatives
+      :post(trip) => trip.to < @relatives
+      else => true
+    }
+  }
+
   // Each present has one outcome once its birthday has passed, and that never changes.
   claim @outcomes.size == @relatives * if @phase == :over { presents.years } else { @year - 1 }
   claim every method { (old @outcomes).is_prefix_of(@outcomes) }
 
+// How many days and nights are left, counting this one, in years of 4, 3 and 2 days.
+pub spec fn Game.phases_left(self) -> Int {
+  days = (if @year == 1 { 4 + 3 + 2 } else if @year == 2 { 3 + 2 } else { 2 }) - (@day - 1)
+  match @phase {
+    :day => 2 * days
+    :night => 2 * days - 1
+    :over => 0
+  }
+}
+
 // The cousin begins with copies of `copied_keys`.
 pub fn Game.new(relatives: Relatives, copied_keys: [Color]) -> Game {
+  claim result.relatives == relatives and result.delays_left == relatives + 1
+  claim result.phases_left() == 18
+  claim every turn in result.turns { turn.moves_left == 3 and not turn.has_sent }
+  claim identical(result.cousin, Cousin(copied_keys))
+  claim every _, place in result.world.places { place is :hand(_) }
+
   var world = World(relatives)
+  prove every tag: Tag { not world.places.has(:present(tag)) }
   go_shopping(edit world, relatives, 1)
   Game {
     relatives,
@@ -63,18 +90,25 @@ pub fn Game.new(relatives: Relatives, copied_keys: [Color]) -> Game {
 }
 
 fn go_shopping(edit world: World, relatives: Relatives, year: Int) {
-  claim every tag: Tag {
-    world.places.has(:present(tag))
-      == ((old world.places).has(:present(tag)) or (year - 1) * relatives < tag <= year * relatives)
-  }
+  spec bought = (year - 1) * relatives
+  claim has_shopped(old world.places, world.places, bought, relatives)
 
   for at, present in presents.of_year(relatives, year) {
-    invariant every tag: Tag {
-      world.places.has(:present(tag))
-        == ((old world.places).has(:present(tag)) or 0 < tag - (year - 1) * relatives <= at)
-    }
+    invariant has_shopped(old world.places, world.places, bought, at)
 
     world.buy_present(present.giver, present.tag)
+  }
+}
+
+// Whether the first `shoppers` relatives have each been handed a new present, and nothing else
+// moved.
+spec fn has_shopped(before: Places, after: Places, bought: Int, shoppers: Int) -> Bool {
+  every thing: Thing {
+    if thing is :present(tag) and bought < tag <= bought + shoppers {
+      after.get(thing) is some(:hand(giver)) and giver == tag - bought - 1
+    } else {
+      after.get(thing) == before.get(thing)
+    }
   }
 }
 
@@ -202,6 +236,33 @@ pub fn Game.end_turn(edit self, role: Role) {
 // Ends the day or the night. Moves that weren't made are lost.
 pub fn Game.advance(edit self) {
   require @phase != :over
+  spec is_birthday = old @phase == :night and old @day == days_by_year[old @year - 1]
+  claim @phases_left() == (old self).phases_left() - 1
+  claim (@phases_left() == 0) == (@phase == :over)
+
+  // The cousin learns nothing from the turn of a day.
+  claim identical(@cousin, old @cousin)
+  claim @delays_left == old @delays_left and @relatives == old @relatives
+
+  claim if old @phase == :day {
+    identical(self, Game { ..old self, phase: :night, cousin_has_moved: false })
+  } else {
+    every turn in @turns { turn.moves_left == 3 and not turn.has_sent }
+  }
+
+  // Each morning the post is delivered. Nothing else moves, but on a birthday.
+  claim if old @phase == :night {
+    every thing, place in old @world.places {
+      delivered = world.after_delivery(place)
+      @world.places.get(thing) == delivered
+        or (is_birthday and is_unwrapped_from(delivered, @world.places, thing))
+    }
+  }
+
+  // Presents are judged on the year's last night and no other, once its post has been delivered.
+  claim (Game.celebrate called) == is_birthday
+  claim is_birthday or @outcomes == old @outcomes
+  claim before Game.celebrate(game) { world.is_delivered(old @world.places, game.world.places) }
 
   if @phase == :day {
     @phase = :night
@@ -215,6 +276,11 @@ pub fn Game.advance(edit self) {
   if @nights_left() > 1 { @day += 1 } else { @celebrate() }
 }
 
+// Only a present is ever unwrapped, and only from a hand or a box.
+pub spec fn is_unwrapped_from(place: Place, after: Places, thing: Thing) -> Bool {
+  thing is :present(_) and place is :hand(_) | :inside(_) and after.get(thing) == :unwrapped
+}
+
 // Scores the year's presents, and begins the next year if there is one.
 fn Game.celebrate(edit self) {
   proved require @phase != :over
@@ -222,11 +288,27 @@ fn Game.celebrate(edit self) {
     == old @outcomes + presents.of_year(@relatives, old @year)
       .map(present => presents.judge(present, old @world.places, old @cousin))
 
+  // All that moves is a present that's unwrapped, or one that's bought for next year.
+  claim every thing: Thing {
+    if (old @world.places).get(thing) is some(place) {
+      @world.places.get(thing) == place or is_unwrapped_from(place, @world.places, thing)
+    } else {
+      not @world.places.has(thing)
+        or (thing is :present(_) and @world.places.get(thing) is some(:hand(_)))
+    }
+  }
+
   due = presents.of_year(@relatives, @year)
   @outcomes.append(due.map(present => presents.judge(present, @world.places, @cousin)))
 
   // A present from an earlier year is unwrapped too, if it has turned up, but isn't scored again.
   for tag in 1..=@outcomes.size {
+    invariant every thing: Thing {
+      place = (old @world.places).get(thing)
+      @world.places.get(thing) == place
+        or (place is some(was) and is_unwrapped_from(was, @world.places, thing))
+    }
+
     @world.unwrap(presents.present_for(@relatives, tag).recipient, tag)
   }
 

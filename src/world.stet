@@ -45,7 +45,9 @@ pub type World { pub readonly places: Places, bulks: ProofOnly<SpecMap<BoxName, 
 
 pub fn World.new(relatives: Int) -> World {
   require 0 <= relatives <= things.max_relatives
-  claim every _, place in result.places { place is :hand(seat) and seat < relatives }
+  claim every thing, place in result.places {
+    thing is not :present(_) and place is :hand(seat) and seat < relatives
+  }
 
   var places = Places()
   for at in 0..relatives * kit_size {
@@ -245,18 +247,27 @@ pub fn World.delay(edit self, parcel: Thing) -> Bool {
   true
 }
 
-pub fn World.deliver(edit self) {
-  claim every thing: Thing { @places.has(thing) == (old @places).has(thing) }
+// Each parcel reaches the relative that it was sent to, unless it was held this very night.
+pub spec fn after_delivery(place: Place) -> Place {
+  match place {
+    :post(trip) if trip.progress == :held => :post(Trip { ..trip, progress: :overdue })
+    :post(trip) => :hand(trip.to)
+    else => place
+  }
+}
 
-  // Each parcel reaches the relative that it was sent to, unless it was held this very night.
-  claim every thing, place in old @places {
-    match place {
-      :post(trip) if trip.progress == :held =>
-        @places.get(thing) == :post(Trip { ..trip, progress: :overdue })
-      :post(trip) => @holds(trip.to, thing)
-      else => @places.get(thing) == place
+pub spec fn is_delivered(before: Places, after: Places) -> Bool {
+  every thing: Thing {
+    if before.get(thing) is some(place) {
+      after.get(thing) == after_delivery(place)
+    } else {
+      not after.has(thing)
     }
   }
+}
+
+pub fn World.deliver(edit self) {
+  claim is_delivered(old @places, @places)
 
   for _, edit place in @places {
     :post(trip) = place else continue
