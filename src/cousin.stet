@@ -1,4 +1,5 @@
 // What the cousin knows, and can see in the post.
+import ./exposure
 import ./reach
 import ./things { BoxName, Color, Places, Tag, Thing }
 
@@ -61,6 +62,9 @@ pub fn Cousin.peek(edit self, places: Places) {
   spec searcher = reach.Searcher.cousin(old @keys)
   spec opened = reach.openable_boxes(places, searcher)
   claim has_peeked(old self, self, places, opened)
+  claim exposure.has_missed_nothing(self, places) by {
+    exposure.peek_misses_nothing(old self, self, places, opened)
+  }
 
   sight = @sight(places)
   @keys.extend(Color.all.filter(color => sight.places.get(:key(color)) is some(:inside(_))))

@@ -1,5 +1,6 @@
 // One game: its days, nights and birthdays, and whose turn it is.
 import ./cousin { Cousin }
+import ./exposure
 import ./presents { Outcome, Relatives }
 import ./reach
 import ./things { Color, Place, Places, Seat, Tag, Thing }
@@ -54,6 +55,9 @@ pub type Game {
       else => true
     }
   }
+
+  // At every moment, the cousin knows all that the keys obtained so far would uncover in the post.
+  claim exposure.has_missed_nothing(@cousin, @world.places)
 
   // Each present has one outcome once its birthday has passed, and that never changes.
   claim @outcomes.size == @relatives * if @phase == :over { presents.years } else { @year - 1 }
@@ -166,6 +170,8 @@ pub fn Game.play(edit self, seat: Seat, move: Move) {
   if move is :send(_, _) {
     @turns[seat].has_sent = true
     @cousin.peek(@world.places)
+  } else {
+    proof exposure.still_misses_nothing(@cousin, old @world.places, @world.places)
   }
 }
 
@@ -209,6 +215,7 @@ pub fn Game.meddle(edit self, trick: Trick) {
     :delay(parcel) => {
       if @delays_left == 0 { fail Foul.no_delays_left }
       if not @world.delay(parcel) { fail Foul.cannot_delay }
+      proof exposure.still_misses_nothing(@cousin, old @world.places, @world.places)
       @delays_left -= 1
     }
   }
@@ -271,6 +278,7 @@ pub fn Game.advance(edit self) {
   }
 
   @world.deliver()
+  proof exposure.still_misses_nothing(@cousin, old @world.places, @world.places)
   @turns = List.filled(@relatives, Turn {})
   @phase = :day
   if @nights_left() > 1 { @day += 1 } else { @celebrate() }
@@ -287,6 +295,10 @@ fn Game.celebrate(edit self) {
   claim @outcomes
     == old @outcomes + presents.of_year(@relatives, old @year)
       .map(present => presents.judge(present, old @world.places, old @cousin))
+
+  claim before World.unwrap(_, seat, tag) {
+    seat == presents.present_for(old @relatives, tag).recipient
+  }
 
   // All that moves is a present that's unwrapped, or one that's bought for next year.
   claim every thing: Thing {
@@ -319,4 +331,6 @@ fn Game.celebrate(edit self) {
     @day = 1
     go_shopping(edit @world, @relatives, @year)
   }
+
+  proof exposure.still_misses_nothing(@cousin, old @world.places, @world.places)
 }
