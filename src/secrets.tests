@@ -1,0 +1,126 @@
+// Plays two games side by side on the real main, which differ only in what one side mustn't know.
+// Every byte that reaches that side's connections has to be the same in both.
+import server/scenarios { close, wait, write_bytes }
+import ./main
+
+const rooms = ["attic", "cellar"]
+
+// By a connection's name, such as `attic/ann`: all that it has been sent, and the line to rejoin
+// with.
+type Twins { heard: Map<Text, Text> = Map(), rejoins: Map<Text, Text> = Map() }
+
+fn exchange(room: Str, name: Str, lines: Str) -> Text {
+  write_bytes("{room}/{name}", "{lines}\n", 200ms).bytes().utf8_lossy()
+}
+
+fn Twins.type_in(edit self, room: Str, name: Str, lines: Str) {
+  @heard.get_or_insert("{room}/{name}", "").add(exchange(room, name, lines))
+}
+
+fn Twins.differ(edit self, name: Str, attic: Str, cellar: Str) {
+  @type_in("attic", name, attic)
+  @type_in("cellar", name, cellar)
+}
+
+fn Twins.both(edit self, name: Str, lines: Str) { @differ(name, lines, lines) }
+
+// Returns what this player has been sent so far, which has to be the same in both rooms.
+fn Twins.same_for(edit self, name: Str) -> ignorable Text {
+  @both(name, "")
+  expect @heard["attic/{name}"] == @heard["cellar/{name}"]
+  @heard["attic/{name}"]
+}
+
+// Seats the players in this order, and deals each room's game from its seed. Cy is the cousin.
+fn Twins.new(names: [Str], attic_seed: Int, cellar_seed: Int) -> Twins {
+  var twins = Twins {}
+  for (room, seed) in [("attic", attic_seed), ("cellar", cellar_seed)] {
+    for name in names {
+      (_, rest) = exchange(room, name, "join {room} {name}").cut_text("connect again and type: ")
+      twins.rejoins["{room}/{name}"] = (rest else panic("{name} couldn't join")).lines()[0]
+    }
+
+    Random.below.answer_next(seed)
+    twins.type_in(room, "cy", "cousin\nstart")
+  }
+
+  twins
+}
+
+fn Twins.reconnect(edit self, name: Str) {
+  @both(name, "")  // Closing would lose whatever hasn't been read.
+  for room in rooms {
+    close("{room}/{name}")
+    @type_in(room, name, @rejoins["{room}/{name}"])
+  }
+}
+
+// Tries every way of finding something out that doesn't use up a night.
+fn Twins.pry(edit self) {
+  @reconnect("cy")
+  @both(
+    "cy",
+    "look\ncopy orange-key\ndelay gift1\ndelay crate\nopen tin\nsend crate bob\nwhisper hi",
+  )
+  @same_for("cy")
+}
+
+fn with_server(scene: fn()) {
+  scenarios.run(main.main, settings: ["--listen", "127.0.0.1:8090"], scene)
+}
+
+test "the cousin's connection gets the same all game, whatever the family hides" with scenarios {
+  names = each(["ann", "bob", "cy"], ["cy", "ann", "bob"])
+  with_server(() => {
+    var twins = Twins(names, 1, 1)
+
+    // The cousin has only one of Ann's keys, so two padlocks keep the tin shut.
+    twins.differ("ann", "put gift1 tin", "put crate tin")
+    twins.both("ann", "lock tin red\nlock tin pink")
+    twins.differ("bob", "put gift2 chest\ndone", "whisper it's the crate\nlock chest teal\ndone")
+    twins.pry()
+    twins.differ("ann", "send tin bob\nput crate hatbox\nopen hatbox", "send tin bob\ndone")
+    twins.both("bob", "done")
+    twins.pry()
+    twins.both("cy", "delay tin")
+
+    // From here on, Bob mails something in full view each day, and Ann only fidgets.
+    for parcel in ["blue-key", "teal-key", "trunk", "gift4", "purple-key", "blue", "carton"] {
+      twins.pry()
+      twins.differ("ann", "look\ndone", "put orange hatbox\nput orange-key hatbox\nopen hatbox")
+      twins.both("bob", "send {parcel} ann")
+      if parcel == "trunk" { wait(5m) } else { twins.both("bob", "done") }
+      twins.pry()
+      twins.both("cy", "copy {parcel}\ndone")
+    }
+
+    heard = twins.same_for("cy")
+    expect heard.contains("ann mails tin [locked: red, pink; won't open] to bob.")
+    expect heard.contains("Held up: tin") and heard.contains("ann to bob (delayed): tin")
+    expect heard.count("You pocket a copy") == 2 and heard.count("You peek at gift4") == 1
+    expect heard.contains("Time's up.") and heard.contains("Cousin cy wins. Family 0, cousin 7.")
+  })
+}
+
+test "the family's connections get the same until the end, whatever the cousin has" with scenarios {
+  with_server(() => {
+    var twins = Twins(["cy", "ann", "bob"], 1, 2)
+    twins.both("cy", "")
+    keys = rooms.map(
+      room => copy twins.heard["{room}/cy"].lines()
+        .first_where(line => line.starts_with("Your keys"))
+    )
+    expect keys[0] != keys[1]
+
+    for parcel in ["red-key", "pink-key", "orange-key", "tin", "crate", "hatbox", "red", "pink"] {
+      twins.both("ann", "send {parcel} bob\ndone")
+      twins.both("bob", "done")
+      twins.differ("cy", "look\ncopy {parcel}\ndone", "done")
+      twins.reconnect("bob")
+      twins.both("ann", "look")
+      for name in ["ann", "bob"] { twins.same_for(name) }
+    }
+
+    expect twins.same_for("ann").contains("== Year 3, day 2.")
+  })
+}
