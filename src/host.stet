@@ -1,10 +1,14 @@
 // Runs one game for its players: it takes their moves, and decides who is told what. What the
 // cousin is told of a parcel's insides has to come from `Cousin.sight`, and never from the world
-// itself.
+// itself. secrecy.stet proves that, and needs a proof for each new method that tells anyone
+// anything.
+part secrecy
+
 import random
 import ./command { Action, refused }
-import ./cousin { Cousin }
-import ./game { Foul, Game, Role, Trick }
+import ./cousin { Cousin, Sight }
+import ./game { Foul, Game, Phase, Role, Trick }
+import ./presents { Outcome }
 import ./screen { Cast }
 import ./things { Color, Seat, Thing }
 import ./world { Move, Obstacle }
@@ -16,6 +20,8 @@ pub data Notice { audience: Audience, text: Text }
 pub type Host { game: Game, cast: Cast, notices: List<Notice> = [] }
 
 pub fn Audience.includes(self, role: Role) -> Bool {
+  claim if role == :cousin { result == reaches_cousin(self) }
+
   match self {
     :everyone => true
     :family => role != :cousin
@@ -77,12 +83,13 @@ fn Host.send(edit self, role: Role, thing: Thing, name: Str) {
   :relative(to) = @role_of(name) else fail refused(screen.foul_text(:no_such_relative))
   before = copy @game.cousin
   @play(role, :send(thing, to))
-  sight = @game.cousin.sight(@game.world.places)
-  @tell(:only(:cousin), @cast.parcel_arrives(sight, thing, from, to))
+  @tell(:only(:cousin), @cast.parcel_arrives(@sight(), thing, from, to))
   @tell_discoveries(before)
 }
 
 fn Host.play(edit self, role: Role, move: Move) {
+  claim overheard_in(@notices) == overheard_in(old @notices) and identical(@cast, old @cast)
+
   seat = seat_of(role)
   @game.play(seat, move) catch e {
     fail refused(match e {
@@ -110,6 +117,8 @@ fn Host.end_turn(edit self, role: Role) {
 }
 
 pub fn Host.end_all_turns(edit self) {
+  claim @notices == old @notices
+
   for role in @waiting_for() {
     @game.end_turn(role) catch _ { panic("a role that's waited for can end its turn") }
   }
@@ -128,7 +137,7 @@ pub fn Host.advance(edit self) {
     if @game.is_waiting_for(:cousin) { return @announce_phase() }
   }
 
-  for line in @cast.delivery(@game) { @tell(:everyone, line) }
+  @tell_each(:everyone, @cast.delivery(@sight()))
   year = @game.year
   is_birthday = @game.nights_left() == 1
   @game.advance()
@@ -146,18 +155,39 @@ fn Host.announce_phase(edit self) {
   }
 
   @tell(:only(:cousin), "The family is packing...")
+  @prompt_relatives()
+}
+
+fn Host.prompt_relatives(edit self) {
+  claim identical(self, Host { ..old self, notices: @notices })
+  claim overheard_in(@notices) == overheard_in(old @notices)
+
   for seat in 0..@game.relatives {
     prompt = "You have {game.moves_per_day} moves: put, lock, unlock, open, send or done."
     @tell(:only(:relative(seat)), "{@cast.hand(@game, seat)}\n{prompt}")
   }
 }
 
-fn Host.cousin_view(self) -> Text {
-  @cast.cousin_view(@game.cousin, @game.cousin.sight(@game.world.places))
-}
+fn Host.sight(self) -> Sight { @game.cousin.sight(@game.world.places) }
+
+fn Host.cousin_view(self) -> Text { @cast.cousin_view(@game.cousin, @sight()) }
 
 fn Host.tell_discoveries(edit self, before: Cousin) {
-  for line in @cast.discoveries(before, @game.cousin) { @tell(:only(:cousin), line) }
+  @tell_each(:only(:cousin), @cast.discoveries(before, @game.cousin))
 }
 
-fn Host.tell(edit self, audience: Audience, text: Str) { @notices.push(Notice { audience, text }) }
+fn Host.tell_each(edit self, audience: Audience, lines: [Text]) {
+  claim identical(self, Host { ..old self, notices: @notices })
+  claim overheard_in(@notices)
+    == overheard_in(old @notices) + if reaches_cousin(audience) { lines } else { [] }
+
+  @notices.append(lines.map(text => Notice { audience, text }))
+}
+
+fn Host.tell(edit self, audience: Audience, text: Str) {
+  claim identical(self, Host { ..old self, notices: @notices })
+  claim overheard_in(@notices)
+    == overheard_in(old @notices) + if reaches_cousin(audience) { [text] } else { [] }
+
+  @notices.push(Notice { audience, text })
+}

@@ -40,8 +40,14 @@ pub fn openable_boxes(places: Places, who: Searcher) -> List<BoxName> {
     if may_open(places, who, result, box) { result.has(box) }
   }
 
+  claim terminates
+  claim never panics
+
   var opened = List<BoxName>()
   loop {
+    invariant opened.size + BoxName.all.count(box => not opened.has(box)) <= BoxName.all.size
+    decreases BoxName.all.size - opened.size
+
     next = BoxName.all.first_where(
       box => not opened.has(box) and can_open(places, who, opened, box)
     ) else return opened

@@ -46,8 +46,8 @@ pub fn Cast.calendar(self, game: Game) -> Text {
 }
 
 // The next delivery, which names only the outside of each parcel.
-pub fn Cast.delivery(self, game: Game) -> List<Text> {
-  game.world.places.filter_map((thing, place) => {
+pub fn Cast.delivery(self, sight: Sight) -> List<Text> {
+  sight.places.filter_map((thing, place) => {
     :post(trip) = place else return none
     news = if trip.progress == :held { "Held up" } else { "Delivered" }
     "{news}: {thing.label()}, from {@names[trip.from]} to {@names[trip.to]}."

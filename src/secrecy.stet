@@ -1,0 +1,118 @@
+// Proves that what the cousin is told depends only on what the cousin may know. Each proof takes
+// the same step in any two games, which may differ in every hand and every box that won't open.
+// Nothing calls this code.
+part of host
+
+// All that the cousin may know of a game. To tell the cousin more, it has to be added here.
+data Known {
+  cast: Cast,
+  date: (Int, Int, Phase),
+  relatives: Int,
+  delays_left: Int,
+  outcomes: List<Outcome>,
+  cousin: Cousin,
+  sight: Sight,
+  is_cousins_turn: Bool,
+}
+
+fn Host.known(self) -> Known {
+  Known {
+    cast: @cast,
+    date: (@game.year, @game.day, @game.phase),
+    relatives: @game.relatives,
+    delays_left: @game.delays_left,
+    outcomes: @game.outcomes,
+    cousin: @game.cousin,
+    sight: @game.cousin.sight(@game.world.places),  // not `@sight()`, which is under proof too
+    is_cousins_turn: @game.is_waiting_for(:cousin),
+  }
+}
+
+// The text of each notice that reaches the cousin.
+spec fn overheard_in(notices: [Notice]) -> [Text] {
+  opaque
+  notices.filter(notice => reaches_cousin(notice.audience)).map(notice => notice.text)
+}
+
+pub spec fn reaches_cousin(audience: Audience) -> Bool { audience is :everyone | :only(:cousin) }
+
+pub proof fn look_shows_nothing_hidden(a: Host, b: Host) {
+  require identical(a.known(), b.known())
+  claim a.look(:cousin) == b.look(:cousin)
+}
+
+// Returns the reason, if the action is refused.
+fn Host.attempt(edit self, role: Role, action: Action) -> Text? {
+  @act(role, action) catch e { return e.reason }
+  none
+}
+
+// The cousin is told nothing of what a relative does or tries, unless it mails a parcel.
+pub fn packing_tells_nothing(edit host: Host, seat: Seat, action: Action) -> ProofOnly<Bool>
+    fails nothing {
+  claim result
+
+  refusal = host.attempt(:relative(seat), action)
+  if action is :send(_, _) and refusal is none { return proof_only(true) }
+  proof_only(overheard_in(host.notices) == overheard_in(old host.notices))
+}
+
+fn look_alike(a: Host, b: Host) -> ProofOnly<Bool> {
+  (a_known, b_known) = (a.known(), b.known())
+  proof_only(identical(a_known, b_known))
+}
+
+// Whether the cousin has been told the same of a step, if the games look alike before and after it.
+fn is_told_the_same(a: Host, b: Host, looked_alike: ProofOnly<Bool>) -> ProofOnly<Bool> {
+  still_look_alike = look_alike(a, b)
+  proof_only(
+    if looked_alike and still_look_alike { overheard_in(a.notices) == overheard_in(b.notices) }
+  )
+}
+
+pub fn sending_shows_nothing_hidden(
+  edit a: Host,
+  edit b: Host,
+  seat: Seat,
+  parcel: Thing,
+  to: Text,
+) -> ProofOnly<Bool> fails nothing {
+  require a.notices.is_empty(), b.notices.is_empty()
+  claim result
+
+  looked_alike = look_alike(a, b)
+  a.act(:relative(seat), :send(parcel, to)) catch _ { return proof_only(true) }
+  b.act(:relative(seat), :send(parcel, to)) catch _ { return proof_only(true) }
+  is_told_the_same(a, b, looked_alike)
+}
+
+// This is any action of the cousin's, whether it's accepted or not.
+pub fn meddling_shows_nothing_hidden(edit a: Host, edit b: Host, action: Action) -> ProofOnly<Bool>
+    fails nothing {
+  require a.notices.is_empty(), b.notices.is_empty()
+  claim result
+
+  looked_alike = look_alike(a, b)
+  _ = a.attempt(:cousin, action)
+  _ = b.attempt(:cousin, action)
+  is_told_the_same(a, b, looked_alike)
+}
+
+pub fn refusals_show_nothing_hidden(edit a: Host, edit b: Host, action: Action) -> ProofOnly<Bool>
+    fails nothing {
+  claim result
+
+  looked_alike = look_alike(a, b)
+  (a_refusal, b_refusal) = (a.attempt(:cousin, action), b.attempt(:cousin, action))
+  proof_only(if looked_alike { a_refusal == b_refusal })
+}
+
+pub fn advancing_shows_nothing_hidden(edit a: Host, edit b: Host) -> ProofOnly<Bool> fails nothing {
+  require a.notices.is_empty(), b.notices.is_empty()
+  claim result
+
+  looked_alike = look_alike(a, b)
+  a.advance()
+  b.advance()
+  is_told_the_same(a, b, looked_alike)
+}
