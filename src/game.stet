@@ -61,6 +61,9 @@ pub type Game {
 
   // Each present has one outcome once its birthday has passed, and that never changes.
   claim @outcomes.size == @relatives * if @phase == :over { presents.years } else { @year - 1 }
+  claim every at, outcome in @outcomes {
+    if outcome == :spoiled { @cousin.seen.has(at + 1) }
+  }
   claim every method { (old @outcomes).is_prefix_of(@outcomes) }
 
 // How many days and nights are left, counting this one, in years of 4, 3 and 2 days.

@@ -9,15 +9,16 @@ import ./command { Action, refused }
 import ./cousin { Cousin, Sight }
 import ./game { Foul, Game, Phase, Role, Trick }
 import ./presents { Outcome }
-import ./screen { Cast }
-import ./things { Color, Seat, Thing }
+import ./screen { Cast, KnownGifts }
+import ./things { Color, Seat, Tag, Thing }
 import ./world { Move, Obstacle }
 
 pub type Audience = everyone | family | only(Role)
 
 pub data Notice { audience: Audience, text: Text }
 
-pub type Host { game: Game, cast: Cast, notices: List<Notice> = [] }
+// `gifts` says what each present is, in order of Tag.
+pub type Host { game: Game, cast: Cast, gifts: List<Text>, notices: List<Notice> = [] }
 
 pub fn Audience.includes(self, role: Role) -> Bool {
   claim if role == :cousin { result == reaches_cousin(self) }
@@ -38,8 +39,8 @@ pub fn Host.new(relatives: [Text], cousin: Str, seed: Int) -> Host {
     seat => Color.all[seat * world.kit_size + rng.below(world.kit_size)],
   )
 
-  cast = Cast { names: relatives, cousin, gifts }
-  var host = Host { game: Game(relatives.size, copied_keys), cast }
+  cast = Cast { names: relatives, cousin }
+  var host = Host { game: Game(relatives.size, copied_keys), cast, gifts }
   host.tell(:everyone, "The family is {relatives.join(", ")}. The nosy cousin is {cousin}.")
   host.tell(:everyone, host.cast.calendar(host.game))
   host.tell(:only(:cousin), host.cousin_view())
@@ -88,7 +89,8 @@ fn Host.send(edit self, role: Role, thing: Thing, name: Str) {
 }
 
 fn Host.play(edit self, role: Role, move: Move) {
-  claim overheard_in(@notices) == overheard_in(old @notices) and identical(@cast, old @cast)
+  claim overheard_in(@notices) == overheard_in(old @notices)
+  claim identical(self, Host { ..old self, game: @game, notices: @notices })
 
   seat = seat_of(role)
   @game.play(seat, move) catch e {
@@ -141,7 +143,10 @@ pub fn Host.advance(edit self) {
   year = @game.year
   is_birthday = @game.nights_left() == 1
   @game.advance()
-  if is_birthday { @tell(:everyone, @cast.birthday(@game, year)) }
+  if is_birthday {
+    @tell(:everyone, @cast.birthday(@game, year, @known_gifts()))
+  }
+
   @announce_phase()
 }
 
@@ -170,10 +175,27 @@ fn Host.prompt_relatives(edit self) {
 
 fn Host.sight(self) -> Sight { @game.cousin.sight(@game.world.places) }
 
-fn Host.cousin_view(self) -> Text { @cast.cousin_view(@game.cousin, @sight()) }
+fn Host.cousin_view(self) -> Text { @cast.cousin_view(@game.cousin, @sight(), @known_gifts()) }
+
+fn Host.known_gifts(self) -> KnownGifts { revealed(@gifts, @game.cousin.seen, @game.outcomes) }
+
+// The cousin learns what a present is by seeing it, or along with everyone when it's a surprise.
+fn revealed(gifts: [Text], seen: Set<Tag>, outcomes: [Outcome]) -> KnownGifts {
+  claim every tag, gift in result {
+    (seen.has(tag) or outcomes.get(tag - 1) == :surprise) and gifts.get(tag - 1) == gift
+  }
+
+  var known = KnownGifts()
+  for at, gift in gifts {
+    tag: Tag = at + 1
+    if seen.has(tag) or outcomes.get(at) == :surprise { known[tag] = gift }
+  }
+
+  known
+}
 
 fn Host.tell_discoveries(edit self, before: Cousin) {
-  @tell_each(:only(:cousin), @cast.discoveries(before, @game.cousin))
+  @tell_each(:only(:cousin), screen.discoveries(before, @game.cousin, @known_gifts()))
 }
 
 fn Host.tell_each(edit self, audience: Audience, lines: [Text]) {

@@ -2,8 +2,8 @@ const ann = Role.relative(0)
 const bob = Role.relative(1)
 
 fn new_host(copied_keys: [Color] = []) -> Host {
-  cast = Cast { names: ["ann", "bob"], cousin: "cy", gifts: screen.gift_ideas }
-  Host { game: Game(2, copied_keys), cast }
+  cast = Cast { names: ["ann", "bob"], cousin: "cy" }
+  Host { game: Game(2, copied_keys), cast, gifts: screen.gift_ideas }
 }
 
 fn Host.transcript(self, role: Role) -> Text {
@@ -72,4 +72,19 @@ test "there's no night when the post is empty" {
 test "the cousin is dealt one key of each relative's" (seed: Int) {
   keys = Host(["ann", "bob", "di", "ed"], "cy", seed).game.cousin.keys
   expect keys.map(color => Int(color) / 3).sorted() == [0, 1, 2, 3]
+}
+
+test "a birthday tells everyone what a surprise is, and keeps a late present secret" {
+  var host = new_host()
+  host.play(bob, :put(:present(2), :trunk))
+  host.play(bob, :lock(:trunk, :blue))
+  host.send(bob, :box(:trunk), "ann")
+  for _ in 0..2 { host.advance() }
+  host.send(bob, :key(:blue), "ann")
+  for _ in 0..3 { host.advance() }
+  expect not host.transcript(:cousin).contains("ukulele")
+  host.advance()
+  heard = host.transcript(each(ann, bob, Role.cousin))
+  expect heard.contains("gift2, from bob to ann, is a ukulele. What a surprise!")
+  expect not heard.contains("kite")
 }

@@ -21,8 +21,11 @@ pub const gift_ideas: List<Text> = [
   "an alarming sweater",
 ]
 
-// The words that differ from game to game. `names` is by Seat, and `gifts` is in order of Tag.
-pub data Cast { names: List<Text>, cousin: Text, gifts: List<Text> }
+// Who is playing. `names` is by Seat.
+pub data Cast { names: List<Text>, cousin: Text }
+
+// What each present is, for just those that are no longer a secret from the cousin.
+pub type KnownGifts = Map<Tag, Text>
 
 // What anyone may read.
 
@@ -54,14 +57,14 @@ pub fn Cast.delivery(self, sight: Sight) -> List<Text> {
   })
 }
 
-pub fn Cast.birthday(self, game: Game, year: Int) -> Text {
+pub fn Cast.birthday(self, game: Game, year: Int, gifts: KnownGifts) -> Text {
   lines = presents.of_year(game.relatives, year).map(present => {
     outcome = game.outcomes[present.tag - 1]
-    gift = @gifts[present.tag - 1]
     story = match outcome {
-      :surprise => "is {gift}. What a surprise! (family +{outcome.family_points})"
+      :surprise => "is {gifts[present.tag]}. What a surprise! (family +{outcome.family_points})"
       :late => "is late, or still locked up. (cousin +{outcome.cousin_points})"
-      :spoiled => "is {gift}, as {@cousin} has told everyone. (cousin +{outcome.cousin_points})"
+      :spoiled =>
+        "is {gifts[present.tag]}, as {@cousin} has told everyone. (cousin +{outcome.cousin_points})"
     }
 
     "  gift{present.tag}, from {@names[present.giver]} to {@names[present.recipient]}, {story}"
@@ -126,8 +129,8 @@ pub fn Cast.move(self, game: Game, seat: Seat, move: Move) -> Text {
 
 // What only the cousin may read. These aren't given the Game, so they can't show what's hidden.
 
-pub fn Cast.cousin_view(self, cousin: Cousin, sight: Sight) -> Text {
-  peeks = cousin.seen.map(tag => "gift{tag} is {@gifts[tag - 1]}")
+pub fn Cast.cousin_view(self, cousin: Cousin, sight: Sight, gifts: KnownGifts) -> Text {
+  peeks = cousin.seen.map(tag => "gift{tag} is {gifts[tag]}")
   gossip = if peeks.is_empty() { "" } else { "\nYou know that {peeks.join(", ")}." }
   "{@post(sight.places, sight.opened)}\nYour keys: {key_labels(cousin.keys)}.{gossip}"
 }
@@ -136,10 +139,9 @@ pub fn Cast.parcel_arrives(self, sight: Sight, parcel: Thing, from: Seat, to: Se
   "{@names[from]} mails {@describe(sight.places, sight.opened, parcel)} to {@names[to]}."
 }
 
-pub fn Cast.discoveries(self, before: Cousin, after: Cousin) -> List<Text> {
+pub fn discoveries(before: Cousin, after: Cousin, gifts: KnownGifts) -> List<Text> {
   keys = after.keys.difference(before.keys).map(color => "You pocket a copy of {color.name}-key.")
-  keys + after.seen.difference(before.seen)
-    .map(tag => "You peek at gift{tag}. It's {@gifts[tag - 1]}!")
+  keys + after.seen.difference(before.seen).map(tag => "You peek at gift{tag}. It's {gifts[tag]}!")
 }
 
 // Why a move was refused.

@@ -1,4 +1,5 @@
-const cast = Cast { names: ["ann", "bob"], cousin: "cy", gifts: gift_ideas }
+const cast = Cast { names: ["ann", "bob"], cousin: "cy" }
+const gifts: KnownGifts = Map.of_pairs([(1, "a kite")])
 
 // Ann has mailed the crate, locked with pink. It holds the tin, which is locked with red.
 fn nested_parcel(copied_keys: [Color]) -> Game {
@@ -15,7 +16,7 @@ fn nested_parcel(copied_keys: [Color]) -> Game {
 
 fn parcel_as_cousin_sees_it(copied_keys: [Color]) -> Text {
   game = nested_parcel(copied_keys)
-  cast.cousin_view(game.cousin, game.cousin.sight(game.world.places)).lines()[1].trim()
+  cast.cousin_view(game.cousin, game.cousin.sight(game.world.places), gifts).lines()[1].trim()
 }
 
 expect gift_ideas.size == things.max_relatives * presents.years
@@ -50,7 +51,7 @@ test "the family is shown all its things, and nothing of what the cousin knows" 
 test "a birthday tells what became of each present" {
   var game = nested_parcel([:red, :pink])
   for _ in 0..6 { game.advance() }
-  expect cast.birthday(game, 1) == """
+  expect cast.birthday(game, 1, gifts) == """
     ** Happy birthday, everyone! **
       gift1, from ann to bob, is a kite, as cy has told everyone. (cousin +2)
       gift2, from bob to ann, is late, or still locked up. (cousin +1)

@@ -1,6 +1,6 @@
 // Proves that what the cousin is told depends only on what the cousin may know. Each proof takes
-// the same step in any two games, which may differ in every hand and every box that won't open.
-// Nothing calls this code.
+// the same step in any two games, which may differ in every hand, every box that won't open and
+// every present that's still a secret. Nothing calls this code.
 part of host
 
 // All that the cousin may know of a game. To tell the cousin more, it has to be added here.
@@ -12,9 +12,11 @@ data Known {
   outcomes: List<Outcome>,
   cousin: Cousin,
   sight: Sight,
+  gifts: KnownGifts,
   is_cousins_turn: Bool,
 }
 
+// This doesn't call `Host.sight` or `Host.known_gifts`, so as not to share a slip in them.
 fn Host.known(self) -> Known {
   Known {
     cast: @cast,
@@ -23,7 +25,8 @@ fn Host.known(self) -> Known {
     delays_left: @game.delays_left,
     outcomes: @game.outcomes,
     cousin: @game.cousin,
-    sight: @game.cousin.sight(@game.world.places),  // not `@sight()`, which is under proof too
+    sight: @game.cousin.sight(@game.world.places),
+    gifts: revealed(@gifts, @game.cousin.seen, @game.outcomes),
     is_cousins_turn: @game.is_waiting_for(:cousin),
   }
 }
@@ -67,6 +70,21 @@ fn is_told_the_same(a: Host, b: Host, looked_alike: ProofOnly<Bool>) -> ProofOnl
   still_look_alike = look_alike(a, b)
   proof_only(
     if looked_alike and still_look_alike { overheard_in(a.notices) == overheard_in(b.notices) }
+  )
+}
+
+pub fn dealing_shows_nothing_hidden(
+  relatives: [Text],
+  cousin: Str,
+  a_seed: Int,
+  b_seed: Int,
+) -> ProofOnly<Bool> {
+  claim result
+
+  is_told_the_same(
+    Host(relatives, cousin, a_seed),
+    Host(relatives, cousin, b_seed),
+    proof_only(true),
   )
 }
 
