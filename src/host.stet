@@ -18,10 +18,13 @@ pub type Audience = everyone | family | only(Role)
 pub data Notice { audience: Audience, text: Text }
 
 // `gifts` says what each present is, in order of Tag.
-pub type Host { game: Game, cast: Cast, gifts: List<Text>, notices: List<Notice> = [] }
+pub type Host { game: Game, pub readonly cast: Cast, gifts: List<Text>, notices: List<Notice> = [] }
 
 pub fn Audience.includes(self, role: Role) -> Bool {
-  claim if role == :cousin { result == reaches_cousin(self) }
+  claim result == match role {
+    :cousin => reaches_cousin(self)
+    :relative(_) => self is :everyone | :family or self == :only(role)
+  }
 
   match self {
     :everyone => true
@@ -32,6 +35,8 @@ pub fn Audience.includes(self, role: Role) -> Bool {
 
 // Deals a game, in which the cousin begins with a copy of one key of each relative's.
 pub fn Host.new(relatives: [Text], cousin: Str, seed: Int) -> Host {
+  claim result.cast.names == relatives and result.cast.cousin == cousin
+
   var rng = random.new(seed), gifts = copy screen.gift_ideas
   rng.shuffle(edit gifts)
   copied_keys = List.filled_by(
@@ -50,9 +55,20 @@ pub fn Host.new(relatives: [Text], cousin: Str, seed: Int) -> Host {
 
 pub fn Host.is_over(self) -> Bool { @game.phase == :over }
 
-pub fn Host.take_notices(edit self) -> List<Notice> { replace(edit @notices, []) }
+pub spec fn Host.pending_notices(self) -> [Notice] { @notices }
+
+pub fn Host.take_notices(edit self) -> List<Notice> {
+  claim result == (old self).pending_notices() and identical(self, Host { ..old self, notices: [] })
+
+  replace(edit @notices, [])
+}
 
 pub fn Host.role_of(self, name: Str) -> Role {
+  claim match result {
+    :relative(seat) => @cast.names.get(seat) == name
+    :cousin => not @cast.names.has(name)
+  }
+
   if @cast.names.find_where(each => each == name) is some(seat) { :relative(seat) } else { :cousin }
 }
 
@@ -66,6 +82,13 @@ pub fn Host.look(self, role: Role) -> Text {
 }
 
 pub fn Host.act(edit self, role: Role, action: Action) {
+  claim if fails { identical(self, old self) }
+
+  // Nobody moves for anyone else.
+  claim before Game.play(_, seat, _) { role == :relative(seat) }
+  claim before Game.meddle(_, _) { role == :cousin }
+  claim before Game.end_turn(_, ended) { ended == role }
+
   match action {
     :pack(move) => @play(role, move)
     :send(thing, to) => @send(role, thing, to)

@@ -7,7 +7,13 @@ import net
 import tasks
 import server/listener
 import ./hall { Shared }
+import ./host
+import ./room
 import ./talk
+
+// A game's words leave it in just two ways, and each of those claims who gets them.
+claim never uses host.Host.look except [room.Room.show]
+claim never uses host.Host.take_notices except [room.pass_on_notices]
 
 data Options is cli.Cli {
   listen: net.Address,  // where players connect

@@ -2,7 +2,7 @@
 import codec
 import sha256
 import ./command { Refused, Request, refused }
-import ./host { Audience, Host }
+import ./host { Audience, Host, Notice }
 import ./things
 
 const min_players = 3
@@ -38,6 +38,13 @@ pub type Room {
   playing: Playing? = none,
   unsent: List<Message> = [],
 }
+  // No two players share a name, and so a role, and no client plays two parts.
+  claim every i, one in @players {
+    every j, other in @players {
+      i == j
+        or (one.name != other.name and (one.presence is :away(_) or one.presence != other.presence))
+    }
+  }
 
 pub fn Room.new(name: Str) -> Room { Room { name } }
 
@@ -46,6 +53,8 @@ pub fn Room.is_deserted(self) -> Bool { @players.all(player => player.presence i
 pub fn Room.take_messages(edit self) -> List<Message> { replace(edit @unsent, []) }
 
 pub fn Room.join(edit self, client: ClientId, name: Str) {
+  require not @has(client)
+
   if @playing is not none { fail refused("A game is going on in that room.") }
   if @players.any(player => player.name == name) { fail refused("That name is taken here.") }
   if @players.size >= max_players { fail refused("That room is full.") }
@@ -59,11 +68,17 @@ pub fn Room.join(edit self, client: ClientId, name: Str) {
 // Gives `client` the place of whoever has this ticket. Returns their old client if it's still
 // connected, since a dead connection can take a long time to be noticed.
 pub fn Room.rejoin(edit self, client: ClientId, ticket: Str) -> ClientId? {
+  require not @has(client)
+
+  // Only a player's own ticket takes their place.
+  claim @players.size == old @players.size
+  claim every at, player in old @players { @players[at] == player or player.ticket == ticket }
+
   at = @players.find_where(player => sha256.constant_time_eq(player.ticket, ticket))
     else fail bad_ticket()
   before = replace(edit @players[at].presence, :here(client))
   @tell_all("{@players[at].name} is back.")
-  @tell(client, @look(@players[at].name))
+  @show(client)
   if before is :here(replaced) { replaced } else { none }
 }
 
@@ -82,12 +97,19 @@ pub fn Room.disconnect(edit self, client: ClientId) {
 }
 
 pub fn Room.handle(edit self, client: ClientId, request: Request) {
+  // A client acts only in the role of its own player.
+  claim before Host.act(host, role, _) {
+    any player in old @players {
+      player.presence == :here(client) and role == host.role_of(player.name)
+    }
+  }
+
   name = copy @players[@position_of(client)].name
   match request {
     :say(text) => @tell_all("<{name}> {text}")
     :volunteer => @volunteer_as_cousin(name)
     :start => @start()
-    :look => @tell(client, @look(name))
+    :look => @show(client)
     :act(action) => {
       edit playing = @playing else fail refused("No game is going on. Type `start` to begin one.")
       playing.host.act(playing.host.role_of(name), action)
@@ -104,6 +126,11 @@ fn Room.volunteer_as_cousin(edit self, name: Str) {
 }
 
 fn Room.start(edit self) {
+  // The cousin isn't also a relative, and every other player is one.
+  claim before Host.new(relatives, cousin, _) {
+    every player in old @players { relatives.has(player.name) == (player.name != cousin) }
+  }
+
   if @playing is not none { fail refused("The game has already begun.") }
   if @players.size < min_players { fail refused("It takes at least {min_players} players.") }
   cousin = @volunteer.take() else @players[Random.below(@players.size)].name
@@ -112,9 +139,19 @@ fn Room.start(edit self) {
   @playing = Playing { host, timer: Timer.start() }
 }
 
-fn Room.look(self, name: Str) -> Text {
-  playing = @playing else return "In the room: {@names().join(", ")}."
-  playing.host.look(playing.host.role_of(name))
+// Sends a client the view of its own player. It takes no name, so it can't be given the wrong one.
+fn Room.show(edit self, client: ClientId) {
+  claim identical(self, Room { ..old self, unsent: @unsent })
+  claim if @playing is some(playing) {
+    any player in @players {
+      text = playing.host.look(playing.host.role_of(player.name))
+      player.presence == :here(client) and @unsent == old @unsent + [Message { to: client, text }]
+    }
+  }
+
+  name = @players[@position_of(client)].name
+  playing = @playing else return @tell(client, "In the room: {@names().join(", ")}.")
+  @tell(client, playing.host.look(playing.host.role_of(name)))
 }
 
 pub fn Room.has_alarm(self, now: MonotonicTime) -> Bool { @alarm(now) is not none }
@@ -157,19 +194,47 @@ fn Room.run_game(edit self) {
     playing.timer = Timer.start()
   }
 
-  for notice in host.take_notices() {
-    for player in @players {
-      if player.presence is :here(client) and notice.audience.includes(host.role_of(player.name)) {
-        @unsent.push(Message { to: client, text: notice.text })
-      }
-    }
-  }
-
+  pass_on_notices(edit host, @players, edit @unsent)
   if host.is_over() {
     @playing = none
     @players.retain(player => player.presence is :here(_))
     @tell_all("Type `start` to play again.")
   }
+}
+
+// Whether a message is a copy of a notice, for a player who may read that.
+spec fn is_for_reader(message: Message, notice: Notice, host: Host, players: [Player]) -> Bool {
+  message.text == notice.text and any player in players {
+    player.presence == :here(message.to) and notice.audience.includes(host.role_of(player.name))
+  }
+}
+
+fn pass_on_notices(edit host: Host, players: [Player], edit unsent: List<Message>) {
+  claim (old unsent).is_prefix_of(unsent)
+  claim every message in unsent[(old unsent).size..] {
+    any notice in (old host).pending_notices() { is_for_reader(message, notice, host, players) }
+  }
+
+  // Nobody who's connected misses a notice that's for them.
+  claim every notice in (old host).pending_notices() {
+    every player in players {
+      if player.presence is :here(client) and notice.audience.includes(host.role_of(player.name)) {
+        unsent.has(Message { to: client, text: notice.text })
+      }
+    }
+  }
+
+  for notice in host.take_notices() {
+    for player in players {
+      if player.presence is :here(client) and notice.audience.includes(host.role_of(player.name)) {
+        unsent.push(Message { to: client, text: notice.text })
+      }
+    }
+  }
+}
+
+fn Room.has(self, client: ClientId) -> Bool {
+  @players.any(player => player.presence == :here(client))
 }
 
 fn Room.names(self) -> List<Text> { @players.map(player => player.name) }
