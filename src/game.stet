@@ -120,6 +120,13 @@ spec fn has_shopped(before: Places, after: Places, bought: Int, shoppers: Int) -
 }
 
 pub fn Game.is_waiting_for(self, role: Role) -> Bool {
+  claim result == match role {
+    :relative(seat) => @phase == :day and @turns.get(seat) is some(turn) and turn.moves_left > 0
+    :cousin => @phase == :night
+      and not @cousin_has_moved
+      and any _, place in @world.places { place is :post(_) }
+  }
+
   match role {
     :relative(seat) => @phase == :day and seat < @relatives and @turns[seat].moves_left > 0
     :cousin => @phase == :night

@@ -55,6 +55,10 @@ pub fn Host.new(relatives: [Text], cousin: Str, seed: Int) -> Host {
 
 pub fn Host.is_over(self) -> Bool { @game.phase == :over }
 
+pub spec fn Host.phases_left(self) -> Int { @game.phases_left() }
+
+pub spec fn Host.is_waiting_for(self, role: Role) -> Bool { @game.is_waiting_for(role) }
+
 pub spec fn Host.pending_notices(self) -> [Notice] { @notices }
 
 pub fn Host.take_notices(edit self) -> List<Notice> {
@@ -83,6 +87,7 @@ pub fn Host.look(self, role: Role) -> Text {
 
 pub fn Host.act(edit self, role: Role, action: Action) {
   claim if fails { identical(self, old self) }
+  claim @phases_left() == (old self).phases_left()
 
   // Nobody moves for anyone else.
   claim before Game.play(_, seat, _) { role == :relative(seat) }
@@ -142,21 +147,34 @@ fn Host.end_turn(edit self, role: Role) {
 }
 
 pub fn Host.end_all_turns(edit self) {
-  claim @notices == old @notices
+  claim @notices == old @notices and @phases_left() == (old self).phases_left()
+  claim every role: Role { not @is_waiting_for(role) }
 
-  for role in @waiting_for() {
+  roles = @waiting_for()
+  for at, role in roles {
+    invariant every other: Role {
+      if @is_waiting_for(other) { roles[at..].has(other) }
+    }
+
     @game.end_turn(role) catch _ { panic("a role that's waited for can end its turn") }
   }
 }
 
 // Everyone who still has a move to make in this day or night.
 pub fn Host.waiting_for(self) -> List<Role> {
+  claim every role: Role { result.has(role) == @is_waiting_for(role) }
+
   roles = List.filled_by(@game.relatives, seat => Role.relative(seat)) + [Role.cousin]
   roles.filter(role => @game.is_waiting_for(role))
 }
 
 // Moves on to the next day or night in which somebody has a move, or to the game's end.
 pub fn Host.advance(edit self) {
+  // It skips the night just when the post is empty.
+  spec skips_night = old @game.phase == :day
+    and every _, place in old @game.world.places { place is not :post(_) }
+  claim @phases_left() == (old self).phases_left() - if skips_night { 2 } else { 1 }
+
   if @game.phase == :day {
     @game.advance()
     if @game.is_waiting_for(:cousin) { return @announce_phase() }

@@ -216,3 +216,32 @@ test "a flood of lines is slowed to ten a second" with scenarios {
     expect 95 <= heard <= 105
   })
 }
+
+test "no moving, talking or reconnecting makes a day last longer" with scenarios {
+  with_server(() => {
+    rejoin = start_game()
+    wait(4m)
+    _ = send("ann", "put gift1 tin\nsay wait for me\nlook\nstart\n")
+    close("ann")
+    _ = send("phone", rejoin)
+    wait(50s)
+    expect not receive("bob").contains("Time's up.")
+    wait(12s)
+    expect receive("bob").starts_with("Time's up.\n\n== Year 1, day 2.")
+  })
+}
+
+test "each day has its full five minutes, and a game in which nobody moves ends" with scenarios {
+  with_server(() => {
+    start_game()
+    for _ in 0..9 {
+      wait(295s)
+      expect receive("cy") == "60 seconds left for this turn.\n"
+
+      // The rooms' clock ticks once a second.
+      expect write_bytes("cy", "", 6s).bytes().starts_with("Time's up.")
+    }
+
+    expect send("cy", "look\n") == "In the room: ann, bob, cy.\n"
+  })
+}

@@ -2,6 +2,7 @@
 import codec
 import sha256
 import ./command { Refused, Request, refused }
+import ./game { Role }
 import ./host { Audience, Host, Notice }
 import ./things
 
@@ -43,6 +44,14 @@ pub type Room {
     every j, other in @players {
       i == j
         or (one.name != other.name and (one.presence is :away(_) or one.presence != other.presence))
+    }
+  }
+  // Nothing puts off a deadline, until the game moves on. It never goes back.
+  claim every method {
+    if old @playing is some(was) and @playing is some(now) {
+      now.host.phases_left() < was.host.phases_left()
+        or (now.host.phases_left() == was.host.phases_left()
+          and now.timer.deadline == was.timer.deadline)
     }
   }
 
@@ -154,7 +163,11 @@ fn Room.show(edit self, client: ClientId) {
   @tell(client, playing.host.look(playing.host.role_of(name)))
 }
 
-pub fn Room.has_alarm(self, now: MonotonicTime) -> Bool { @alarm(now) is not none }
+pub fn Room.has_alarm(self, now: MonotonicTime) -> Bool {
+  claim if @playing is some(playing) and now >= playing.timer.deadline { result }
+
+  @alarm(now) is not none
+}
 
 fn Room.alarm(self, now: MonotonicTime) -> Alarm? {
   playing = try @playing
@@ -170,6 +183,11 @@ fn Room.alarm(self, now: MonotonicTime) -> Alarm? {
 }
 
 pub fn Room.sound_alarm(edit self, now: MonotonicTime) {
+  // At the deadline, the game moves on or ends, whatever its players have done.
+  claim if old @playing is some(was) and now >= was.timer.deadline and @playing is some(next) {
+    next.host.phases_left() < was.host.phases_left()
+  }
+
   alarm = @alarm(now) else return
   edit playing = @playing else panic("only a game has alarms")
   match alarm {
@@ -187,6 +205,10 @@ pub fn Room.sound_alarm(edit self, now: MonotonicTime) {
 
 // Moves the game on once everyone has moved, and passes its notices to those who may read them.
 fn Room.run_game(edit self) {
+  claim before Host.advance(host) {
+    every role: Role { not host.is_waiting_for(role) }
+  }
+
   edit playing = @playing else return
   edit host = playing.host
   if host.waiting_for().is_empty() {
