@@ -56,6 +56,11 @@ pub fn judge(present: Present, places: Places, cousin: Cousin) -> Outcome {
 }
 
 pub fn score(outcomes: [Outcome]) -> Score {
+  claim result.family == outcomes.count(outcome => outcome == :surprise)
+  claim result.cousin
+    == outcomes.count(outcome => outcome == :late)
+      + 2 * outcomes.count(outcome => outcome == :spoiled)
+
   Score {
     family: outcomes.sum(outcome => outcome.family_points),
     cousin: outcomes.sum(outcome => outcome.cousin_points),

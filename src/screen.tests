@@ -66,3 +66,34 @@ test "the calendar has the years that are left" {
     Year 3: gift7 ann to bob, gift8 bob to di, gift9 di to ann.
     """
 }
+
+// The last line of a game in which the first `surprises` presents arrive unseen, and the rest are
+// late.
+fn verdict_after(surprises: Int) -> Text {
+  var game = Game(2, [])
+  while game.phase != :over {
+    for giver in 0..2 {
+      tag = 2 * (game.year - 1) + giver + 1
+      (box, color) = (BoxName.all[3 * giver + game.year - 1], Color.all[3 * giver + game.year - 1])
+      if tag > surprises { continue }
+      if game.day == 1 {
+        game.play(giver, :put(:present(tag), box))
+        game.play(giver, :lock(box, color))
+        game.play(giver, :send(:box(box), 1 - giver))
+      } else if game.day == 2 {
+        game.play(giver, :send(:key(color), 1 - giver))
+      }
+    }
+
+    for _ in 0..2 { game.advance() }
+  }
+
+  cast.ending(game).lines()[0]
+}
+
+test verdict_after {
+  2 => "== Cousin cy wins. Family 2, cousin 4. =="
+  3 => "== It's a draw. Family 3, cousin 3. =="
+  4 => "== The family wins. Family 4, cousin 2. =="
+  6 => "== The family wins. Family 6, cousin 0. =="
+}
