@@ -97,3 +97,10 @@ test verdict_after {
   4 => "== The family wins. Family 4, cousin 2. =="
   6 => "== The family wins. Family 6, cousin 0. =="
 }
+
+test "the family is told what each move did" {
+  game = nested_parcel([])
+  expect cast.move(game, 1, :unlock(:trunk, :blue))
+    == "bob takes the blue padlock off the trunk. 3 moves left."
+  expect cast.move(game, 1, :open(:trunk)) == "bob opens the trunk and empties it. 3 moves left."
+}
