@@ -19,6 +19,7 @@ pub data Notice { audience: Audience, text: Text }
 
 // `gifts` says what each present is, in order of Tag.
 pub type Host { game: Game, pub readonly cast: Cast, gifts: List<Text>, notices: List<Notice> = [] }
+  claim every method { identical(@cast, old @cast) and @gifts == old @gifts }
 
 pub fn Audience.includes(self, role: Role) -> Bool {
   claim result == match role {

@@ -33,7 +33,11 @@ fn labels(items: [Thing]) -> List<Text> { items.map(thing => thing.label()).sort
 
 fn check_looks(edit room: Room, twin: Game) {
   view = room.type_line(cy, "look")
-  expect named_in(view, "  ") == labels(twin.cousin.sight(twin.world.places).places.keys())
+  sight = twin.cousin.sight(twin.world.places)
+  expect named_in(view, "  ") == labels(sight.places.keys())
+  expect view.count("won't open")
+    == sight.places.count((thing, _) => thing is :box(box) and not sight.opened.has(box))
+
   expect named_in(view, "Your keys") == labels(twin.cousin.keys.map(color => Thing.key(color)))
   expect named_in(view, "You know") == labels(twin.cousin.seen.map(tag => Thing.present(tag)))
 
