@@ -104,3 +104,12 @@ test "the family is told what each move did" {
     == "bob takes the blue padlock off the trunk. 3 moves left."
   expect cast.move(game, 1, :open(:trunk)) == "bob opens the trunk and empties it. 3 moves left."
 }
+
+test "the cousin is shown every padlock on a box that won't open" {
+  var game = Game(2, [:red, :pink])
+  for color in [Color.red, Color.pink, Color.orange] { game.play(0, :lock(:tin, color)) }
+  for _ in 0..2 { game.advance() }
+  game.play(0, :send(:box(:tin), 1))
+  expect cast.parcel_arrives(game.cousin.sight(game.world.places), :box(:tin), 0, 1)
+    == "ann mails tin [locked: red, pink, orange; won't open] to bob."
+}

@@ -50,13 +50,13 @@ fn Host.attempt(edit self, role: Role, action: Action) -> Text? {
   none
 }
 
-// The cousin is told nothing of what a relative does or tries, unless it mails a parcel.
-pub fn packing_tells_nothing(edit host: Host, seat: Seat, action: Action) -> ProofOnly<Bool>
+// No action tells the cousin anything, but a send or a trick that's accepted.
+pub fn packing_tells_nothing(edit host: Host, role: Role, action: Action) -> ProofOnly<Bool>
     fails nothing {
   claim result
 
-  refusal = host.attempt(:relative(seat), action)
-  if action is :send(_, _) and refusal is none { return proof_only(true) }
+  refusal = host.attempt(role, action)
+  if action is :send(_, _) | :meddle(_) and refusal is none { return proof_only(true) }
   proof_only(overheard_in(host.notices) == overheard_in(old host.notices))
 }
 
@@ -104,15 +104,14 @@ pub fn sending_shows_nothing_hidden(
   is_told_the_same(a, b, looked_alike)
 }
 
-// This is any action of the cousin's, whether it's accepted or not.
-pub fn meddling_shows_nothing_hidden(edit a: Host, edit b: Host, action: Action) -> ProofOnly<Bool>
+pub fn meddling_shows_nothing_hidden(edit a: Host, edit b: Host, trick: Trick) -> ProofOnly<Bool>
     fails nothing {
   require a.notices.is_empty(), b.notices.is_empty()
   claim result
 
   looked_alike = look_alike(a, b)
-  _ = a.attempt(:cousin, action)
-  _ = b.attempt(:cousin, action)
+  a.act(:cousin, :meddle(trick)) catch _ { return proof_only(true) }
+  b.act(:cousin, :meddle(trick)) catch _ { return proof_only(true) }
   is_told_the_same(a, b, looked_alike)
 }
 
@@ -125,8 +124,44 @@ pub fn refusals_show_nothing_hidden(edit a: Host, edit b: Host, action: Action) 
   proof_only(if looked_alike { a_refusal == b_refusal })
 }
 
-pub fn advancing_shows_nothing_hidden(edit a: Host, edit b: Host) -> ProofOnly<Bool> fails nothing {
+// `advance` is proved in three cases, since one search for them all is too long to be steady.
+
+fn Host.has_post(self) -> Bool { @game.world.places.any((_, place) => place is :post(_)) }
+
+// The cousin sees every parcel, so two games that look alike are in the same case.
+pub fn both_or_neither_have_post(a: Host, b: Host) -> ProofOnly<Bool> {
+  claim result
+
+  is_alike = look_alike(a, b)
+  proof_only(if is_alike { a.has_post() == b.has_post() })
+}
+
+pub fn dusk_shows_nothing_hidden(edit a: Host, edit b: Host) -> ProofOnly<Bool> fails nothing {
   require a.notices.is_empty(), b.notices.is_empty()
+  require a.game.phase == :day, a.has_post(), b.has_post()
+  claim result
+
+  looked_alike = look_alike(a, b)
+  a.advance()
+  b.advance()
+  is_told_the_same(a, b, looked_alike)
+}
+
+pub fn skipping_a_night_shows_nothing_hidden(edit a: Host, edit b: Host) -> ProofOnly<Bool>
+    fails nothing {
+  require a.notices.is_empty(), b.notices.is_empty()
+  require a.game.phase == :day, not a.has_post(), not b.has_post()
+  claim result
+
+  looked_alike = look_alike(a, b)
+  a.advance()
+  b.advance()
+  is_told_the_same(a, b, looked_alike)
+}
+
+pub fn dawn_shows_nothing_hidden(edit a: Host, edit b: Host) -> ProofOnly<Bool> fails nothing {
+  require a.notices.is_empty(), b.notices.is_empty()
+  require a.game.phase == :night
   claim result
 
   looked_alike = look_alike(a, b)
