@@ -69,7 +69,6 @@ proof fn exposed_is_uncovered(
 
   if places.get(thing) is some(:inside(box)) {
     exposed_is_uncovered(had, keys, places, opened, :box(box), depth - 1)
-    prove reach.may_open(places, :cousin(had), opened, box)
   }
 }
 
@@ -104,6 +103,5 @@ proof fn was_exposed(keys: Set<Color>, before: Places, after: Places, thing: Thi
 
   if after.get(thing) is some(:inside(box)) {
     was_exposed(keys, before, after, :box(box), depth - 1)
-    prove after.get(:box(box)) is not some(:hand(_))
   }
 }
