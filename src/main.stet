@@ -15,6 +15,10 @@ import ./talk
 claim never uses host.Host.look except [room.Room.show]
 claim never uses host.Host.take_notices except [room.pass_on_notices]
 
+// Likewise, each of these claims when it ends a turn.
+claim never uses host.Host.advance except [room.Room.run_game]
+claim never uses host.Host.end_all_turns except [room.Room.sound_alarm]
+
 data Options is cli.Cli {
   listen: net.Address,  // where players connect
 }

@@ -183,6 +183,13 @@ fn Room.alarm(self, now: MonotonicTime) -> Alarm? {
 }
 
 pub fn Room.sound_alarm(edit self, now: MonotonicTime) {
+  // Nobody who's connected loses a move before the deadline.
+  claim before Host.end_all_turns(host) {
+    (old @playing is some(was) and now >= was.timer.deadline) or every player in old @players {
+      player.presence is :away(_) or not host.is_waiting_for(host.role_of(player.name))
+    }
+  }
+
   // At the deadline, the game moves on or ends, whatever its players have done.
   claim if old @playing is some(was) and now >= was.timer.deadline and @playing is some(next) {
     next.host.phases_left() < was.host.phases_left()
@@ -208,6 +215,9 @@ fn Room.run_game(edit self) {
   claim before Host.advance(host) {
     every role: Role { not host.is_waiting_for(role) }
   }
+
+  claim if old @playing is not none { pass_on_notices called }
+  claim before pass_on_notices(_, players, _) { players == old @players }
 
   edit playing = @playing else return
   edit host = playing.host
