@@ -25,6 +25,8 @@
 - The family sees all its own things and moves, but not the cousin's keys, copies or peeks. It learns
   of a peek on the birthday, and of the keys when the game ends.
 - The cousin is always shown a parcel's sender, addressee and outermost thing, and its padlocks.
+- What a present is stays secret until the cousin sees it, or a birthday announces it. A late one's is
+  never announced.
 - A relative's key works only while it's loose in their hand, and isn't used up. A key can be locked
   in its own box, for good.
 - `open` gives its player the padlocks and the contents. Boxes that were inside stay shut.

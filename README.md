@@ -45,29 +45,63 @@ Now how does bob get in? Ann could mail the key, though not while the tin is hel
 his own padlock and mail the tin back. Or next time, he could mail her an open padlock first.
 
 ## What's proved, and what's only tested
-Proved, for every call that returns:
+Each list below is proved, for calls that return. A panic undoes its change, and isn't ruled out.
+
+**Boxes and moves**
 - No move puts anything in a box or takes anything out unless the player holds the key to every
   padlock on it. A padlock comes off only with its own key. With all the keys, a box does open.
-- The search of the post opens every box that the cousin's keys and those found inside can open, and
-  no other. The list of things that the cousin may be shown has just the parcels, what's in those
-  boxes, and the padlocks on the boxes among them.
-- Each time something is mailed, the cousin learns just the presents and keys that this search finds.
-  Only a key that's mailed by itself can be copied.
+- The game accepts a move, a copy or a delay exactly when the rules allow it. Each moves just what it
+  should, and a refused one changes nothing. A relative moves only their own things, and a client
+  acts only as its own player. Only a player's ticket takes their place.
 - Every present that has been bought is in exactly one place. No move or delivery loses or adds a
   thing, and no box is ever inside itself.
-- Each present gets one outcome, as its year ends, which never changes. It's spoiled exactly when the
-  cousin has seen it, and is otherwise a surprise exactly when its recipient can get at it.
-- A relative moves only their own things, by day and with a move to spare. The cousin moves only at
-  night. A refused move changes nothing.
-- A parcel can be delayed once on a trip, and otherwise reaches its addressee at the next delivery.
+- No move puts anything in another relative's hand: a parcel goes into the post. It can be delayed
+  once on a trip, and otherwise reaches its addressee the next morning.
 
-Only tested:
-- That other legal moves are accepted and do what they say, the numbers of days, moves, parcels and
-  delays, and the cousin's second look after copying a key. Random games are compared with a plain
-  model.
-- Adding up the points, the wording of every screen, and sending each line to just the right players.
-- Reading commands, rooms, tickets, time limits, and slow or flooding clients. A script plays 100
-  games at once on the built server.
+Reading a typed line, and handing it to the game as the move that it names, are only tested.
+
+**The cousin sees everything that's reachable**
+- The search of the post ends, and opens every box that the cousin's keys and those found inside can
+  open, and no other. The cousin's *sight* has just the parcels, what's in those boxes, and the
+  padlocks on the boxes among them.
+- After each send and each copy, the cousin learns just the presents and keys that this search finds.
+  Packing, a delay and the turn of a day add none. Only a key that's mailed by itself can be copied.
+- At every moment, the cousin has seen each present, and has each boxed key, that the keys obtained so
+  far would uncover in the post.
+
+That the cousin's screens mention all of this is only tested, on random games in rooms of each size.
+
+**And nothing more**
+- Take two games with the same players, date, outcomes and delays left, in which the cousin has the
+  same keys and sight, and knows the same presents. They may differ in all else. The cousin gets the
+  same `look` and the same refusals in both. If they're still alike after a send, a copy, a delay or
+  the turn of a day, the cousin is told the same of it. The opening lines are the same too.
+- The cousin is told nothing of a relative's packing, whisper, `done` or refused move.
+- A room passes each of the game's lines to just the connected players that it's for. A `look` or a
+  rejoin shows a client the view of its own player. The room has no other way to get those words.
+
+The proof stops at the room's list of messages. The room's own lines, such as tickets and chat, and
+the way from there to each socket are only tested: two games with different secrets are played on the
+real `main`, and the cousin's connections have to get the same bytes. That the family can't tell the
+cousin's keys or copies is only tested, in the same way. Timing isn't hidden, so the cousin can tell
+how long the family took.
+
+**Scores and time**
+- Each present gets one outcome, after its year's last delivery, which never changes. It's spoiled
+  exactly when the cousin has seen it, and is otherwise a surprise exactly when its recipient can get
+  at it. The points add up as described above.
+- A game has nine days, and skips a night just when the post is empty. A day or a night ends only when
+  no connected player is left to move, or at its deadline, which nothing that a player does puts off.
+  If a room's clock is checked after the deadline, the game moves on.
+
+That the clock is checked each second, the lengths of the time limits, and naming the winner are only
+tested.
+
+**Also only tested:** the wording of every screen, the deal of the cousin's keys, joining and leaving
+rooms, and slow or flooding clients. Random games are compared with a plain model, and a script plays
+100 games at once on the built server.
+
+**Checked on every call:** a client that joins or rejoins a room isn't in it already.
 
 ## The code
 | In src/ | What it has |
@@ -77,3 +111,4 @@ Only tested:
 | presents, game | Scores, turns and the calendar |
 | command, screen, host | Lines in, words out, and who is told what |
 | room, hall, talk, main | Players and timers, the shared state, connections, and startup |
+| exposure, secrecy | Proofs only: that the cousin misses nothing, and is told nothing more |
