@@ -245,3 +245,12 @@ test "each day has its full five minutes, and a game in which nobody moves ends"
     expect send("cy", "look\n") == "In the room: ann, bob, cy.\n"
   })
 }
+
+test "a player who is partway through too long a line still hears the room" with scenarios {
+  with_server(() => {
+    gather("attic", ["ann", "bob"])
+    _ = send("ann", "say {"x".repeat(600)}")
+    _ = send("bob", "say hi\n")
+    expect receive("ann") == "<bob> hi\n"
+  })
+}
