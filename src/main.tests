@@ -254,3 +254,29 @@ test "a player who is partway through too long a line still hears the room" with
     expect receive("ann") == "<bob> hi\n"
   })
 }
+
+type PieceSize = Int where 0 <= it <= 1100
+type Pieces = List<(PieceSize, Bool)> where it.size <= 6
+
+test "however lines arrive in pieces, each has one answer, and their sender misses nothing" (
+  pieces: Pieces,
+) with scenarios {
+  with_server(() => {
+    rejoin = start_game()
+    var size = 0
+    for (piece_size, ends_line) in pieces {
+      expect send("ann", " ".repeat(piece_size)) == ""
+      size += piece_size
+      _ = send("bob", "say hi\n")
+      expect receive("ann") == "<bob> hi\n"
+      if not ends_line { continue }
+      fits = size + "say ho".size <= 512
+      expect send("ann", "say ho\r\n")
+        == if fits { "<ann> ho\n" } else { "! A line can have at most 512 bytes.\n" }
+      size = 0
+    }
+
+    _ = send("phone", rejoin)
+    expect write_bytes("ann", "", 1s).is_closed()
+  })
+}
