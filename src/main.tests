@@ -280,3 +280,12 @@ test "however lines arrive in pieces, each has one answer, and their sender miss
     expect write_bytes("ann", "", 1s).is_closed()
   })
 }
+
+test "a web page can't play by posting to a long URL" with scenarios {
+  with_server(() => {
+    gather("attic", ["ann"])
+    _ = send("browser", "POST /{"x".repeat(each(0, 600, 3000))}")
+    _ = send("browser", " HTTP/1.1\r\nHost: x\r\n\r\njoin attic eve\n")
+    expect receive("ann") == ""
+  })
+}

@@ -33,10 +33,13 @@ fn disconnect(client: ClientId) {
   shared_state.change(Shared, (state, tx) => state.disconnect(edit tx, client))
 }
 
+// `is_too_long` says that the start of the line that's arriving has been dropped.
+type Input { allowance: rate_limit.Bucket, is_too_long: Bool = false }
+
 pub fn handle_connection(edit connection: listener.Connection) {
   session = Session { client: shared_state.change(Shared, (state, _) => state.connect()) }
   client = session.client
-  var allowance = rate_limit.Bucket.full(pace, Clock.monotonic())
+  var input = Input { allowance: rate_limit.Bucket.full(pace, Clock.monotonic()) }
   tell(client, welcome)
   loop {
     outbox = shared_state.change(Shared, (state, _) => state.take_output(session.client))
@@ -44,29 +47,31 @@ pub fn handle_connection(edit connection: listener.Connection) {
     if outbox.is_last { return }
 
     connection.mark_idle()
-    serve_line(edit connection, edit allowance, client) catch Refused(e) {
+    serve_line(edit connection, edit input, client) catch Refused(e) {
       tell(client, "! {e.reason}")
     }
   }
 }
 
 // Runs the client's next line, unless there's output to send before one comes.
-fn serve_line(
-  edit connection: listener.Connection,
-  edit allowance: rate_limit.Bucket,
-  client: ClientId,
-) {
+fn serve_line(edit connection: listener.Connection, edit input: Input, client: ClientId) {
   received = connection.read_line_or(
     max_line_size,
     hall.output_signal(client),
     () => shared_state.read(Shared, state => state.has_output(client)),
   ) catch :too_long {
-    connection.skip_line()
-    fail refused("A line can have at most {max_line_size} bytes.")
+    // `skip_line` would wait for the line's end, and send no output until then.
+    connection.skip(max_line_size)
+    input.is_too_long = true
+    return
   }
 
   line = received else return
-  while allowance.try_take(pace, Clock.monotonic()) is :wait(delay) {
+  if replace(edit input.is_too_long, false) {
+    fail refused("A line can have at most {max_line_size} bytes.")
+  }
+
+  while input.allowance.try_take(pace, Clock.monotonic()) is :wait(delay) {
     connection.flush()
     if tasks.sleep(delay) is not :woke { fail listener.EndReason.draining }
   }
