@@ -289,3 +289,10 @@ test "a web page can't play by posting to a long URL" with scenarios {
     expect receive("ann") == ""
   })
 }
+
+test "a flood of long lines is slowed too" with scenarios {
+  with_server(() => {
+    answers = write_bytes("ann", "{"x".repeat(520)}\n".repeat(100), 10ms).bytes().utf8_lossy()
+    expect 1 <= answers.count("! A line can have") <= 52
+  })
+}
