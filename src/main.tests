@@ -296,3 +296,17 @@ test "a flood of long lines is slowed too" with scenarios {
     expect 1 <= answers.count("! A line can have") <= 52
   })
 }
+
+test "whatever a client sends, it's read at ten lines of 512 bytes a second" with scenarios {
+  start = each("", "look", "nonsense", "say ", "\u{1b}")
+
+  // Each of these counts as 100 lines, which is the burst and five seconds more.
+  (size, lines) = each((10, 100), (512, 100), (600, 50), (51_000, 1))
+  with_server(() => {
+    gather("attic", ["ann", "bob"])
+    _ = write_bytes("ann", "{start.pad_end(size)}\n".repeat(lines) + "say at last\n", 10ms)
+    wait(4s)
+    expect write_bytes("bob", "", 500ms).bytes().is_empty()
+    expect receive("bob") == "<ann> at last\n"
+  })
+}
