@@ -42,5 +42,7 @@
 - Names of rooms and players are up to 16 letters and digits, and case is ignored.
 - A line has at most 512 bytes of UTF-8, with no control characters. A refusal begins with `!`, and
   leaves the connection open.
-- After a burst of 50, a client's lines are slowed to 10 a second. A client is disconnected if it
-  falls 64 KB behind, takes none of its waiting output for a minute, or is silent for an hour.
+- After a burst of 50, a client's lines are slowed to 10 a second. One that's too long counts once
+  for each 512 bytes.
+- A client is disconnected if it falls 64 KB behind, takes none of its waiting output for a minute, or
+  is silent for an hour.

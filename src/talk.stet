@@ -63,17 +63,13 @@ fn serve_line(edit connection: listener.Connection, edit input: Input, client: C
     // `skip_line` would wait for the line's end, and send no output until then.
     connection.skip(max_line_size)
     input.is_too_long = true
-    return
+    return keep_pace(edit connection, edit input.allowance)
   }
 
   line = received else return
+  keep_pace(edit connection, edit input.allowance)
   if replace(edit input.is_too_long, false) {
     fail refused("A line can have at most {max_line_size} bytes.")
-  }
-
-  while input.allowance.try_take(pace, Clock.monotonic()) is :wait(delay) {
-    connection.flush()
-    if tasks.sleep(delay) is not :woke { fail listener.EndReason.draining }
   }
 
   typed = command.parse(line) else return
@@ -85,6 +81,13 @@ fn serve_line(edit connection: listener.Connection, edit input: Input, client: C
     :rejoin(room_name, ticket) => state.rejoin(edit tx, client, room_name, ticket)
     :in_room(request) => state.handle(edit tx, client, request)
   })
+}
+
+fn keep_pace(edit connection: listener.Connection, edit allowance: rate_limit.Bucket) {
+  while allowance.try_take(pace, Clock.monotonic()) is :wait(delay) {
+    connection.flush()
+    if tasks.sleep(delay) is not :woke { fail listener.EndReason.draining }
+  }
 }
 
 fn tell(client: ClientId, text: Str) {
