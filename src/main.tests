@@ -310,3 +310,14 @@ test "whatever a client sends, it's read at ten lines of 512 bytes a second" wit
     expect receive("bob") == "<ann> at last\n"
   })
 }
+
+test "the cousin can't cut off a slow reader by rejoining for fresh bursts" with scenarios {
+  with_server(() => {
+    rejoin = join("attic", "cy")
+    gather("attic", ["ann", "bob"])
+    _ = send("cy", "cousin\nstart\n")
+    burst = "say {"x".repeat(500)}\n".repeat(49)
+    for at in 0..8 { _ = write_bytes("cy{at}", rejoin + burst, 10ms) }
+    expect not write_bytes("ann", "", 1s).is_closed()
+  })
+}
