@@ -1,6 +1,6 @@
 // These tests run the real main on a simulated network and clock.
 import tasks
-import server/scenarios { checkpoint, close, send_sigterm, wait, write_bytes }
+import server/scenarios { checkpoint, close, send_sigterm, wait, write_bytes, write_bytes_until }
 
 fn with_server(scenario: fn()) {
   scenarios.run(main, settings: ["--listen", "127.0.0.1:8090"], scenario)
@@ -319,5 +319,41 @@ test "the cousin can't cut off a slow reader by rejoining for fresh bursts" with
     burst = "say {"x".repeat(500)}\n".repeat(49)
     for at in 0..8 { _ = write_bytes("cy{at}", rejoin + burst, 10ms) }
     expect not write_bytes("ann", "", 1s).is_closed()
+  })
+}
+
+type LineCount = Int where 0 <= it < 60
+type Visits = List<LineCount> where it.size <= 5
+
+test "coming back to a room earns no fresh burst, and loses no line" (visits: Visits)
+    with scenarios {
+  way = each("join", "rejoin", "rejoin a game")
+  with_server(() => {
+    gather("attic", ["ann", "bob"])
+    rejoin = join("attic", "cy")
+    if way == "join" { close("cy") }
+    if way == "rejoin a game" { _ = send("bob", "start\n") }
+    _ = receive("ann")
+    (hello, goodbye) = if way == "join" { ("join attic cy\n", "quit\n") } else { (rejoin, "") }
+    began = Clock.monotonic()
+    for at, lines in visits {
+      typed = "{hello}{"say hi\n".repeat(lines)}say bye\n{goodbye}"
+      _ = write_bytes_until("cy{at}", typed, 7s, reply => reply.bytes().contains("<cy> bye"))
+    }
+
+    said = visits.sum() + visits.size
+    expect said + visits.size <= 50 + (Clock.monotonic() - began).ms() / 100
+    expect receive("ann").count("<cy> ") == said
+  })
+}
+
+test "rejoins that come at once are slowed, and no other player is" with scenarios {
+  with_server(() => {
+    rejoin = start_game()
+    _ = tasks.map_index(100, at => write_bytes("phone{at}", rejoin, 10ms))
+    heard = write_bytes("bob", "say hi\n".repeat(40), 10ms).bytes().utf8_lossy()
+    expect 50 <= heard.count("ann is back.") <= 53 and heard.count("<bob> hi") == 40
+    wait(5s)
+    expect receive("cy").count("ann is back.") == 100
   })
 }
