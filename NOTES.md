@@ -43,6 +43,6 @@
 - A line has at most 512 bytes of UTF-8, with no control characters. A refusal begins with `!`, and
   leaves the connection open.
 - After a burst of 50, a client's lines are slowed to 10 a second. One that's too long counts once
-  for each 512 bytes.
+  for each 512 bytes. Joining a room again, or rejoining it, earns no fresh burst.
 - A client is disconnected if it falls 64 KB behind, takes none of its waiting output for a minute, or
   is silent for an hour.

@@ -1,8 +1,9 @@
 // The state that all connections share: the rooms, and an outbox for each client. A change runs on
 // a draft, so if it fails or panics, the state stays as it was.
+import rate_limit
 import shared_state { SharedState, Table, Tx, Visitor }
 import tasks
-import ./command { Request, refused }
+import ./command { Command, Request, refused }
 import ./room { ClientId, Room }
 
 pub const max_outbox_size = 64 << 10  // A client that falls further behind is disconnected.
@@ -50,14 +51,40 @@ pub fn Hall.disconnect(edit self, edit tx: Tx, client: ClientId) {
   @clients.remove(client)
 }
 
-pub fn Hall.join(edit self, edit tx: Tx, client: ClientId, room_name: Str, name: Str) {
+// Runs a client's line, unless its room says to wait and try again.
+pub fn Hall.run(edit self, edit tx: Tx, client: ClientId, typed: Command) -> rate_limit.Decision {
+  if @count_line(client, typed) is :wait(delay) { return :wait(delay) }
+  match typed {
+    :help => @tell(edit tx, client, command.help)
+    :rules => @tell(edit tx, client, command.rules)
+    :quit => @dismiss(edit tx, client, "Goodbye.")
+    :join(room_name, name) => @join(edit tx, client, room_name, name)
+    :rejoin(room_name, ticket) => @rejoin(edit tx, client, room_name, ticket)
+    :in_room(request) => @handle(edit tx, client, request)
+  }
+
+  :allowed
+}
+
+fn Hall.count_line(edit self, client: ClientId, typed: Command) -> rate_limit.Decision {
+  room_name = match typed {
+    :help | :rules | :quit => return :allowed
+    :join(name, _) | :rejoin(name, _) => name
+    :in_room(_) => @clients.at(client).room else return :allowed
+  }
+
+  edit addressed = @rooms.get_to_edit(room_name) else return :allowed
+  addressed.count_line(client, typed)
+}
+
+fn Hall.join(edit self, edit tx: Tx, client: ClientId, room_name: Str, name: Str) {
   if @clients.at(client).room is not none { fail refused("You're already in a room.") }
   @rooms.get_or_insert(room_name, Room(room_name)).join(client, name)
   @clients.at_to_edit(client).room = room_name
   @deliver_messages(edit tx, room_name)
 }
 
-pub fn Hall.rejoin(edit self, edit tx: Tx, client: ClientId, room_name: Str, ticket: Str) {
+fn Hall.rejoin(edit self, edit tx: Tx, client: ClientId, room_name: Str, ticket: Str) {
   if @clients.at(client).room is not none { fail refused("You're already in a room.") }
   edit joined = @rooms.get_to_edit(room_name) else fail room.bad_ticket()
   if joined.rejoin(client, ticket) is some(replaced) {
@@ -69,7 +96,7 @@ pub fn Hall.rejoin(edit self, edit tx: Tx, client: ClientId, room_name: Str, tic
   @deliver_messages(edit tx, room_name)
 }
 
-pub fn Hall.handle(edit self, edit tx: Tx, client: ClientId, request: Request) {
+fn Hall.handle(edit self, edit tx: Tx, client: ClientId, request: Request) {
   room_name = @clients.at(client).room else fail refused("First type: join ROOM NAME")
   @rooms.at_to_edit(room_name).handle(client, request)
   @deliver_messages(edit tx, room_name)

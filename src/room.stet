@@ -1,7 +1,8 @@
 // One room: who is in it, which connection each of them has, and the game that they're playing.
 import codec
+import rate_limit
 import sha256
-import ./command { Refused, Request, refused }
+import ./command { Command, Refused, Request, refused }
 import ./game { Role }
 import ./host { Audience, Host, Notice }
 import ./things
@@ -12,6 +13,9 @@ const max_players = things.max_relatives + 1
 const turn_time = 5m  // the longest that a day or a night can last
 const warning_time = 1m
 const away_time = 1m  // how long the game waits for a player who has been cut off
+
+// Faster lines are slowed, so that one player can't flood another's outbox and cut them off.
+pub const pace = rate_limit.BucketLimit { n: 10, per: 1s, burst: 50 }
 
 pub type ClientId = distinct Int
 
@@ -35,7 +39,8 @@ data Playing { host: Host, timer: Timer }
 pub type Room {
   name: Text,
   players: List<Player> = [],
-  volunteer: Text? = none,  // who has asked to be the cousin in the next game
+  allowances: List<rate_limit.Bucket>,  // for each position in `players`, even an empty one
+  volunteer: Text? = none,              // who has asked to be the cousin in the next game
   playing: Playing? = none,
   unsent: List<Message> = [],
 }
@@ -55,11 +60,27 @@ pub type Room {
     }
   }
 
-pub fn Room.new(name: Str) -> Room { Room { name } }
+pub fn Room.new(name: Str) -> Room {
+  allowance = rate_limit.Bucket.full(pace, Clock.monotonic())
+  Room { name, allowances: List.filled(max_players, allowance) }
+}
 
 pub fn Room.is_deserted(self) -> Bool { @players.all(player => player.presence is :away(_)) }
 
 pub fn Room.take_messages(edit self) -> List<Message> { replace(edit @unsent, []) }
+
+// Counts a line against the place that its client has, or is asking for. The allowance stays with
+// the place, so that coming back on a new connection earns no fresh burst.
+pub fn Room.count_line(edit self, client: ClientId, typed: Command) -> rate_limit.Decision {
+  position: Int? = match typed {
+    :join(_, _) => if @players.size < max_players { @players.size } else { none }
+    :rejoin(_, ticket) => @holder_of(ticket)
+    else => @position_of(client)
+  }
+
+  at = position else return :allowed  // It'll be refused, which nobody else hears.
+  @allowances[at].try_take(pace, Clock.monotonic())
+}
 
 pub fn Room.join(edit self, client: ClientId, name: Str) {
   require not @has(client)
@@ -83,8 +104,7 @@ pub fn Room.rejoin(edit self, client: ClientId, ticket: Str) -> ClientId? {
   claim @players.size == old @players.size
   claim every at, player in old @players { @players[at] == player or player.ticket == ticket }
 
-  at = @players.find_where(player => sha256.constant_time_eq(player.ticket, ticket))
-    else fail bad_ticket()
+  at = @holder_of(ticket) else fail bad_ticket()
   before = replace(edit @players[at].presence, :here(client))
   @tell_all("{@players[at].name} is back.")
   @show(client)
@@ -270,6 +290,10 @@ fn Room.has(self, client: ClientId) -> Bool {
 }
 
 fn Room.names(self) -> List<Text> { @players.map(player => player.name) }
+
+fn Room.holder_of(self, ticket: Str) -> Int? {
+  @players.find_where(player => sha256.constant_time_eq(player.ticket, ticket))
+}
 
 fn Room.position_of(self, client: ClientId) -> Int {
   @players.find_where(player => player.presence == :here(client))

@@ -6,12 +6,9 @@ import tasks
 import server/listener
 import ./command { Refused, refused }
 import ./hall { Shared }
-import ./room { ClientId }
+import ./room { ClientId, pace }
 
 const max_line_size = 512
-
-// Faster lines are slowed, so that one player can't flood another's outbox and cut them off.
-const pace = rate_limit.BucketLimit { n: 10, per: 1s, burst: 50 }
 
 const welcome = """
   Welcome to Boxes, Padlocks and Cousins.
@@ -73,21 +70,23 @@ fn serve_line(edit connection: listener.Connection, edit input: Input, client: C
   }
 
   typed = command.parse(line) else return
-  shared_state.change(Shared, (state, tx) => match typed {
-    :help => state.tell(edit tx, client, command.help)
-    :rules => state.tell(edit tx, client, command.rules)
-    :quit => state.dismiss(edit tx, client, "Goodbye.")
-    :join(room_name, name) => state.join(edit tx, client, room_name, name)
-    :rejoin(room_name, ticket) => state.rejoin(edit tx, client, room_name, ticket)
-    :in_room(request) => state.handle(edit tx, client, request)
-  })
+  loop {
+    decision = shared_state.change(Shared, (state, tx) => state.run(edit tx, client, typed))
+    :wait(delay) = decision else return
+    pause(edit connection, delay)
+  }
 }
 
+// A room paces only the lines that it runs. This paces all that a connection sends.
 fn keep_pace(edit connection: listener.Connection, edit allowance: rate_limit.Bucket) {
   while allowance.try_take(pace, Clock.monotonic()) is :wait(delay) {
-    connection.flush()
-    if tasks.sleep(delay) is not :woke { fail listener.EndReason.draining }
+    pause(edit connection, delay)
   }
+}
+
+fn pause(edit connection: listener.Connection, delay: Duration) {
+  connection.flush()
+  if tasks.sleep(delay) is not :woke { fail listener.EndReason.draining }
 }
 
 fn tell(client: ClientId, text: Str) {
