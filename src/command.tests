@@ -25,3 +25,4 @@ test "small words are optional" {
 
 expect parse("lock tin") fails Refused { reason: "Type it as: lock BOX with COLOR" }
 expect parse("open red") fails Refused { reason: "No box is called red." }
+expect parse("help put") fails Refused { reason: "Type it as: help" }
