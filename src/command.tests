@@ -26,3 +26,14 @@ test "small words are optional" {
 expect parse("lock tin") fails Refused { reason: "Type it as: lock BOX with COLOR" }
 expect parse("open red") fails Refused { reason: "No box is called red." }
 expect parse("help put") fails Refused { reason: "Type it as: help" }
+
+test "each command that has too many words is answered with its own form" {
+  verbs = "join rejoin cousin start look done rules help quit put lock unlock open send copy delay"
+  verb = each(verbs.words().list())
+  _ = parse("{verb} a b c d") catch e {
+    expect e.reason.starts_with("Type it as: {verb}")
+    return
+  }
+
+  panic("{verb} was accepted")
+}
