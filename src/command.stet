@@ -33,7 +33,9 @@ pub const help = """
     look                    see all that you're allowed to
     say TEXT                talk to the whole room
     done                    end your turn early
-    rules, help, quit
+    rules                   read how the game is played
+    help                    see this list
+    quit                    close your connection
   Relatives, by day:
     put THING in BOX        pack anything, even a key or another box
     lock BOX with COLOR     snap a padlock on, which needs no key
