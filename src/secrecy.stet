@@ -95,7 +95,7 @@ pub fn sending_shows_nothing_hidden(
   parcel: Thing,
   to: Text,
 ) -> ProofOnly<Bool> fails nothing {
-  require a.notices.is_empty(), b.notices.is_empty()
+  proved require overheard_in(a.notices) == overheard_in(b.notices)
   claim result
 
   looked_alike = look_alike(a, b)
@@ -106,7 +106,7 @@ pub fn sending_shows_nothing_hidden(
 
 pub fn meddling_shows_nothing_hidden(edit a: Host, edit b: Host, trick: Trick) -> ProofOnly<Bool>
     fails nothing {
-  require a.notices.is_empty(), b.notices.is_empty()
+  proved require overheard_in(a.notices) == overheard_in(b.notices)
   claim result
 
   looked_alike = look_alike(a, b)
@@ -137,7 +137,7 @@ pub fn both_or_neither_have_post(a: Host, b: Host) -> ProofOnly<Bool> {
 }
 
 pub fn dusk_shows_nothing_hidden(edit a: Host, edit b: Host) -> ProofOnly<Bool> fails nothing {
-  require a.notices.is_empty(), b.notices.is_empty()
+  proved require overheard_in(a.notices) == overheard_in(b.notices)
   require a.game.phase == :day, a.has_post(), b.has_post()
   claim result
 
@@ -149,7 +149,7 @@ pub fn dusk_shows_nothing_hidden(edit a: Host, edit b: Host) -> ProofOnly<Bool> 
 
 pub fn skipping_a_night_shows_nothing_hidden(edit a: Host, edit b: Host) -> ProofOnly<Bool>
     fails nothing {
-  require a.notices.is_empty(), b.notices.is_empty()
+  proved require overheard_in(a.notices) == overheard_in(b.notices)
   require a.game.phase == :day, not a.has_post(), not b.has_post()
   claim result
 
@@ -160,7 +160,7 @@ pub fn skipping_a_night_shows_nothing_hidden(edit a: Host, edit b: Host) -> Proo
 }
 
 pub fn dawn_shows_nothing_hidden(edit a: Host, edit b: Host) -> ProofOnly<Bool> fails nothing {
-  require a.notices.is_empty(), b.notices.is_empty()
+  proved require overheard_in(a.notices) == overheard_in(b.notices)
   require a.game.phase == :night
   claim result
 
