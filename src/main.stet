@@ -9,11 +9,29 @@ import server/listener
 import ./hall { Shared }
 import ./host
 import ./room
+import ./screen
 import ./talk
 
 // A game's words leave it in just two ways, and each of those claims who gets them.
 claim never uses host.Host.look except [room.Room.show]
 claim never uses host.Host.take_notices except [room.pass_on_notices]
+
+// Notices come only from the steps that secrecy.stet has proofs for.
+claim never uses host.Host.tell except [host.Host.new, host.Host.act, host.Host.advance]
+claim never uses host.Host.tell_each except [host.Host.act, host.Host.advance]
+
+// What's in a box or a hand, and who has moves left, are worded only in those steps or a look.
+claim never uses screen.Cast.describe except [
+  host.Host.new,
+  host.Host.act,
+  host.Host.advance,
+  host.Host.look,
+]
+
+claim never uses screen.Cast.moves_left except [host.Host.look]
+
+// A move is made in just one way, which claims whose it is.
+claim never uses host.Host.act except [room.Room.handle]
 
 // Likewise, each of these claims when it ends a turn.
 claim never uses host.Host.advance except [room.Room.run_game]
