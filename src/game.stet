@@ -243,6 +243,8 @@ pub fn Game.end_turn(edit self, role: Role) {
     @is_waiting_for(other) == (other != role and (old self).is_waiting_for(other))
   }
 
+  claim every seat, turn in @turns { role == :relative(seat) or turn == old @turns[seat] }
+
   if not @is_waiting_for(role) { fail Foul.not_your_turn }
   match role {
     :relative(seat) => @turns[seat].moves_left = 0

@@ -59,6 +59,10 @@ pub type Room {
           and now.timer.deadline == was.timer.deadline)
     }
   }
+  // A game ends only from its last day or night.
+  claim every method {
+    if old @playing is some(was) and @playing is none { was.host.phases_left() <= 2 }
+  }
 
 pub fn Room.new(name: Str) -> Room {
   allowance = rate_limit.Bucket.full(pace, Clock.monotonic())
@@ -85,6 +89,13 @@ pub fn Room.count_line(edit self, client: ClientId, typed: Command) -> rate_limi
 pub fn Room.join(edit self, client: ClientId, name: Str) {
   require not @has(client)
 
+  // A newcomer gets no part in a game that has begun, and takes nobody's place.
+  claim succeeds
+    == (old @playing is none
+      and old @players.size < 5
+      and every player in old @players { player.name != name })
+  claim (old @players).is_prefix_of(@players) and identical(@playing, old @playing)
+
   if @playing is not none { fail refused("A game is going on in that room.") }
   if @players.any(player => player.name == name) { fail refused("That name is taken here.") }
   if @players.size >= max_players { fail refused("That room is full.") }
@@ -104,6 +115,14 @@ pub fn Room.rejoin(edit self, client: ClientId, ticket: Str) -> ClientId? {
   claim @players.size == old @players.size
   claim every at, player in old @players { @players[at] == player or player.ticket == ticket }
 
+  // It always does, and changes nothing in the game.
+  claim succeeds == any player in old @players { player.ticket == ticket }
+  claim if succeeds {
+    any at, player in old @players { @players[at] == Player { ..player, presence: :here(client) } }
+  }
+
+  claim identical(@playing, old @playing)
+
   at = @holder_of(ticket) else fail bad_ticket()
   before = replace(edit @players[at].presence, :here(client))
   @tell_all("{@players[at].name} is back.")
@@ -114,6 +133,14 @@ pub fn Room.rejoin(edit self, client: ClientId, ticket: Str) -> ClientId? {
 pub fn bad_ticket() -> Refused { refused("That ticket is no good, or its game is over.") }
 
 pub fn Room.disconnect(edit self, client: ClientId) {
+  // A player who is cut off in a game keeps their place, and the game goes on.
+  claim identical(@playing, old @playing)
+  claim if @playing is not none {
+    @players.size == old @players.size and every at, player in old @players {
+      @players[at] == Player { ..player, presence: @players[at].presence }
+    }
+  }
+
   at = @position_of(client)
   if @playing is not none {
     @players[at].presence = :away(Clock.monotonic())
