@@ -42,6 +42,8 @@ pub type World { pub readonly places: Places, bulks: ProofOnly<SpecMap<BoxName, 
       bulk_of(@bulks, inner) < bulk_of(@bulks, outer)
     }
   }
+  // Screens list things in this order, so a change in it would tell the cousin of a hidden move.
+  claim every method { (old @places).keys().is_prefix_of(@places.keys()) }
 
 pub fn World.new(relatives: Int) -> World {
   require 0 <= relatives <= things.max_relatives
