@@ -19,6 +19,7 @@ pub data Notice { audience: Audience, text: Text }
 
 // `gifts` says what each present is, in order of Tag.
 pub type Host { game: Game, pub readonly cast: Cast, gifts: List<Text>, notices: List<Notice> = [] }
+  claim @cast.names.size <= things.max_relatives
   claim every method { identical(@cast, old @cast) and @gifts == old @gifts }
 
 pub fn Audience.includes(self, role: Role) -> Bool {
@@ -93,6 +94,12 @@ pub fn Host.act(edit self, role: Role, action: Action) {
   // Nobody moves for anyone else.
   claim if succeeds and action is :send(_, _) | :meddle(_) {
     (role == :cousin) == (action is :meddle(_))
+  }
+
+  // The family is told nothing of what the cousin does.
+  claim if role == :cousin {
+    (old @notices).is_prefix_of(@notices)
+      and every notice in @notices[(old @notices).size..] { notice.audience == :only(:cousin) }
   }
 
   claim before Game.play(_, seat, _) { role == :relative(seat) }

@@ -212,6 +212,7 @@ fn Room.show(edit self, client: ClientId) {
 
 pub fn Room.has_alarm(self, now: MonotonicTime) -> Bool {
   claim if @playing is some(playing) and now >= playing.timer.deadline { result }
+  claim never panics  // The hall asks every room at once, where a panic would end the server.
 
   @alarm(now) is not none
 }
