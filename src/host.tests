@@ -88,3 +88,9 @@ test "a birthday tells everyone what a surprise is, and keeps a late present sec
   expect heard.contains("gift2, from bob to ann, is a ukulele. What a surprise!")
   expect not heard.contains("kite")
 }
+
+test "any of a relative's keys may be the copied one, and a present may be anything" {
+  hosts = List.filled_by(200, seed => Host(["ann", "bob"], "cy", seed))
+  expect Set.of(hosts.map(host => host.game.cousin.keys.keys())).size == 3 * 3
+  expect Set.of(hosts.map(host => host.gifts[0])).size == screen.gift_ideas.size
+}

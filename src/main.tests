@@ -357,3 +357,26 @@ test "rejoins that come at once are slowed, and no other player is" with scenari
     expect receive("cy").count("ann is back.") == 100
   })
 }
+
+test "a client that's silent for an hour is disconnected, whatever it's sent" with scenarios {
+  with_server(() => {
+    gather("attic", ["ann", "bob"])
+    wait(59m)
+    _ = send("bob", "say hi\n")
+    expect receive("ann") == "<bob> hi\n"
+    wait(2m)
+    expect receive("ann") == "! You've been silent for too long.\n"
+    expect receive("bob") == "ann leaves.\n"
+  })
+}
+
+test "a client that takes no output for a minute is disconnected" with scenarios {
+  with_server(() => {
+    gather("attic", ["ann", "bob"])
+    flood = "say {"x".repeat(500)}\n".repeat(150)
+    heard = write_bytes_until("bob", flood, 60s, reply => reply.bytes().contains("ann leaves."))
+    expect not heard.bytes().contains("ann leaves.")
+    wait(30s)
+    expect receive("bob") == "ann leaves.\n"
+  })
+}

@@ -159,3 +159,15 @@ test "a ticket can't be told from a player's name or room" {
   other.join(cy, "cy")
   expect one.players[0].ticket.size == 32 and one.players[0].ticket != other.players[0].ticket
 }
+
+test "the lot may fall on any player" {
+  cousins = List.filled_by(200, _ => {
+    var room = Room("attic")
+    for seat, name in family { room.join(ClientId(seat), name) }
+    room.type_line(ClientId(0), "start")
+    playing = room.playing else panic("the game didn't start")
+    copy playing.host.cast.cousin
+  })
+
+  expect Set.of(cousins).size == family.size
+}
