@@ -8,6 +8,16 @@
   post now, which is what makes a delay worth having.
 - **How long is a game, and who wins?** The spec gives no numbers. Those in README.md are ours, and
   haven't been tried on real players.
+- **May the end of a turn give something away?** A day ends the moment that its last move is made. So
+  if night falls right after a send, the cousin knows that it was the sender's third move. Likewise, a
+  night that runs out of time tells the family that no key was copied. Making each relative type `done`
+  would hide the first, and would stop a spare `done` from ending the next day when there's no night.
+  Only turns of a fixed length would hide it all.
+- **Should a game outlive all its connections?** It ends with the last one, so a family that shares one
+  network can lose it in one outage, tickets and all. It could be kept for some minutes, which would
+  need a limit on such rooms.
+- **Should a room be private?** Anyone who knows or guesses its name can join before a game, and start
+  it. It could have a password.
 
 ## Rules that must always hold
 1. A box opens only when every padlock on it can be unlocked.
@@ -32,12 +42,14 @@
 - `open` gives its player the padlocks and the contents. Boxes that were inside stay shut.
 - On a birthday, recipients also use keys that they can unpack, at no cost in moves. Only the present
   comes out, and its boxes stay locked as they were.
-- A late present stays in play, but is never scored again, even if it arrives or is seen.
+- A late present stays in play, but is never scored again, even if it arrives or is seen. It's
+  unwrapped on a later birthday, if its recipient can get at it then.
 - Equal scores are a draw.
 - Copying a key that the cousin already has is refused, and doesn't use up the night.
 - A day or a night lasts at most 5 minutes, with a warning a minute before. Unused moves are lost.
 - A player who quits or is cut off in a game keeps their place, which only their ticket gets back.
   Once they've been away for a minute, turns don't wait for them. Rejoining ends the old connection.
+- If several players type `cousin`, the last gets the part, for one game.
 - Nobody can join a game that has begun. A room and its game end when the last player has gone.
 - Names of rooms and players are up to 16 letters and digits, and case is ignored.
 - A line has at most 512 bytes of UTF-8, with no control characters. A refusal begins with `!`, and

@@ -52,7 +52,10 @@ Each list below is proved, for calls that return. A panic undoes its change, and
   padlock on it. A padlock comes off only with its own key. With all the keys, a box does open.
 - The game accepts a move, a copy or a delay exactly when the rules allow it. Each moves just what it
   should, and a refused one changes nothing. A relative moves only their own things, and a client
-  acts only as its own player. Only a player's ticket takes their place.
+  acts only as its own player.
+- Nobody joins a game that has begun. A player who is cut off keeps their place, which their ticket
+  always gets back while the room lasts, and no other does. Leaving and rejoining change nothing in the
+  game.
 - Every present that has been bought is in exactly one place. No move or delivery loses or adds a
   thing, and no box is ever inside itself.
 - No move puts anything in another relative's hand: a parcel goes into the post. It can be delayed
@@ -76,15 +79,17 @@ That the cousin's screens mention all of this is only tested, on random games in
   same keys and sight, and knows the same presents. They may differ in all else. The cousin gets the
   same `look` and the same refusals in both. If they're still alike after a send, a copy, a delay or
   the turn of a day, the cousin is told the same of it. The opening lines are the same too.
-- The cousin is told nothing of a relative's packing, whisper, `done` or refused move.
+- The cousin is told nothing of a relative's packing, whisper, `done` or refused move, and no move
+  changes the order in which things are listed.
+- The family is told nothing of a move that the cousin makes or tries. It learns of a delay at dawn.
 - A room passes each of the game's lines to just the connected players that it's for. A `look` or a
   rejoin shows a client the view of its own player. The room has no other way to get those words.
 
 The proof stops at the room's list of messages. The room's own lines, such as tickets and chat, and
 the way from there to each socket are only tested: two games with different secrets are played on the
-real `main`, and the cousin's connections have to get the same bytes. That the family can't tell the
-cousin's keys or copies is only tested, in the same way. Timing isn't hidden, so the cousin can tell
-how long the family took.
+real `main`, and the cousin's connections have to get the same bytes. That the family's own screens
+don't show the cousin's keys or peeks is only tested, in the same way. Timing isn't hidden: each side
+can tell when the other's turn ended, and NOTES.md says what that gives away.
 
 **Scores and time**
 - Each present gets one outcome, after its year's last delivery, which never changes. It's spoiled
@@ -92,14 +97,15 @@ how long the family took.
   at it. The points add up as described above.
 - A game has nine days, and skips a night just when the post is empty. A day or a night ends only when
   no connected player is left to move, or at its deadline, which nothing that a player does puts off.
-  If a room's clock is checked after the deadline, the game moves on.
+  If a room's clock is checked after the deadline, the game moves on. While its room lasts, a game
+  ends only on its last day or night.
 
 That the clock is checked each second, the lengths of the time limits, and naming the winner are only
 tested.
 
-**Also only tested:** the wording of every screen, the deal of the cousin's keys, joining and leaving
-rooms, and slow or flooding clients. Random games are compared with a plain model, and a script plays
-100 games at once on the built server.
+**Also only tested:** the wording of every screen, the deal of the cousin's keys, that a room lasts
+until its last player has gone, and slow or flooding clients. Random games are compared with a plain
+model, and a script plays 100 games at once on the built server.
 
 **Checked on every call:** a client that joins or rejoins a room isn't in it already.
 
