@@ -175,6 +175,7 @@ pub fn Host.end_all_turns(edit self) {
 // Everyone who still has a move to make in this day or night.
 pub fn Host.waiting_for(self) -> List<Role> {
   claim every role: Role { result.has(role) == @is_waiting_for(role) }
+  claim result.is_empty() or @is_waiting_for(result[0])
 
   roles = List.filled_by(@game.relatives, seat => Role.relative(seat)) + [Role.cousin]
   roles.filter(role => @game.is_waiting_for(role))

@@ -218,6 +218,8 @@ pub fn Room.has_alarm(self, now: MonotonicTime) -> Bool {
 }
 
 fn Room.alarm(self, now: MonotonicTime) -> Alarm? {
+  claim if @playing is some(playing) and now >= playing.timer.deadline { result == :time_up }
+
   playing = try @playing
   waiting_for = playing.host.waiting_for()
   may_still_move = @players.any(player => {
@@ -262,6 +264,11 @@ pub fn Room.sound_alarm(edit self, now: MonotonicTime) {
 fn Room.run_game(edit self) {
   claim before Host.advance(host) {
     every role: Role { not host.is_waiting_for(role) }
+  }
+
+  claim if old @playing is some(was) and @playing is some(next) {
+    next.host.phases_left() < was.host.phases_left()
+      or any role: Role { was.host.is_waiting_for(role) }
   }
 
   claim if old @playing is not none { pass_on_notices called }
