@@ -1,23 +1,9 @@
 # Notes
 
 ## Open questions about the spec
-- **What is a loose key?** Here it's a key that's mailed by itself. The cousin sees it, but can't use
-  it without spending the night's move on a copy. A key that's found inside a box that the cousin
-  can open is obtained at once, for free and for good.
-- **Does a new key open a box that has already gone by?** No. The cousin opens only what's in the
-  post now, which is what makes a delay worth having.
-- **How long is a game, and who wins?** The spec gives no numbers. Those in README.md are ours, and
-  haven't been tried on real players.
-- **May the end of a turn give something away?** A day ends the moment that its last move is made. So
-  if night falls right after a send, the cousin knows that it was the sender's third move. Likewise, a
-  night that runs out of time tells the family that no key was copied. Making each relative type `done`
-  would hide the first, and would stop a spare `done` from ending the next day when there's no night.
-  Only turns of a fixed length would hide it all.
 - **Should a game outlive all its connections?** It ends with the last one, so a family that shares one
   network can lose it in one outage, tickets and all. It could be kept for some minutes, which would
   need a limit on such rooms.
-- **Should a room be private?** Anyone who knows or guesses its name can join before a game, and start
-  it. It could have a password.
 
 ## Rules that must always hold
 1. A box opens only when every padlock on it can be unlocked.
@@ -32,6 +18,11 @@
 ## Other rules that a player would notice
 - Relatives take their turns at the same time. A turn ends with its third move, or with `done`.
 - There's no night when the post is empty.
+- A loose key is one that's mailed by itself. The cousin sees it, but can't use it without spending the
+  night's move on a copy. A key that's found inside a box is obtained at once, for free and for good.
+- A new key doesn't open a box that has gone by. The cousin opens only what's in the post now.
+- Each side can tell when the other's turn ended, and what that gives away is accepted. For example, a
+  night that runs out of time tells the family that no key was copied.
 - The family sees all its own things and moves, but not the cousin's keys, copies or peeks. It learns
   of a peek on the birthday, and of the keys when the game ends.
 - The cousin is always shown a parcel's sender, addressee and outermost thing, and its padlocks.
@@ -50,6 +41,7 @@
 - A player who quits or is cut off in a game keeps their place, which only their ticket gets back.
   Once they've been away for a minute, turns don't wait for them. Rejoining ends the old connection.
 - If several players type `cousin`, the last gets the part, for one game.
+- A room has no password. Anyone who knows its name can join it before a game, and start one.
 - Nobody can join a game that has begun. A room and its game end when the last player has gone.
 - Names of rooms and players are up to 16 letters and digits, and case is ignored.
 - A line has at most 512 bytes of UTF-8, with no control characters. A refusal begins with `!`, and

@@ -9,7 +9,8 @@ boxes, and every parcel passes through a nosy cousin, who opens whatever the key
 Each player connects with a line-by-line client, such as `nc 127.0.0.1 9000`, and types
 `join attic ann`, with the same room and a name of their own. One may type `cousin`, or else the part
 is drawn by lot. Then anyone types `start`. `help` lists the commands, and `rules` sums up the game.
-Games are kept in memory, and connections aren't encrypted.
+A room has no password, so choose a name for it that's hard to guess. Games are kept in memory, and
+connections aren't encrypted.
 
 ## The game
 Each relative starts with three boxes, three padlocks and their keys. The cousin starts with a copy of
