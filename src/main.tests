@@ -13,6 +13,13 @@ fn send(connection: Str, text: Str) -> Text {
 
 fn receive(connection: Str) -> Text { send(connection, "") }
 
+// Returns what arrives within two seconds of `due`, and expects nothing before that.
+fn receive_at(connection: Str, due: MonotonicTime) -> Text {
+  wait(due - Clock.monotonic() - 3s)
+  expect receive(connection) == ""
+  write_bytes(connection, "", 4s).bytes().utf8_lossy()
+}
+
 // Joins on a connection of the same name, and returns the line that would rejoin.
 fn join(room: Str, name: Str) -> Text {
   reply = send(name, "join {room} {name}\n")
@@ -378,5 +385,35 @@ test "a client that takes no output for a minute is disconnected" with scenarios
     expect not heard.bytes().contains("ann leaves.")
     wait(30s)
     expect receive("bob") == "ann leaves.\n"
+  })
+}
+
+test "a `done` after the third move ends that day, and not the next" with scenarios {
+  with_server(() => {
+    start_game()
+    _ = send("bob", "done\n")
+    expect send("ann", "put gift1 in tin\nlock tin with red\nlock tin with orange\n")
+      .ends_with("on the tin. 0 moves left.\nType `done` to end your turn.\n")
+    expect receive("bob").ends_with("on the tin. 0 moves left.\n") and receive("cy") == ""
+    view = send("bob", "look\n")
+    expect view.starts_with("== Year 1, day 1.")
+      and view.ends_with("Moves left: ann 0, bob done.\n")
+    expect send("ann", "send tin to bob\n") == "! You have no moves left. Type `done`.\n"
+    expect send("ann", "done\n").contains("== Year 1, day 2.")
+    expect send("ann", "send tin to bob\n").ends_with("to bob. 2 moves left.\n")
+  })
+}
+
+test "night waits for a relative whose third move was a send, until the deadline" with scenarios {
+  with_server(() => {
+    start_game()
+    began = Clock.monotonic()
+    _ = send("bob", "done\n")
+    _ = send("ann", "put gift1 in tin\nlock tin with red\nsend tin to bob\n")
+    expect receive("cy").starts_with("ann mails tin [locked: red; ")
+    expect send("cy", "delay tin\n") == "! It isn't your turn.\n"
+    expect receive_at("cy", began + 4m) == "60 seconds left for this turn.\n"
+    expect receive_at("cy", began + 5m).starts_with("Time's up.\n\n== Year 1, night 1.")
+    expect send("ann", "look\n").ends_with("Moves left: ann done, bob done.\n")
   })
 }
