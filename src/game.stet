@@ -66,6 +66,13 @@ pub type Game {
   }
   claim every method { (old @outcomes).is_prefix_of(@outcomes) }
 
+  // No move ends a relative's turn, or starts it again.
+  claim every pub method except [end_turn, advance] {
+    every seat: Seat {
+      @is_waiting_for(:relative(seat)) == (old self).is_waiting_for(:relative(seat))
+    }
+  }
+
 // How many days and nights are left, counting this one, in years of 4, 3 and 2 days.
 pub spec fn Game.phases_left(self) -> Int {
   days = (if @year == 1 { 4 + 3 + 2 } else if @year == 2 { 3 + 2 } else { 2 }) - (@day - 1)

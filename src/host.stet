@@ -61,6 +61,10 @@ pub spec fn Host.phases_left(self) -> Int { @game.phases_left() }
 
 pub spec fn Host.is_waiting_for(self, role: Role) -> Bool { @game.is_waiting_for(role) }
 
+pub spec fn Host.is_relative_in_turn(self, name: Str) -> Bool {
+  @role_of(name) != :cousin and @is_waiting_for(@role_of(name))
+}
+
 pub spec fn Host.pending_notices(self) -> [Notice] { @notices }
 
 pub fn Host.take_notices(edit self) -> List<Notice> {
@@ -94,6 +98,13 @@ pub fn Host.act(edit self, role: Role, action: Action) {
   // Nobody moves for anyone else.
   claim if succeeds and action is :send(_, _) | :meddle(_) {
     (role == :cousin) == (action is :meddle(_))
+  }
+
+  // A relative's turn goes on until they say that they're done.
+  claim every seat: Seat {
+    if (old self).is_waiting_for(:relative(seat)) {
+      @is_waiting_for(:relative(seat)) == not (role == :relative(seat) and action == :done)
+    }
   }
 
   // The family is told nothing of what the cousin does.

@@ -160,6 +160,16 @@ pub fn Room.handle(edit self, client: ClientId, request: Request) {
     }
   }
 
+  // No line ends a relative's day, but their own `done`.
+  claim every player in old @players {
+    if old @playing is some(was) and was.host.is_relative_in_turn(player.name) {
+      (player.presence == :here(client) and request == :act(:done))
+        or (@playing is some(next)
+          and next.host.phases_left() == was.host.phases_left()
+          and next.host.is_relative_in_turn(player.name))
+    }
+  }
+
   name = copy @players[@position_of(client)].name
   match request {
     :say(text) => @tell_all("<{name}> {text}")
