@@ -14,9 +14,12 @@
 4. Each present is scored once, and is a surprise only if it came in time and the cousin never saw it.
 5. Nobody moves my things or plays out of turn, and a move that's refused costs me nothing.
 6. Nobody can hold up a parcel, or the game, for ever.
+7. Until I type `done`, my day ends only if its time runs out or I've been away for a minute.
 
 ## Other rules that a player would notice
-- Relatives take their turns at the same time. A turn ends with its third move, or with `done`.
+- Relatives take their turns at the same time. After a third move, the mover alone is told to type
+  `done`, and a further move is refused. The family's `look` shows a turn that has ended as `done`.
+- The cousin's turn ends with its one move, or with `done`.
 - There's no night when the post is empty.
 - A loose key is one that's mailed by itself. The cousin sees it, but can't use it without spending the
   night's move on a copy. A key that's found inside a box is obtained at once, for free and for good.

@@ -20,7 +20,8 @@ The relatives share a birthday, and each year each has one present to give. They
 it in the first year, then 3, then 2. The cousin's keys carry over, and so does everything else.
 
 - **By day,** each relative makes up to three moves: `put`, `lock`, `unlock`, `open`, and at most one
-  `send`. A padlock snaps shut without its key. Anything can be mailed, in a box or by itself.
+  `send`. Then they type `done`. A padlock snaps shut without its key. Anything can be mailed, in a box
+  or by itself.
 - **The cousin** sees into every box in the post whose padlocks can all be unlocked, and keeps a copy
   of each key that's found inside.
 - **By night,** the cousin may `copy` one key that's mailed by itself, or `delay` one parcel by a
@@ -37,6 +38,9 @@ Here's a first day for ann:
     ann snaps the red padlock on the tin. 1 move left.
     send tin to bob
     ann mails tin [locked: red; holds: gift1 for bob] to bob. 0 moves left.
+    Type `done` to end your turn.
+    done
+    ann is done for the day.
 
 Unless the cousin has the red key, all that the cousin sees is:
 

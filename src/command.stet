@@ -32,7 +32,7 @@ pub const help = """
     start                   begin a game, with 3 to 5 players
     look                    see all that you're allowed to
     say TEXT                talk to the whole room
-    done                    end your turn early
+    done                    end your turn
     rules                   read how the game is played
     help                    see this list
     quit                    close your connection

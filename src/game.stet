@@ -17,6 +17,7 @@ pub type Trick = copy_key(Color) | delay(Thing)
 
 pub type Foul =
   | not_your_turn
+  | no_moves_left
   | no_such_relative
   | already_sent
   | no_loose_key
@@ -24,8 +25,9 @@ pub type Foul =
   | no_delays_left
   | cannot_delay
 
-// What a relative may still do today.
-pub data Turn { moves_left: Size = moves_per_day, has_sent: Bool = false }
+// What a relative may still do today. A turn outlasts its moves, so that a `done` after the last
+// one can't fall on the next day.
+pub data Turn { moves_left: Size = moves_per_day, has_sent: Bool = false, is_done: Bool = false }
 
 pub type Game {
   pub readonly relatives: Relatives,
@@ -87,7 +89,10 @@ pub spec fn Game.phases_left(self) -> Int {
 pub fn Game.new(relatives: Relatives, copied_keys: [Color]) -> Game {
   claim result.relatives == relatives and result.delays_left == relatives + 1
   claim result.phases_left() == 18
-  claim every turn in result.turns { turn.moves_left == 3 and not turn.has_sent }
+  claim every turn in result.turns {
+    turn.moves_left == 3 and not turn.has_sent and not turn.is_done
+  }
+
   claim identical(result.cousin, Cousin(copied_keys))
   claim every _, place in result.world.places { place is :hand(_) }
 
@@ -128,14 +133,14 @@ spec fn has_shopped(before: Places, after: Places, bought: Int, shoppers: Int) -
 
 pub fn Game.is_waiting_for(self, role: Role) -> Bool {
   claim result == match role {
-    :relative(seat) => @phase == :day and @turns.get(seat) is some(turn) and turn.moves_left > 0
+    :relative(seat) => @phase == :day and @turns.get(seat) is some(turn) and not turn.is_done
     :cousin => @phase == :night
       and not @cousin_has_moved
       and any _, place in @world.places { place is :post(_) }
   }
 
   match role {
-    :relative(seat) => @phase == :day and seat < @relatives and @turns[seat].moves_left > 0
+    :relative(seat) => @phase == :day and seat < @relatives and not @turns[seat].is_done
     :cousin => @phase == :night
       and not @cousin_has_moved
       and @world.places.any((_, place) => place is :post(_))
@@ -150,6 +155,7 @@ pub fn Game.play(edit self, seat: Seat, move: Move) {
   claim succeeds
     == (old @phase == :day
       and seat < @relatives
+      and not old @turns[seat].is_done
       and old @turns[seat].moves_left > 0
       and world.is_possible(old @world.places, seat, move)
       and if move is :send(_, to) { to < @relatives and not old @turns[seat].has_sent })
@@ -177,6 +183,7 @@ pub fn Game.play(edit self, seat: Seat, move: Move) {
   }
 
   if not @is_waiting_for(:relative(seat)) { fail Foul.not_your_turn }
+  if @turns[seat].moves_left == 0 { fail Foul.no_moves_left }
   if move is :send(_, to) {
     if to >= @relatives { fail Foul.no_such_relative }
     if @turns[seat].has_sent { fail Foul.already_sent }
@@ -254,7 +261,7 @@ pub fn Game.end_turn(edit self, role: Role) {
 
   if not @is_waiting_for(role) { fail Foul.not_your_turn }
   match role {
-    :relative(seat) => @turns[seat].moves_left = 0
+    :relative(seat) => @turns[seat].is_done = true
     :cousin => @cousin_has_moved = true
   }
 }
@@ -273,7 +280,9 @@ pub fn Game.advance(edit self) {
   claim if old @phase == :day {
     identical(self, Game { ..old self, phase: :night, cousin_has_moved: false })
   } else {
-    every turn in @turns { turn.moves_left == 3 and not turn.has_sent }
+    every turn in @turns {
+      turn.moves_left == 3 and not turn.has_sent and not turn.is_done
+    }
   }
 
   // Each morning the post is delivered. Nothing else moves, but on a birthday.

@@ -59,6 +59,9 @@ test "a relative has three moves a day, and one parcel" {
   expect game.play(ann, :send(:key(:pink), bob)) fails Foul.already_sent
   game.play(ann, :lock(:tin, :red))
   game.play(ann, :lock(:tin, :pink))
+  expect game.play(ann, :lock(:tin, :orange)) fails Foul.no_moves_left
+  expect game.play(ann, :send(:key(:pink), bob)) fails Foul.no_moves_left
+  game.end_turn(:relative(ann))
   expect game.play(ann, :lock(:tin, :orange)) fails Foul.not_your_turn
   expect game.meddle(:copy_key(:red)) fails Foul.not_your_turn
   game.end_turn(:relative(bob))

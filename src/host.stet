@@ -152,6 +152,7 @@ fn Host.play(edit self, role: Role, move: Move) {
   }
 
   @tell(:family, @cast.move(@game, seat, move))
+  if @game.turns[seat].moves_left == 0 { @tell(:only(role), "Type `done` to end your turn.") }
 }
 
 fn Host.meddle(edit self, role: Role, trick: Trick) {
@@ -183,7 +184,7 @@ pub fn Host.end_all_turns(edit self) {
   }
 }
 
-// Everyone who still has a move to make in this day or night.
+// Everyone whose turn in this day or night hasn't ended.
 pub fn Host.waiting_for(self) -> List<Role> {
   claim every role: Role { result.has(role) == @is_waiting_for(role) }
   claim result.is_empty() or @is_waiting_for(result[0])

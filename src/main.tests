@@ -116,7 +116,7 @@ test "a whole game, in which the cousin lets one double-locked present by" with 
   with_server(() => {
     start_game()
     for (ann, bob) in [
-      ("put gift1 tin\nlock tin red\nlock tin pink", "send gift2 ann\ndone"),
+      ("put gift1 tin\nlock tin red\nlock tin pink\ndone", "send gift2 ann\ndone"),
       ("send tin bob\ndone", "done"),
       ("send red-key bob\ndone", "done"),
       ("send pink-key bob\ndone", "done"),

@@ -164,6 +164,8 @@ fn play_day(edit real: Game, edit model: Model, edit rng: random.Rng) {
       has_sent = has_sent or is_send
       model.compare_cousins(real)
     }
+
+    expect real.is_waiting_for(:relative(seat))  // Only `done` would end the turn.
   }
 }
 

@@ -79,9 +79,8 @@ fn random_move(edit rng: random.Rng, twin: Game, seat: Seat) -> (Move, Text) {
   }
 }
 
-// Makes two moves at most, so that the day goes on.
 fn play_moves(edit room: Room, edit twin: Game, edit rng: random.Rng, seat: Seat) {
-  for _ in 0..2 {
+  for _ in 0..4 {
     (move, line) = random_move(edit rng, twin, seat)
     before = copy twin
     twin.play(seat, move) catch _ {

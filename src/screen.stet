@@ -110,7 +110,11 @@ pub fn Cast.family_view(self, game: Game) -> Text {
 }
 
 pub fn Cast.moves_left(self, game: Game) -> Text {
-  counts = List.filled_by(game.relatives, seat => "{@names[seat]} {game.turns[seat].moves_left}")
+  counts = List.filled_by(game.relatives, seat => {
+    turn = game.turns[seat]
+    if turn.is_done { "{@names[seat]} done" } else { "{@names[seat]} {turn.moves_left}" }
+  })
+
   "Moves left: {counts.join(", ")}."
 }
 
@@ -159,6 +163,7 @@ pub fn obstacle_text(obstacle: Obstacle) -> Text {
 
 pub table foul_text(foul: Foul) -> Str {
   :not_your_turn      => "It isn't your turn."
+  :no_moves_left      => "You have no moves left. Type `done`."
   :no_such_relative   => "No relative has that name."
   :already_sent       => "You can mail only one parcel a day."
   :no_loose_key       => "That key isn't loose in the post."

@@ -76,10 +76,10 @@ test "the cousin's connection gets the same all game, whatever the family hides"
 
     // The cousin has only one of Ann's keys, so two padlocks keep the tin shut.
     twins.differ("ann", "put gift1 tin", "put crate tin")
-    twins.both("ann", "lock tin red\nlock tin pink")
+    twins.both("ann", "lock tin red\nlock tin pink\ndone")
     twins.differ("bob", "put gift2 chest\ndone", "whisper it's the crate\nlock chest teal\ndone")
     twins.pry()
-    twins.differ("ann", "send tin bob\nput crate hatbox\nopen hatbox", "send tin bob\ndone")
+    twins.differ("ann", "send tin bob\nput crate hatbox\nopen hatbox\ndone", "send tin bob\ndone")
     twins.both("bob", "done")
     twins.pry()
     twins.both("cy", "delay tin")
@@ -87,7 +87,11 @@ test "the cousin's connection gets the same all game, whatever the family hides"
     // From here on, Bob mails something in full view each day, and Ann only fidgets.
     for parcel in ["blue-key", "teal-key", "trunk", "gift4", "purple-key", "blue", "carton"] {
       twins.pry()
-      twins.differ("ann", "look\ndone", "put orange hatbox\nput orange-key hatbox\nopen hatbox")
+      twins.differ(
+        "ann",
+        "look\ndone",
+        "put orange hatbox\nput orange-key hatbox\nopen hatbox\ndone",
+      )
       twins.both("bob", "send {parcel} ann")
       if parcel == "trunk" { wait(5m) } else { twins.both("bob", "done") }
       twins.pry()
