@@ -82,14 +82,17 @@ test "a shutdown tells the players, and doesn't wait for them" with scenarios {
   })
 }
 
-// Starts a game in which cy is the cousin, and returns the line with which ann can rejoin it.
-fn start_game() -> ignorable Text {
-  rejoin = join("attic", "ann")
-  gather("attic", ["bob", "cy"])
+// Starts a game in which cy is the cousin, and returns the line with which each can rejoin it.
+fn start_game_with_tickets() -> Map<Text, Text> {
+  var rejoins = Map<Text, Text>()
+  for name in ["ann", "bob", "cy"] { rejoins[name] = join("attic", name) }
   expect send("cy", "cousin\nstart\n").contains("The family is ann, bob. The nosy cousin is cy.")
   for name in ["ann", "bob"] { expect receive(name).contains("{name} has:") }
-  rejoin
+  rejoins
 }
+
+// Returns the line with which ann can rejoin.
+fn start_game() -> ignorable Text { start_game_with_tickets()["ann"] }
 
 test "a game needs three players, and takes no more once it has begun" with scenarios {
   with_server(() => {
@@ -415,5 +418,98 @@ test "night waits for a relative whose third move was a send, until the deadline
     expect receive_at("cy", began + 4m) == "60 seconds left for this turn.\n"
     expect receive_at("cy", began + 5m).starts_with("Time's up.\n\n== Year 1, night 1.")
     expect send("ann", "look\n").ends_with("Moves left: ann done, bob done.\n")
+  })
+}
+
+fn cut_everyone_off() {
+  for name in ["ann", "bob", "cy"] { close(name) }
+}
+
+test "a game that everyone was cut off from comes back as it was, with a fresh five minutes"
+    with scenarios {
+  with_server(() => {
+    rejoin = start_game()
+    _ = send("ann", "put gift1 in tin\n")
+    _ = send("bob", "done\n")
+    wait(2m)
+    cut_everyone_off()
+    wait(9m)
+    expect send("dan", "join attic dan\n").ends_with("! A game is going on in that room.\n")
+    came_back = Clock.monotonic()
+    view = send("ann", rejoin)
+    expect view.contains("== Year 1, day 1.") and view.contains("tin [holds: gift1 for bob]")
+    expect view.ends_with("Moves left: ann 2, bob done.\n")
+    expect receive_at("ann", came_back + 4m) == "60 seconds left for this turn.\n"
+    expect receive_at("ann", came_back + 5m).starts_with("Time's up.\n\n== Year 1, day 2.")
+  })
+}
+
+test "after an outage, the cousin can't run out the family's day by coming back first"
+    with scenarios {
+  with_server(() => {
+    rejoins = start_game_with_tickets()
+    cut_everyone_off()
+    wait(3m)
+    expect send("cy", rejoins["cy"]).contains("cy is back.")
+    wait(4m)
+    view = send("bob", rejoins["bob"])
+    expect view.contains("== Year 1, day 1.") and view.ends_with("Moves left: ann 3, bob 3.\n")
+  })
+}
+
+test "after an outage by night, the night waits for the cousin" with scenarios {
+  with_server(() => {
+    rejoins = start_game_with_tickets()
+    _ = send("ann", "send red-key bob\ndone\n")
+    _ = send("bob", "done\n")
+    wait(270s)
+    cut_everyone_off()
+    wait(2m)
+    came_back = Clock.monotonic()
+    expect send("ann", rejoins["ann"]).contains("== Year 1, night 1.")
+    expect receive_at("ann", came_back + 4m) == "60 seconds left for this turn.\n"
+    expect send("cy", rejoins["cy"] + "delay red-key\n").contains("Held up: red-key")
+  })
+}
+
+test "a whole family can come back at once" with scenarios {
+  with_server(() => {
+    rejoins = start_game_with_tickets()
+    cut_everyone_off()
+    wait(1s)
+    views = simulate(only: [], () => tasks.map(rejoins.keys(), name => send(name, rejoins[name])))
+    expect views.all(view => view.contains("== Year 1, day 1."))
+    wait(11m)
+    expect send("ann", "look\n").contains("== Year 1, day 3.")
+  })
+}
+
+test "a game that nobody comes back to ends after ten minutes" with scenarios {
+  with_server(() => {
+    rejoins = start_game_with_tickets()
+    cut_everyone_off()
+    wait(11m)
+    expect send("cy", rejoins["cy"]).ends_with("! That ticket is no good, or its game is over.\n")
+    expect send("dan", "join attic dan\n").ends_with("In the room: dan.\n")
+  })
+}
+
+test "a game ends at once when everyone has quit" with scenarios {
+  with_server(() => {
+    rejoin = start_game()
+    for name in ["ann", "bob", "cy"] { _ = send(name, "quit\n") }
+    expect send("phone", rejoin).ends_with("! That ticket is no good, or its game is over.\n")
+    expect send("phone", "join attic ann\n").ends_with("In the room: ann.\n")
+  })
+}
+
+test "a game is kept for everyone if one was cut off, though the rest quit" with scenarios {
+  first_back = each("ann", "bob", "cy")
+  with_server(() => {
+    rejoins = start_game_with_tickets()
+    close("ann")
+    for name in ["bob", "cy"] { _ = send(name, "quit\n") }
+    expect send("phone", rejoins[first_back]).contains("{first_back} is back.")
+    for name, rejoin in rejoins { expect send("{name}2", rejoin).contains("{name} is back.") }
   })
 }
