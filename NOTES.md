@@ -1,9 +1,9 @@
 # Notes
 
 ## Open questions about the spec
-- **Should a game outlive all its connections?** It ends with the last one, so a family that shares one
-  network can lose it in one outage, tickets and all. It could be kept for some minutes, which would
-  need a limit on such rooms.
+- **Should a turn's restarts be limited?** Each outage earns a fresh 5 minutes. So a player who's the
+  only one connected can keep a game and its room's name for ever, by dropping and rejoining. Any other
+  player stops that by rejoining and staying. The owner gave no limit, so there's none.
 
 ## Rules that must always hold
 1. A box opens only when every padlock on it can be unlocked.
@@ -13,8 +13,10 @@
    itself.
 4. Each present is scored once, and is a surprise only if it came in time and the cousin never saw it.
 5. Nobody moves my things or plays out of turn, and a move that's refused costs me nothing.
-6. Nobody can hold up a parcel, or the game, for ever.
+6. While anyone stays connected, nothing puts off a deadline, so nobody can hold up a parcel, or the
+   game, for ever.
 7. Until I type `done`, my day ends only if its time runs out or I've been away for a minute.
+8. A game that everyone was cut off from comes back just as it was left.
 
 ## Other rules that a player would notice
 - Relatives take their turns at the same time. After a third move, the mover alone is told to type
@@ -45,7 +47,14 @@
   Once they've been away for a minute, turns don't wait for them. Rejoining ends the old connection.
 - If several players type `cousin`, the last gets the part, for one game.
 - A room has no password. Anyone who knows its name can join it before a game, and start one.
-- Nobody can join a game that has begun. A room and its game end when the last player has gone.
+- Nobody can join a game that has begun. A room with no game ends when its last player has gone.
+- A game is kept for 10 minutes after its last connection goes, and stands still meanwhile. Then it
+  ends, and the room's name is free. It ends at once if every player's latest connection ended with
+  `quit`.
+- The first rejoin of a kept game gives its day or night a fresh 5 minutes, with the warning. For those
+  5 minutes, that turn and any later ones wait for absent players too. A turn that ended stays ended.
+- A player counts as connected until the server notices otherwise. If a network fails without closing
+  its connections, the game's clock runs on until then.
 - Names of rooms and players are up to 16 letters and digits, and case is ignored.
 - A line has at most 512 bytes of UTF-8, with no control characters. A refusal begins with `!`, and
   leaves the connection open.

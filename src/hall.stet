@@ -14,9 +14,8 @@ pub shared port Shared = SharedState<Hall>
 // What a client has yet to be sent. If `is_last` is set, its connection ends after that.
 pub data Outbox { text: Text = "", is_last: Bool = false }
 
-data Client { room: Text? = none, outbox: Outbox = Outbox {} }
+data Client { room: Text? = none, outbox: Outbox = Outbox {}, has_quit: Bool = false }
 
-// A room lasts only while a client is in it, so the listener's limit on clients bounds both tables.
 pub type Hall {
   clients: Table<ClientId, Client> = Table(),
   rooms: Table<Text, Room> = Table(),
@@ -43,9 +42,10 @@ pub fn Hall.connect(edit self) -> ClientId {
 pub fn Hall.disconnect(edit self, edit tx: Tx, client: ClientId) {
   joined = copy @clients.at(client).room
   if joined is some(room_name) {
-    @rooms.at_to_edit(room_name).disconnect(client)
+    now = Clock.monotonic()
+    @rooms.at_to_edit(room_name).disconnect(client, @clients.at(client).has_quit, now)
     @deliver_messages(edit tx, room_name)
-    if @rooms.at(room_name).is_deserted() { @rooms.remove(room_name) }
+    if @rooms.at(room_name).is_abandoned(now) { @rooms.remove(room_name) }
   }
 
   @clients.remove(client)
@@ -57,7 +57,7 @@ pub fn Hall.run(edit self, edit tx: Tx, client: ClientId, typed: Command) -> rat
   match typed {
     :help => @tell(edit tx, client, command.help)
     :rules => @tell(edit tx, client, command.rules)
-    :quit => @dismiss(edit tx, client, "Goodbye.")
+    :quit => @quit(edit tx, client)
     :join(room_name, name) => @join(edit tx, client, room_name, name)
     :rejoin(room_name, ticket) => @rejoin(edit tx, client, room_name, ticket)
     :in_room(request) => @handle(edit tx, client, request)
@@ -77,6 +77,11 @@ fn Hall.count_line(edit self, client: ClientId, typed: Command) -> rate_limit.De
   addressed.count_line(client, typed)
 }
 
+fn Hall.quit(edit self, edit tx: Tx, client: ClientId) {
+  @clients.at_to_edit(client).has_quit = true
+  @dismiss(edit tx, client, "Goodbye.")
+}
+
 fn Hall.join(edit self, edit tx: Tx, client: ClientId, room_name: Str, name: Str) {
   if @clients.at(client).room is not none { fail refused("You're already in a room.") }
   @rooms.get_or_insert(room_name, Room(room_name)).join(client, name)
@@ -87,7 +92,7 @@ fn Hall.join(edit self, edit tx: Tx, client: ClientId, room_name: Str, name: Str
 fn Hall.rejoin(edit self, edit tx: Tx, client: ClientId, room_name: Str, ticket: Str) {
   if @clients.at(client).room is not none { fail refused("You're already in a room.") }
   edit joined = @rooms.get_to_edit(room_name) else fail room.bad_ticket()
-  if joined.rejoin(client, ticket) is some(replaced) {
+  if joined.rejoin(client, ticket, Clock.monotonic()) is some(replaced) {
     @clients.at_to_edit(replaced).room = none
     @dismiss(edit tx, replaced, "! You've rejoined from somewhere else.")
   }
@@ -106,7 +111,10 @@ fn Hall.handle(edit self, edit tx: Tx, client: ClientId, request: Request) {
 pub fn keep_time() {
   while tasks.sleep(1s) is :woke {
     now = Clock.monotonic()
-    due = shared_state.read(Shared, hall => hall.rooms.keys_where((_, each) => each.has_alarm(now)))
+    due = shared_state.read(Shared, hall => {
+      hall.rooms.keys_where((_, each) => each.has_alarm(now) or each.is_abandoned(now))
+    })
+
     for room_name in due {
       tasks.isolated(() => {
         shared_state.change(Shared, (hall, tx) => hall.sound_alarm(edit tx, room_name, now))
@@ -119,6 +127,7 @@ pub fn keep_time() {
 
 fn Hall.sound_alarm(edit self, edit tx: Tx, room_name: Str, now: MonotonicTime) {
   edit due = @rooms.get_to_edit(room_name) else return  // Its last player may have just left.
+  if due.is_abandoned(now) { return @rooms.remove(room_name) }
   due.sound_alarm(now)
   @deliver_messages(edit tx, room_name)
 }

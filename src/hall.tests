@@ -34,7 +34,7 @@ type Verb =
 
 type Noun = tin | trunk | red | blue | gift1 | gift2 | p0 | p1 | p2
 
-test "whatever visitors do, nothing panics, and nothing is left when they've gone" (
+test "whatever visitors do, nothing panics, and nothing is left ten minutes after they've gone" (
   steps: List<(VisitorNumber, Step)>,
 ) {
   var hall = Hall {}, tx = Tx.for_test()
@@ -63,5 +63,6 @@ test "whatever visitors do, nothing panics, and nothing is left when they've gon
   }
 
   for client in clients { hall.disconnect(edit tx, client) }
+  hall.sound_alarm(edit tx, "attic", Clock.monotonic() + 10m)
   expect hall.rooms.is_empty() and hall.clients.is_empty()
 }

@@ -176,15 +176,6 @@ test "of two who rejoin at once, one keeps the place, and the old connection end
   })
 }
 
-test "a game ends when its last player has gone" with scenarios {
-  with_server(() => {
-    rejoin = start_game()
-    for name in ["ann", "bob", "cy"] { close(name) }
-    expect send("phone", rejoin).contains("! That ticket is no good")
-    expect send("phone", "join attic ann\n").contains("In the room: ann.")
-  })
-}
-
 test "a day or a night ends after five minutes, with one warning" with scenarios {
   with_server(() => {
     start_game()

@@ -12,7 +12,8 @@ const max_players = things.max_relatives + 1
 
 const turn_time = 5m  // the longest that a day or a night can last
 const warning_time = 1m
-const away_time = 1m  // how long the game waits for a player who has been cut off
+const away_time = 1m       // how long the game waits for a player who has been cut off
+const deserted_time = 10m  // how long a game is kept with nobody connected
 
 // Faster lines are slowed, so that one player can't flood another's outbox and cut them off.
 pub const pace = rate_limit.BucketLimit { n: 10, per: 1s, burst: 50 }
@@ -23,7 +24,9 @@ pub type ClientId = distinct Int
 pub data Message { to: ClientId, text: Text }
 
 // A player who is cut off during a game keeps their place, and can come back with their ticket.
-type Presence = here(ClientId) | away(since: MonotonicTime)
+type Presence = here(ClientId) | away(Absence)
+
+data Absence { since: MonotonicTime, has_quit: Bool }
 
 data Player { name: Text, ticket: Text, presence: Presence }
 
@@ -32,9 +35,14 @@ data Timer { deadline: MonotonicTime, has_warned: Bool = false }
 
 type Alarm = warning | time_up
 
-fn Timer.start() -> Timer { Timer { deadline: Clock.monotonic() + turn_time } }
+fn Timer.start(now: MonotonicTime) -> Timer { Timer { deadline: now + turn_time } }
 
-data Playing { host: Host, timer: Timer }
+data Playing {
+  host: Host,
+  timer: Timer,
+  // After everyone has been cut off, turns wait until then even for those who aren't back.
+  waits_for_all_until: MonotonicTime = MonotonicTime.distant_past(),
+}
 
 pub type Room {
   name: Text,
@@ -51,13 +59,18 @@ pub type Room {
         or (one.name != other.name and (one.presence is :away(_) or one.presence != other.presence))
     }
   }
-  // Nothing puts off a deadline, until the game moves on. It never goes back.
+  // While anyone is connected, nothing puts off a deadline, until the game moves on. It never goes
+  // back.
   claim every method {
     if old @playing is some(was) and @playing is some(now) {
       now.host.phases_left() < was.host.phases_left()
         or (now.host.phases_left() == was.host.phases_left()
-          and now.timer.deadline == was.timer.deadline)
+          and (now.timer.deadline == was.timer.deadline or is_everyone_away(old @players)))
     }
+  }
+  // While nobody is connected, a game stands still.
+  claim every pub method except [rejoin] {
+    if is_everyone_away(old @players) { identical(@playing, old @playing) }
   }
   // A game ends only from its last day or night.
   claim every method {
@@ -69,7 +82,30 @@ pub fn Room.new(name: Str) -> Room {
   Room { name, allowances: List.filled(max_players, allowance) }
 }
 
+spec fn is_everyone_away(players: [Player]) -> Bool {
+  every player in players { player.presence is not :here(_) }
+}
+
 pub fn Room.is_deserted(self) -> Bool { @players.all(player => player.presence is :away(_)) }
+
+// Whether there's no reason to keep the room any longer.
+pub fn Room.is_abandoned(self, now: MonotonicTime) -> Bool {
+  // A game is kept until everyone has quit, or has been away for ten minutes.
+  claim result
+    == (is_everyone_away(@players)
+      and (@playing is none
+        or (every player in @players { player.presence is :away(gone) and gone.has_quit })
+        or every player in @players { player.presence is :away(gone) and now - gone.since >= 10m }))
+  claim never panics  // The hall asks every room at once, where a panic would end the server.
+
+  if @playing is none { return @is_deserted() }
+  @players.all(player => player.presence is :away(absence) and absence.has_quit)
+    or @players.all(player => player.has_been_away(deserted_time, now))
+}
+
+fn Player.has_been_away(self, time: Duration, now: MonotonicTime) -> Bool {
+  @presence is :away(absence) and now - absence.since >= time
+}
 
 pub fn Room.take_messages(edit self) -> List<Message> { replace(edit @unsent, []) }
 
@@ -108,22 +144,35 @@ pub fn Room.join(edit self, client: ClientId, name: Str) {
 
 // Gives `client` the place of whoever has this ticket. Returns their old client if it's still
 // connected, since a dead connection can take a long time to be noticed.
-pub fn Room.rejoin(edit self, client: ClientId, ticket: Str) -> ClientId? {
+pub fn Room.rejoin(edit self, client: ClientId, ticket: Str, now: MonotonicTime) -> ClientId? {
   require not @has(client)
 
   // Only a player's own ticket takes their place.
   claim @players.size == old @players.size
   claim every at, player in old @players { @players[at] == player or player.ticket == ticket }
 
-  // It always does, and changes nothing in the game.
+  // It always does.
   claim succeeds == any player in old @players { player.ticket == ticket }
   claim if succeeds {
     any at, player in old @players { @players[at] == Player { ..player, presence: :here(client) } }
   }
 
-  claim identical(@playing, old @playing)
+  // The game comes back just as it was left. The first one back restarts its clock.
+  claim if succeeds and is_everyone_away(old @players) and old @playing is some(was) {
+    @playing is some(next)
+      and identical(next.host, was.host)
+      and next.timer == Timer { deadline: now + 5m, has_warned: false }
+      and next.waits_for_all_until == now + 5m
+  } else {
+    identical(@playing, old @playing)
+  }
 
   at = @holder_of(ticket) else fail bad_ticket()
+  if @is_deserted() and edit @playing is some(playing) {
+    playing.timer = Timer.start(now)
+    playing.waits_for_all_until = playing.timer.deadline
+  }
+
   before = replace(edit @players[at].presence, :here(client))
   @tell_all("{@players[at].name} is back.")
   @show(client)
@@ -132,18 +181,24 @@ pub fn Room.rejoin(edit self, client: ClientId, ticket: Str) -> ClientId? {
 
 pub fn bad_ticket() -> Refused { refused("That ticket is no good, or its game is over.") }
 
-pub fn Room.disconnect(edit self, client: ClientId) {
+pub fn Room.disconnect(edit self, client: ClientId, has_quit: Bool, now: MonotonicTime) {
   // A player who is cut off in a game keeps their place, and the game goes on.
   claim identical(@playing, old @playing)
   claim if @playing is not none {
     @players.size == old @players.size and every at, player in old @players {
       @players[at] == Player { ..player, presence: @players[at].presence }
+        and @players[at].presence
+          == if player.presence == :here(client) {
+            :away(Absence { since: now, has_quit })
+          } else {
+            player.presence
+          }
     }
   }
 
   at = @position_of(client)
   if @playing is not none {
-    @players[at].presence = :away(Clock.monotonic())
+    @players[at].presence = :away(Absence { since: now, has_quit })
     return @tell_all("{@players[at].name} is away, and may come back.")
   }
 
@@ -202,7 +257,7 @@ fn Room.start(edit self) {
   cousin = @volunteer.take() else @players[Random.below(@players.size)].name
   relatives = @names().filter(name => name != cousin)
   host = Host(relatives, cousin, seed: Random.below(1 << 62))
-  @playing = Playing { host, timer: Timer.start() }
+  @playing = Playing { host, timer: Timer.start(Clock.monotonic()) }
 }
 
 // Sends a client the view of its own player. It takes no name, so it can't be given the wrong one.
@@ -220,20 +275,25 @@ fn Room.show(edit self, client: ClientId) {
   @tell(client, playing.host.look(playing.host.role_of(name)))
 }
 
+spec fn Room.is_overdue(self, now: MonotonicTime) -> Bool {
+  @playing is some(playing) and now >= playing.timer.deadline and not is_everyone_away(@players)
+}
+
 pub fn Room.has_alarm(self, now: MonotonicTime) -> Bool {
-  claim if @playing is some(playing) and now >= playing.timer.deadline { result }
+  claim if @is_overdue(now) { result }
   claim never panics  // The hall asks every room at once, where a panic would end the server.
 
   @alarm(now) is not none
 }
 
 fn Room.alarm(self, now: MonotonicTime) -> Alarm? {
-  claim if @playing is some(playing) and now >= playing.timer.deadline { result == :time_up }
+  claim if @is_overdue(now) { result == :time_up }
 
+  if @is_deserted() { return none }
   playing = try @playing
   waiting_for = playing.host.waiting_for()
   may_still_move = @players.any(player => {
-    has_gone = player.presence is :away(since) and now >= since + away_time
+    has_gone = player.has_been_away(away_time, now) and now >= playing.waits_for_all_until
     not has_gone and waiting_for.has(playing.host.role_of(player.name))
   })
 
@@ -243,15 +303,18 @@ fn Room.alarm(self, now: MonotonicTime) -> Alarm? {
 }
 
 pub fn Room.sound_alarm(edit self, now: MonotonicTime) {
-  // Nobody who's connected loses a move before the deadline.
-  claim before Host.end_all_turns(host) {
-    (old @playing is some(was) and now >= was.timer.deadline) or every player in old @players {
-      player.presence is :away(_) or not host.is_waiting_for(host.role_of(player.name))
+  // Nobody loses a turn before the deadline, unless they've been away for a minute, and everyone
+  // has had time to come back from an outage.
+  claim if old @playing is some(was) and now < was.timer.deadline {
+    (@playing is some(next) and identical(next.host, was.host)) or every player in old @players {
+      if was.host.is_waiting_for(was.host.role_of(player.name)) {
+        player.presence is :away(gone) and now - gone.since >= 1m and now >= was.waits_for_all_until
+      }
     }
   }
 
   // At the deadline, the game moves on or ends, whatever its players have done.
-  claim if old @playing is some(was) and now >= was.timer.deadline and @playing is some(next) {
+  claim if (old self).is_overdue(now) and old @playing is some(was) and @playing is some(next) {
     next.host.phases_left() < was.host.phases_left()
   }
 
@@ -288,7 +351,7 @@ fn Room.run_game(edit self) {
   edit host = playing.host
   if host.waiting_for().is_empty() {
     host.advance()
-    playing.timer = Timer.start()
+    playing.timer = Timer.start(Clock.monotonic())
   }
 
   pass_on_notices(edit host, @players, edit @unsent)

@@ -146,7 +146,7 @@ test "a volunteer who leaves isn't made the cousin" {
   room.join(cy, "cy")
   for seat in 0..3 { room.join(ClientId(seat), family[seat]) }
   room.type_line(cy, "cousin")
-  room.disconnect(cy)
+  room.disconnect(cy, has_quit: true, Clock.monotonic())
   room.type_line(ClientId(0), "start")
   playing = room.playing else panic("the game didn't start")
   expect family.has(playing.host.cast.cousin) and playing.host.cast.names.size == 2
