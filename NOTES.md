@@ -51,6 +51,7 @@
 - A game is kept for 10 minutes after its last connection goes, and stands still meanwhile. Then it
   ends, and the room's name is free. It ends at once if every player's latest connection ended with
   `quit`.
+- At most 1,000 such games are kept. To keep one more, the one that has been deserted longest ends.
 - The first rejoin of a kept game gives its day or night a fresh 5 minutes, with the warning. For those
   5 minutes, that turn and any later ones wait for absent players too. A turn that ended stays ended.
 - A player counts as connected until the server notices otherwise. If a network fails without closing

@@ -1,12 +1,13 @@
 // The state that all connections share: the rooms, and an outbox for each client. A change runs on
 // a draft, so if it fails or panics, the state stays as it was.
 import rate_limit
-import shared_state { SharedState, Table, Tx, Visitor }
+import shared_state { KeyQueue, SharedState, Table, Tx, Visitor }
 import tasks
 import ./command { Command, Request, refused }
 import ./room { ClientId, Room }
 
 pub const max_outbox_size = 64 << 10  // A client that falls further behind is disconnected.
+const max_deserted_games = 1_000
 const output_added = tasks.Notify.new()
 
 pub shared port Shared = SharedState<Hall>
@@ -16,15 +17,19 @@ pub data Outbox { text: Text = "", is_last: Bool = false }
 
 data Client { room: Text? = none, outbox: Outbox = Outbox {}, has_quit: Bool = false }
 
+// A room has a client in it or is in `deserted`, so the listener's limit on clients bounds the
+// rest.
 pub type Hall {
   clients: Table<ClientId, Client> = Table(),
   rooms: Table<Text, Room> = Table(),
+  deserted: KeyQueue<Text> = KeyQueue(),  // the rooms with nobody connected, longest first
   connections_so_far: Int = 0,
 }
 
 fn Hall.visit_tables(edit self, edit visitor: Visitor) {
   @clients.visit(edit visitor)
   @rooms.visit(edit visitor)
+  @deserted.visit(edit visitor)
 }
 
 pub fn new() -> SharedState<Hall> { shared_state.new(Hall {}, Hall.visit_tables) }
@@ -45,10 +50,27 @@ pub fn Hall.disconnect(edit self, edit tx: Tx, client: ClientId) {
     now = Clock.monotonic()
     @rooms.at_to_edit(room_name).disconnect(client, @clients.at(client).has_quit, now)
     @deliver_messages(edit tx, room_name)
-    if @rooms.at(room_name).is_abandoned(now) { @rooms.remove(room_name) }
+    if @rooms.at(room_name).is_abandoned(now) {
+      @close(room_name)
+    } else if @rooms.at(room_name).is_deserted() {
+      @keep_deserted(room_name)
+    }
   }
 
   @clients.remove(client)
+}
+
+fn Hall.keep_deserted(edit self, room_name: Str) {
+  if @deserted.size() == max_deserted_games and @deserted.first() is some(longest) {
+    @close(longest)
+  }
+
+  @deserted.push_back(room_name)
+}
+
+fn Hall.close(edit self, room_name: Str) {
+  @rooms.remove(room_name)
+  @deserted.remove(room_name)
 }
 
 // Runs a client's line, unless its room says to wait and try again.
@@ -97,6 +119,7 @@ fn Hall.rejoin(edit self, edit tx: Tx, client: ClientId, room_name: Str, ticket:
     @dismiss(edit tx, replaced, "! You've rejoined from somewhere else.")
   }
 
+  @deserted.remove(room_name)
   @clients.at_to_edit(client).room = room_name
   @deliver_messages(edit tx, room_name)
 }
@@ -127,7 +150,7 @@ pub fn keep_time() {
 
 fn Hall.sound_alarm(edit self, edit tx: Tx, room_name: Str, now: MonotonicTime) {
   edit due = @rooms.get_to_edit(room_name) else return  // Its last player may have just left.
-  if due.is_abandoned(now) { return @rooms.remove(room_name) }
+  if due.is_abandoned(now) { return @close(room_name) }
   due.sound_alarm(now)
   @deliver_messages(edit tx, room_name)
 }

@@ -64,5 +64,39 @@ test "whatever visitors do, nothing panics, and nothing is left ten minutes afte
 
   for client in clients { hall.disconnect(edit tx, client) }
   hall.sound_alarm(edit tx, "attic", Clock.monotonic() + 10m)
-  expect hall.rooms.is_empty() and hall.clients.is_empty()
+  expect hall.rooms.is_empty() and hall.clients.is_empty() and hall.deserted.is_empty()
+}
+
+// Starts a game, cuts all its players off, and returns a ticket to it.
+fn Hall.desert(edit self, edit tx: Tx, room_name: Str) -> ignorable Text {
+  clients = List.filled_by(3, _ => @connect())
+  for at, client in clients { @join(edit tx, client, room_name, "p{at}") }
+  ticket = copy @take_output(clients[0]).text.lines()[0].last_bytes(32)
+  @handle(edit tx, clients[0], :start)
+  for client in clients { @disconnect(edit tx, client) }
+  ticket
+}
+
+test "a thousand deserted games are kept, and one more ends the one that's been deserted longest" {
+  var hall = Hall {}, tx = Tx.for_test()
+  tickets = List.filled_by(1000, at => hall.desert(edit tx, "room{at}"))
+  expect hall.rooms.size() == 1000
+
+  // A game that's rejoined no longer counts, and nor does one that has ended.
+  (stayer, quitter) = (hall.connect(), hall.connect())
+  hall.rejoin(edit tx, stayer, "room0", tickets[0])
+  hall.sound_alarm(edit tx, "room500", Clock.monotonic() + 10m)
+  for name in ["attic", "cellar"] { hall.desert(edit tx, name) }
+  expect hall.rooms.size() == 1001
+
+  // A room with no game isn't kept, so it takes no game's place.
+  hall.join(edit tx, quitter, "porch", "ann")
+  hall.disconnect(edit tx, quitter)
+  expect hall.rooms.size() == 1001 and hall.rooms.has("room1")
+
+  // A game that's deserted again is the newest.
+  hall.disconnect(edit tx, stayer)
+  expect hall.rooms.size() == 1000 and not hall.rooms.has("room1") and hall.rooms.has("room2")
+  hall.desert(edit tx, "shed")
+  expect hall.rooms.size() == 1000 and not hall.rooms.has("room2") and hall.rooms.has("room0")
 }

@@ -1,5 +1,5 @@
-// Plays 100 games of five at once on the built server, over real sockets. PROGRAM is its path, and
-// PORT is a free port.
+// Plays 100 games of five at once on the built server, over real sockets, and then deserts more
+// games than it keeps. PROGRAM is its path, and PORT is a free port.
 import exec
 import net
 import settings
@@ -22,6 +22,11 @@ fn main() {
   if not endings.all(ending => ending.contains("Cousin p4 wins. Family 0, cousin 15.")) {
     panic("a game had the wrong score")
   }
+
+  // The server may not have noticed the last few go. hall.tests tries the exact limit.
+  rejoins = List.filled_by(1_050, room => desert_game(port, room))
+  _ = ask(net.connect("127.0.0.1", port), rejoins[0], "! That ticket is no good")
+  _ = ask(net.connect("127.0.0.1", port), rejoins[60], "== Year 1, day 1.")
 
   if exec.stop(server, :term, 10s) is not :exited(0) { panic("the server didn't stop cleanly") }
 }
@@ -48,6 +53,15 @@ fn play_game(port: net.Port, room: Int) -> Text {
   }
 
   morning
+}
+
+// Returns the line with which one of its players can rejoin. Their connections end with the call.
+fn desert_game(port: net.Port, room: Int) -> Text {
+  players = List.filled_by(3, _ => net.connect("127.0.0.1", port))
+  replies = List.filled_by(3, at => ask(players[at], "join left{room} p{at}", "p{at} joins."))
+  _ = ask(players[0], "start", "== Year 1, day 1.")
+  (_, rest) = replies[0].cut_text("connect again and type: ")
+  (rest else panic("there was no ticket")).lines()[0]
 }
 
 fn ask(player: net.Conn, line: Str, wanted: Str) -> Text {
