@@ -504,3 +504,33 @@ test "a game is kept for everyone if one was cut off, though the rest quit" with
     for name, rejoin in rejoins { expect send("{name}2", rejoin).contains("{name} is back.") }
   })
 }
+
+test "a relative's rejoin tells the cousin nothing of their packing" with scenarios {
+  with_server(() => {
+    rejoin = start_game()
+    _ = send("ann", "put gift1 in tin\n")
+    close("ann")
+    _ = send("ann", rejoin)
+    expect receive("cy") == "ann is away, and may come back.\nann is back.\n"
+  })
+}
+
+test "a relative's leaving doesn't tell the cousin whether they were done" with scenarios {
+  typed = each("done\n", "")
+  with_server(() => {
+    start_game()
+    _ = send("ann", typed)
+    close("ann")
+    expect receive("cy") == "ann is away, and may come back.\n"
+  })
+}
+
+test "the warning doesn't tell the cousin who is done" with scenarios {
+  typed = each("done\n", "")
+  with_server(() => {
+    start_game()
+    began = Clock.monotonic()
+    _ = send("ann", typed)
+    expect receive_at("cy", began + 4m) == "60 seconds left for this turn.\n"
+  })
+}
