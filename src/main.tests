@@ -534,3 +534,17 @@ test "the warning doesn't tell the cousin who is done" with scenarios {
     expect receive_at("cy", began + 4m) == "60 seconds left for this turn.\n"
   })
 }
+
+test "a day's end doesn't tell the cousin whether an absent relative was done" with scenarios {
+  typed = each("done\n", "")
+  with_server(() => {
+    start_game()
+    _ = send("ann", typed)
+    close("ann")
+    wait(2m)
+    expect receive("cy") == "ann is away, and may come back.\n"
+    _ = send("bob", "done\n")
+    wait(1s)
+    expect receive("cy").starts_with("Time's up.\n\n== Year 1, day 2.")
+  })
+}
