@@ -1,7 +1,7 @@
 // Players come and go at random, while the hall's real clock runs. A plain model, which is written
 // from the rules, says when each day ends, and whether there's still a game to come back to.
-import shared_state
 import tasks
+import ./clients { connect, disconnect, join, output, type_line }
 import ./command { Refused }
 import ./hall { Shared }
 import ./room { ClientId }
@@ -78,23 +78,6 @@ fn Model.finish(edit self, who: Who) {
   if @people[0].is_done and @people[1].is_done { @next_day() }
 }
 
-fn connect() -> ClientId { shared_state.change(Shared, (state, _) => state.connect()) }
-
-fn disconnect(client: ClientId) {
-  shared_state.change(Shared, (state, tx) => state.disconnect(edit tx, client))
-}
-
-fn output(client: ClientId) -> Text {
-  shared_state.change(Shared, (state, _) => state.take_output(client).text)
-}
-
-fn type_line(client: ClientId, line: Str) -> ignorable Text {
-  typed = command.parse(line) else panic("that line is blank")
-  decision = shared_state.change(Shared, (state, tx) => state.run(edit tx, client, typed))
-  expect decision == :allowed
-  output(client)
-}
-
 // The real players. `clients` has those who are connected.
 type Party { clients: Map<Int, ClientId> = Map(), rejoins: List<Text> = [] }
 
@@ -102,8 +85,7 @@ fn Party.new() -> Party {
   var party = Party {}
   for who, name in names {
     party.clients[who] = connect()
-    (_, rest) = type_line(party.clients[who], "join attic {name}").cut_text("and type: ")
-    party.rejoins.push((rest else panic("{name} couldn't join")).lines()[0])
+    party.rejoins.push(join(party.clients[who], "attic", name))
   }
 
   for line in ["cousin", "start"] { type_line(party.clients[2], line) }
