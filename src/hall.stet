@@ -126,7 +126,7 @@ fn Hall.rejoin(edit self, edit tx: Tx, client: ClientId, room_name: Str, ticket:
 
 fn Hall.handle(edit self, edit tx: Tx, client: ClientId, request: Request) {
   room_name = @clients.at(client).room else fail refused("First type: join ROOM NAME")
-  @rooms.at_to_edit(room_name).handle(client, request)
+  @rooms.at_to_edit(room_name).handle(client, request, Clock.monotonic())
   @deliver_messages(edit tx, room_name)
 }
 

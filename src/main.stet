@@ -8,6 +8,7 @@ import tasks
 import server/listener
 import ./hall { Shared }
 import ./host
+import ./outgoing
 import ./room
 import ./screen
 import ./talk
@@ -15,6 +16,7 @@ import ./talk
 // A game's words leave it in just two ways, and each of those claims who gets them.
 claim never uses host.Host.look except [room.Room.show]
 claim never uses host.Host.take_notices except [room.pass_on_notices]
+claim never uses outgoing.Outgoing.relay except [room.Room.show, room.pass_on_notices]
 
 // Notices come only from the steps that secrecy.stet has proofs for.
 claim never uses host.Host.tell except [host.Host.new, host.Host.act, host.Host.advance]

@@ -5,6 +5,7 @@ import sha256
 import ./command { Command, Refused, Request, refused }
 import ./game { Role }
 import ./host { Audience, Host, Notice }
+import ./outgoing { Message, Outgoing }
 import ./things
 
 const min_players = 3
@@ -19,9 +20,6 @@ const deserted_time = 10m  // how long a game is kept with nobody connected
 pub const pace = rate_limit.BucketLimit { n: 10, per: 1s, burst: 50 }
 
 pub type ClientId = distinct Int
-
-// One or more lines for a client, without the last line's ending.
-pub data Message { to: ClientId, text: Text }
 
 // A player who is cut off during a game keeps their place, and can come back with their ticket.
 type Presence = here(ClientId) | away(Absence)
@@ -50,7 +48,7 @@ pub type Room {
   allowances: List<rate_limit.Bucket>,  // for each position in `players`, even an empty one
   volunteer: Text? = none,              // who has asked to be the cousin in the next game
   playing: Playing? = none,
-  unsent: List<Message> = [],
+  unsent: Outgoing = Outgoing(),
 }
   // No two players share a name, and so a role, and no client plays two parts.
   claim every i, one in @players {
@@ -107,7 +105,11 @@ fn Player.has_been_away(self, time: Duration, now: MonotonicTime) -> Bool {
   @presence is :away(absence) and now - absence.since >= time
 }
 
-pub fn Room.take_messages(edit self) -> List<Message> { replace(edit @unsent, []) }
+pub fn Room.take_messages(edit self) -> List<Message> {
+  claim result == old @unsent.messages and @unsent.messages.is_empty()
+
+  @unsent.take_messages()
+}
 
 // Counts a line against the place that its client has, or is asking for. The allowance stays with
 // the place, so that coming back on a new connection earns no fresh burst.
@@ -137,7 +139,10 @@ pub fn Room.join(edit self, client: ClientId, name: Str) {
   if @players.size >= max_players { fail refused("That room is full.") }
   ticket = codec.hex(Random.bytes(16))
   @players.push(Player { name, ticket, presence: :here(client) })
-  @tell(client, "If you're cut off in a game, connect again and type: rejoin {@name} {ticket}")
+  @unsent.tell(
+    client,
+    "If you're cut off in a game, connect again and type: rejoin {@name} {ticket}",
+  )
   @tell_all("{name} joins. In the room: {@names().join(", ")}.")
   if @players.size == min_players { @tell_all("That's enough to play. Anyone can type `start`.") }
 }
@@ -207,7 +212,7 @@ pub fn Room.disconnect(edit self, client: ClientId, has_quit: Bool, now: Monoton
   @tell_all("{player.name} leaves.")
 }
 
-pub fn Room.handle(edit self, client: ClientId, request: Request) {
+pub fn Room.handle(edit self, client: ClientId, request: Request, now: MonotonicTime) {
   // A client acts only in the role of its own player.
   claim before Host.act(host, role, _) {
     any player in old @players {
@@ -229,7 +234,7 @@ pub fn Room.handle(edit self, client: ClientId, request: Request) {
   match request {
     :say(text) => @tell_all("<{name}> {text}")
     :volunteer => @volunteer_as_cousin(name)
-    :start => @start()
+    :start => @start(now)
     :look => @show(client)
     :act(action) => {
       edit playing = @playing else fail refused("No game is going on. Type `start` to begin one.")
@@ -237,7 +242,7 @@ pub fn Room.handle(edit self, client: ClientId, request: Request) {
     }
   }
 
-  @run_game()
+  @run_game(now)
 }
 
 fn Room.volunteer_as_cousin(edit self, name: Str) {
@@ -246,7 +251,7 @@ fn Room.volunteer_as_cousin(edit self, name: Str) {
   @tell_all("{name} will be the cousin.")
 }
 
-fn Room.start(edit self) {
+fn Room.start(edit self, now: MonotonicTime) {
   // The cousin isn't also a relative, and every other player is one.
   claim before Host.new(relatives, cousin, _) {
     every player in old @players { relatives.has(player.name) == (player.name != cousin) }
@@ -257,7 +262,7 @@ fn Room.start(edit self) {
   cousin = @volunteer.take() else @players[Random.below(@players.size)].name
   relatives = @names().filter(name => name != cousin)
   host = Host(relatives, cousin, seed: Random.below(1 << 62))
-  @playing = Playing { host, timer: Timer.start(Clock.monotonic()) }
+  @playing = Playing { host, timer: Timer.start(now) }
 }
 
 // Sends a client the view of its own player. It takes no name, so it can't be given the wrong one.
@@ -266,13 +271,14 @@ fn Room.show(edit self, client: ClientId) {
   claim if @playing is some(playing) {
     any player in @players {
       text = playing.host.look(playing.host.role_of(player.name))
-      player.presence == :here(client) and @unsent == old @unsent + [Message { to: client, text }]
+      player.presence == :here(client)
+        and @unsent.messages == old @unsent.messages + [Message { to: client, text }]
     }
   }
 
   name = @players[@position_of(client)].name
-  playing = @playing else return @tell(client, "In the room: {@names().join(", ")}.")
-  @tell(client, playing.host.look(playing.host.role_of(name)))
+  playing = @playing else return @unsent.tell(client, "In the room: {@names().join(", ")}.")
+  @unsent.relay(client, playing.host.look(playing.host.role_of(name)))
 }
 
 spec fn Room.is_overdue(self, now: MonotonicTime) -> Bool {
@@ -328,13 +334,13 @@ pub fn Room.sound_alarm(edit self, now: MonotonicTime) {
     :time_up => {
       playing.host.end_all_turns()
       @tell_all("Time's up.")
-      @run_game()
+      @run_game(now)
     }
   }
 }
 
 // Moves the game on once everyone has moved, and passes its notices to those who may read them.
-fn Room.run_game(edit self) {
+fn Room.run_game(edit self, now: MonotonicTime) {
   claim before Host.advance(host) {
     every role: Role { not host.is_waiting_for(role) }
   }
@@ -351,7 +357,7 @@ fn Room.run_game(edit self) {
   edit host = playing.host
   if host.waiting_for().is_empty() {
     host.advance()
-    playing.timer = Timer.start(Clock.monotonic())
+    playing.timer = Timer.start(now)
   }
 
   pass_on_notices(edit host, @players, edit @unsent)
@@ -369,9 +375,9 @@ spec fn is_for_reader(message: Message, notice: Notice, host: Host, players: [Pl
   }
 }
 
-fn pass_on_notices(edit host: Host, players: [Player], edit unsent: List<Message>) {
-  claim (old unsent).is_prefix_of(unsent)
-  claim every message in unsent[(old unsent).size..] {
+fn pass_on_notices(edit host: Host, players: [Player], edit unsent: Outgoing) {
+  claim (old unsent.messages).is_prefix_of(unsent.messages)
+  claim every message in unsent.messages[(old unsent.messages).size..] {
     any notice in (old host).pending_notices() { is_for_reader(message, notice, host, players) }
   }
 
@@ -379,7 +385,7 @@ fn pass_on_notices(edit host: Host, players: [Player], edit unsent: List<Message
   claim every notice in (old host).pending_notices() {
     every player in players {
       if player.presence is :here(client) and notice.audience.includes(host.role_of(player.name)) {
-        unsent.has(Message { to: client, text: notice.text })
+        unsent.messages.has(Message { to: client, text: notice.text })
       }
     }
   }
@@ -387,7 +393,7 @@ fn pass_on_notices(edit host: Host, players: [Player], edit unsent: List<Message
   for notice in host.take_notices() {
     for player in players {
       if player.presence is :here(client) and notice.audience.includes(host.role_of(player.name)) {
-        unsent.push(Message { to: client, text: notice.text })
+        unsent.relay(client, notice.text)
       }
     }
   }
@@ -408,10 +414,8 @@ fn Room.position_of(self, client: ClientId) -> Int {
     else panic("the hall sends a client only to the room that it's in")
 }
 
-fn Room.tell(edit self, client: ClientId, text: Str) { @unsent.push(Message { to: client, text }) }
-
 fn Room.tell_all(edit self, text: Str) {
   for player in @players {
-    if player.presence is :here(client) { @unsent.push(Message { to: client, text }) }
+    if player.presence is :here(client) { @unsent.tell(client, text) }
   }
 }

@@ -14,8 +14,8 @@ const cy = ClientId(9)  // Each relative's ClientId is their seat.
 fn Room.type_line(edit self, client: ClientId, line: Str) -> ignorable Text {
   some(:in_room(request)) = command.parse(line) else panic("that line isn't for a room")
   _ = @take_messages()
-  @handle(client, request)
-  sent_to(cy, @unsent)
+  @handle(client, request, Clock.monotonic())
+  sent_to(cy, @unsent.messages)
 }
 
 fn sent_to(client: ClientId, messages: [Message]) -> Text {
@@ -43,7 +43,7 @@ fn check_looks(edit room: Room, twin: Game) {
 
   // The family finds each thing that's in play exactly once, and each in the right hand.
   expect room.type_line(ClientId(0), "look") == ""
-  family_view = sent_to(ClientId(0), room.unsent)
+  family_view = sent_to(ClientId(0), room.unsent.messages)
   in_play = twin.world.places.filter((_, place) => place != :unwrapped)
   expect named_in(family_view, "  ") == labels(in_play.keys())
   for thing, place in in_play {
@@ -138,7 +138,8 @@ test "the cousin is told all that's in sight, in rooms of each size" (
   }
 
   score = presents.score(twin.outcomes)
-  expect sent_to(cy, room.unsent).contains("Family {score.family}, cousin {score.cousin}. ==\nKeys")
+  expect sent_to(cy, room.unsent.messages)
+    .contains("Family {score.family}, cousin {score.cousin}. ==\nKeys")
 }
 
 test "a volunteer who leaves isn't made the cousin" {
