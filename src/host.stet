@@ -21,6 +21,7 @@ pub data Notice { audience: Audience, text: Text }
 pub type Host { game: Game, pub readonly cast: Cast, gifts: List<Text>, notices: List<Notice> = [] }
   claim @cast.names.size <= things.max_relatives
   claim every method { identical(@cast, old @cast) and @gifts == old @gifts }
+  claim every pub method except [act, advance, take_notices] { @notices == old @notices }
 
 pub fn Audience.includes(self, role: Role) -> Bool {
   claim result == match role {
@@ -38,6 +39,7 @@ pub fn Audience.includes(self, role: Role) -> Bool {
 // Deals a game, in which the cousin begins with a copy of one key of each relative's.
 pub fn Host.new(relatives: [Text], cousin: Str, seed: Int) -> Host {
   claim result.cast.names == relatives and result.cast.cousin == cousin
+  claim result.is_waiting_for(:relative(0))
 
   var rng = random.new(seed), gifts = copy screen.gift_ideas
   rng.shuffle(edit gifts)

@@ -18,6 +18,15 @@ claim never uses host.Host.look except [room.Room.show]
 claim never uses host.Host.take_notices except [room.pass_on_notices]
 claim never uses outgoing.Outgoing.relay except [room.Room.show, room.pass_on_notices]
 
+// A room's own lines come only from the steps that discretion.stet has proofs for.
+claim never uses outgoing.Outgoing.tell except [
+  room.Room.join,
+  room.Room.rejoin,
+  room.Room.disconnect,
+  room.Room.handle,
+  room.Room.sound_alarm,
+]
+
 // Notices come only from the steps that secrecy.stet has proofs for.
 claim never uses host.Host.tell except [host.Host.new, host.Host.act, host.Host.advance]
 claim never uses host.Host.tell_each except [host.Host.act, host.Host.advance]

@@ -1,8 +1,11 @@
 // One room: who is in it, which connection each of them has, and the game that they're playing.
+// discretion.stet proves that the room's own lines give away nothing of the game.
+part discretion
+
 import codec
 import rate_limit
 import sha256
-import ./command { Command, Refused, Request, refused }
+import ./command { Action, Command, Refused, Request, refused }
 import ./game { Role }
 import ./host { Audience, Host, Notice }
 import ./outgoing { Message, Outgoing }
@@ -15,6 +18,8 @@ const turn_time = 5m  // the longest that a day or a night can last
 const warning_time = 1m
 const away_time = 1m       // how long the game waits for a player who has been cut off
 const deserted_time = 10m  // how long a game is kept with nobody connected
+
+const play_again_line = "Type `start` to play again."
 
 // Faster lines are slowed, so that one player can't flood another's outbox and cut them off.
 pub const pace = rate_limit.BucketLimit { n: 10, per: 1s, burst: 50 }
@@ -220,6 +225,11 @@ pub fn Room.handle(edit self, client: ClientId, request: Request, now: Monotonic
     }
   }
 
+  // In a game, only the game refuses an action, and in its own words.
+  claim if request is :act(_) and old @playing is not none and fails Refused(e) {
+    Host.act failed e
+  }
+
   // No line ends a relative's day, but their own `done`.
   claim every player in old @players {
     if old @playing is some(was) and was.host.is_relative_in_turn(player.name) {
@@ -268,6 +278,7 @@ fn Room.start(edit self, now: MonotonicTime) {
 // Sends a client the view of its own player. It takes no name, so it can't be given the wrong one.
 fn Room.show(edit self, client: ClientId) {
   claim identical(self, Room { ..old self, unsent: @unsent })
+  claim @playing is none or @unsent.own_lines == old @unsent.own_lines
   claim if @playing is some(playing) {
     any player in @players {
       text = playing.host.look(playing.host.role_of(player.name))
@@ -350,6 +361,7 @@ fn Room.run_game(edit self, now: MonotonicTime) {
       or any role: Role { was.host.is_waiting_for(role) }
   }
 
+  claim has_run_discreetly(old self, self, now)
   claim if old @playing is not none { pass_on_notices called }
   claim before pass_on_notices(_, players, _) { players == old @players }
 
@@ -364,7 +376,7 @@ fn Room.run_game(edit self, now: MonotonicTime) {
   if host.is_over() {
     @playing = none
     @players.retain(player => player.presence is :here(_))
-    @tell_all("Type `start` to play again.")
+    @tell_all(play_again_line)
   }
 }
 
@@ -377,6 +389,7 @@ spec fn is_for_reader(message: Message, notice: Notice, host: Host, players: [Pl
 
 fn pass_on_notices(edit host: Host, players: [Player], edit unsent: Outgoing) {
   claim (old unsent.messages).is_prefix_of(unsent.messages)
+  claim unsent.own_lines == old unsent.own_lines
   claim every message in unsent.messages[(old unsent.messages).size..] {
     any notice in (old host).pending_notices() { is_for_reader(message, notice, host, players) }
   }
@@ -414,8 +427,20 @@ fn Room.position_of(self, client: ClientId) -> Int {
     else panic("the hall sends a client only to the room that it's in")
 }
 
+spec fn copies_for(players: [Player], text: Str) -> [Message] {
+  opaque
+  players.filter_map(player => {
+    if player.presence is :here(client) { Message { to: client, text } } else { none }
+  })
+}
+
 fn Room.tell_all(edit self, text: Str) {
-  for player in @players {
+  claim identical(self, Room { ..old self, unsent: @unsent })
+  claim @unsent.own_lines == old @unsent.own_lines + copies_for(@players, text)
+
+  for at, player in @players {
+    invariant @unsent.own_lines == old @unsent.own_lines + copies_for(@players[..at], text)
+
     if player.presence is :here(client) { @unsent.tell(client, text) }
   }
 }
