@@ -17,6 +17,8 @@
    game, for ever.
 7. Until I type `done`, my day ends only if its time runs out or I've been away for a minute.
 8. A game that everyone was cut off from comes back just as it was left.
+9. No line from the room tells the cousin what the family has hidden, such as a relative's packing or
+   `done`.
 
 ## Other rules that a player would notice
 - Relatives take their turns at the same time. After a third move, the mover alone is told to type
@@ -45,6 +47,9 @@
 - A day or a night lasts at most 5 minutes, with a warning a minute before. Unused moves are lost.
 - A player who quits or is cut off in a game keeps their place, which only their ticket gets back.
   Once they've been away for a minute, turns don't wait for them. Rejoining ends the old connection.
+- Everyone reads "Time's up." when a turn reaches its deadline, or ends without a player of that side
+  who's no longer waited for. That's so even if the absent player was done, or the line would tell the
+  cousin that they weren't.
 - If several players type `cousin`, the last gets the part, for one game.
 - A room has no password. Anyone who knows its name can join it before a game, and start one.
 - Nobody can join a game that has begun. A room with no game ends when its last player has gone.

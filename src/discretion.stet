@@ -29,6 +29,7 @@ spec fn has_run_discreetly(before: Room, after: Room, now: MonotonicTime) -> Boo
   if are_in_step(before, after) { return are_alike(before, after) }
   was = before.playing else return false
   told = before.unsent.own_lines
+    + if before.is_time_up(now) { copies_for(before.players, time_up_line) } else { [] }
   after.name == before.name
     and after.volunteer == before.volunteer
     and if after.playing is some(next) {
@@ -123,6 +124,7 @@ pub fn requests_tell_nothing(
   proved require are_alike(a, b) and request is not :act(_)
   claim result
 
+  prove a.is_time_up(now) == b.is_time_up(now)
   (a_refusal, b_refusal) = (a.try_handle(client, request, now), b.try_handle(client, request, now))
   prove a_refusal == b_refusal
   prove if are_in_step(a, b) { a.players == b.players }
@@ -149,6 +151,7 @@ pub fn actions_tell_nothing(
   proved require are_alike(a, b)
   claim result
 
+  prove a.is_time_up(now) == b.is_time_up(now)
   _ = a.try_handle(in_a.0, :act(in_a.1), now)
   _ = b.try_handle(in_b.0, :act(in_b.1), now)
   prove if are_in_step(a, b) { a.players == b.players }
@@ -166,6 +169,7 @@ pub fn alarms_tell_nothing(edit a: Room, edit b: Room, now: MonotonicTime) -> Pr
   proved require are_alike(a, b)
   claim result
 
+  prove a.is_time_up(now) == b.is_time_up(now)
   a.sound_alarm(now)
   b.sound_alarm(now)
   prove if are_in_step(a, b) { a.players == b.players }
@@ -189,6 +193,7 @@ pub fn endings_tell_nothing(
   proved require are_alike(a, b)
   claim result
 
+  prove a.is_time_up(now) == b.is_time_up(now)
   _ = a.try_handle(client, :act(action), now)
   b.sound_alarm(now)
   prove if are_in_step(a, b) and not are_in_step(old a, a) { a.players == b.players }

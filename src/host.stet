@@ -59,6 +59,13 @@ pub fn Host.new(relatives: [Text], cousin: Str, seed: Int) -> Host {
 
 pub fn Host.is_over(self) -> Bool { @game.phase == :over }
 
+// Whether it's this side's day or night, which everyone knows, even if their turn has ended.
+pub fn Host.is_phase_of(self, role: Role) -> Bool {
+  claim result == (@phases_left() > 0 and (role == :cousin) == (@phases_left() % 2 == 1))
+
+  @game.phase == if role == :cousin { :night } else { :day }
+}
+
 pub spec fn Host.phases_left(self) -> Int { @game.phases_left() }
 
 pub spec fn Host.is_waiting_for(self, role: Role) -> Bool { @game.is_waiting_for(role) }

@@ -548,3 +548,19 @@ test "a day's end doesn't tell the cousin whether an absent relative was done" w
     expect receive("cy").starts_with("Time's up.\n\n== Year 1, day 2.")
   })
 }
+
+test "time isn't said to be up for a side whose players are all there" with scenarios {
+  with_server(() => {
+    rejoins = start_game_with_tickets()
+    close("cy")
+    wait(2m)
+    _ = send("bob", "done\n")
+    expect send("ann", "done\n").contains("ann is done for the day.\n\n== Year 1, day 2.")
+    _ = send("cy", rejoins["cy"])
+    close("bob")
+    _ = send("ann", "send red-key bob\ndone\n")
+    wait(2m)
+    expect receive("cy").contains("Time's up.\n\n== Year 1, night 2.")
+    expect send("cy", "done\n").starts_with("Delivered: red-key")
+  })
+}

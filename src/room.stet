@@ -19,6 +19,7 @@ const warning_time = 1m
 const away_time = 1m       // how long the game waits for a player who has been cut off
 const deserted_time = 10m  // how long a game is kept with nobody connected
 
+const time_up_line = "Time's up."
 const play_again_line = "Type `start` to play again."
 
 // Faster lines are slowed, so that one player can't flood another's outbox and cut them off.
@@ -45,6 +46,10 @@ data Playing {
   timer: Timer,
   // After everyone has been cut off, turns wait until then even for those who aren't back.
   waits_for_all_until: MonotonicTime = MonotonicTime.distant_past(),
+}
+
+fn Playing.has_given_up_on(self, player: Player, now: MonotonicTime) -> Bool {
+  player.has_been_away(away_time, now) and now >= @waits_for_all_until
 }
 
 pub type Room {
@@ -310,8 +315,7 @@ fn Room.alarm(self, now: MonotonicTime) -> Alarm? {
   playing = try @playing
   waiting_for = playing.host.waiting_for()
   may_still_move = @players.any(player => {
-    has_gone = player.has_been_away(away_time, now) and now >= playing.waits_for_all_until
-    not has_gone and waiting_for.has(playing.host.role_of(player.name))
+    not playing.has_given_up_on(player, now) and waiting_for.has(playing.host.role_of(player.name))
   })
 
   if now >= playing.timer.deadline or not may_still_move { return :time_up }
@@ -344,7 +348,6 @@ pub fn Room.sound_alarm(edit self, now: MonotonicTime) {
     }
     :time_up => {
       playing.host.end_all_turns()
-      @tell_all("Time's up.")
       @run_game(now)
     }
   }
@@ -366,18 +369,30 @@ fn Room.run_game(edit self, now: MonotonicTime) {
   claim before pass_on_notices(_, players, _) { players == old @players }
 
   edit playing = @playing else return
-  edit host = playing.host
-  if host.waiting_for().is_empty() {
-    host.advance()
-    playing.timer = Timer.start(now)
-  }
+  pass_on_notices(edit playing.host, @players, edit @unsent)
+  if playing.host.waiting_for().is_empty() { @move_on(now) }
+}
 
-  pass_on_notices(edit host, @players, edit @unsent)
-  if host.is_over() {
+fn Room.move_on(edit self, now: MonotonicTime) {
+  if @is_time_up(now) { @tell_all(time_up_line) }
+  edit playing = @playing else panic("only a game moves on")
+  playing.host.advance()
+  playing.timer = Timer.start(now)
+  pass_on_notices(edit playing.host, @players, edit @unsent)
+  if playing.host.is_over() {
     @playing = none
     @players.retain(player => player.presence is :here(_))
     @tell_all(play_again_line)
   }
+}
+
+// The cousin reads the answer, so this mustn't ask whether an absent relative was done.
+fn Room.is_time_up(self, now: MonotonicTime) -> Bool {
+  playing = @playing else return false
+  now >= playing.timer.deadline or @players.any(player => {
+    playing.has_given_up_on(player, now)
+      and playing.host.is_phase_of(playing.host.role_of(player.name))
+  })
 }
 
 // Whether a message is a copy of a notice, for a player who may read that.
