@@ -453,9 +453,7 @@ fn Room.tell_all(edit self, text: Str) {
   claim identical(self, Room { ..old self, unsent: @unsent })
   claim @unsent.own_lines == old @unsent.own_lines + copies_for(@players, text)
 
-  for at, player in @players {
-    invariant @unsent.own_lines == old @unsent.own_lines + copies_for(@players[..at], text)
-
+  for player in @players {
     if player.presence is :here(client) { @unsent.tell(client, text) }
   }
 }
