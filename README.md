@@ -10,7 +10,7 @@ Each player connects with a line-by-line client, such as `nc 127.0.0.1 9000`, an
 `join attic ann`, with the same room and a name of their own. One may type `cousin`, or else the part
 is drawn by lot. Then anyone types `start`. `help` lists the commands, and `rules` sums up the game.
 A room has no password, so choose a name for it that's hard to guess. Games are kept in memory, and
-connections aren't encrypted.
+connections aren't encrypted. A game that everyone is cut off from waits 10 minutes for a `rejoin`.
 
 ## The game
 Each relative starts with three boxes, three padlocks and their keys. The cousin starts with a copy of
@@ -60,7 +60,7 @@ Each list below is proved, for calls that return. A panic undoes its change, and
   acts only as its own player.
 - Nobody joins a game that has begun. A player who is cut off keeps their place, which their ticket
   always gets back while the room lasts, and no other does. Leaving and rejoining change nothing in the
-  game.
+  game, but its clock after an outage.
 - Every present that has been bought is in exactly one place. No move or delivery loses or adds a
   thing, and no box is ever inside itself.
 - No move puts anything in another relative's hand: a parcel goes into the post. It can be delayed
@@ -89,28 +89,41 @@ That the cousin's screens mention all of this is only tested, on random games in
 - The family is told nothing of a move that the cousin makes or tries. It learns of a delay at dawn.
 - A room passes each of the game's lines to just the connected players that it's for. A `look` or a
   rejoin shows a client the view of its own player. The room has no other way to get those words.
+- The room's own lines, such as chat, comings and goings, the warning and "Time's up.", don't depend on
+  what's hidden. Take two rooms with the same players and clock, in the same day or night of any two
+  games. Give them the same request, rejoin, leaving or check of the clock, or any two actions. If
+  they're still in the same day or night as each other, they've said the same, to the same clients. So
+  have two rooms in which a player ends the turn of one, and the clock that of the other.
+- Those rooms refuse the same joins and requests in the same words, and an action only in the game's.
 
-The proof stops at the room's list of messages. The room's own lines, such as tickets and chat, and
-the way from there to each socket are only tested: two games with different secrets are played on the
-real `main`, and the cousin's connections have to get the same bytes. That the family's own screens
-don't show the cousin's keys or peeks is only tested, in the same way. Timing isn't hidden: each side
-can tell when the other's turn ended, and NOTES.md says what that gives away.
+The proof stops at the room's list of messages. The hall's lines, such as `help`, and the way from a
+room to each socket are only tested: two games with different secrets are played on the real `main`,
+and others at random in the hall, and the cousin's connections have to get the same bytes. That the
+family's own screens don't show the cousin's keys or peeks is only tested, on the real `main`. Timing
+isn't hidden: each side can tell when the other's turn ended.
 
 **Scores and time**
 - Each present gets one outcome, after its year's last delivery, which never changes. It's spoiled
   exactly when the cousin has seen it, and is otherwise a surprise exactly when its recipient can get
   at it. The points add up as described above.
-- A game has nine days, and skips a night just when the post is empty. A day or a night ends only when
-  no connected player is left to move, or at its deadline, which nothing that a player does puts off.
-  If a room's clock is checked after the deadline, the game moves on. While its room lasts, a game
-  ends only on its last day or night.
+- A game has nine days, and skips a night just when the post is empty. While its room lasts, it ends
+  only on its last day or night.
+- No line that anyone types ends a relative's day, but their own `done`. Before the deadline, the clock
+  takes a turn only from a player who has been away for a minute.
+- While anyone is connected, nothing puts off a deadline, and the game moves on if its clock is checked
+  after that.
+- With nobody connected, a game stands still. The first rejoin finds it as it was left, with a fresh 5
+  minutes and a warning to come, and in that time the clock takes no absent player's turn.
+- A room counts as abandoned exactly when nobody is connected, and it has no game, or everyone has quit,
+  or everyone has been away for 10 minutes.
 
-That the clock is checked each second, the lengths of the time limits, and naming the winner are only
-tested.
+That the hall ends just those rooms, and the longest deserted one beyond 1,000, is only tested. So are
+that the clock is checked each second, the length of an ordinary turn, when the warning comes, and
+naming the winner.
 
-**Also only tested:** the wording of every screen, the deal of the cousin's keys, that a room lasts
-until its last player has gone, and slow or flooding clients. Random games are compared with a plain
-model, and a script plays 100 games at once on the built server.
+**Also only tested:** the wording of every screen, the deal of the cousin's keys, and slow or flooding
+clients. Random games and random outages are compared with plain models. A script plays 100 games at
+once on the built server, and deserts 1,050 more.
 
 **Checked on every call:** a client that joins or rejoins a room isn't in it already.
 
@@ -121,5 +134,6 @@ model, and a script plays 100 games at once on the built server.
 | reach, cousin | What can be opened, and what the cousin knows |
 | presents, game | Scores, turns and the calendar |
 | command, screen, host | Lines in, words out, and who is told what |
-| room, hall, talk, main | Players and timers, the shared state, connections, and startup |
-| exposure, secrecy | Proofs only: that the cousin misses nothing, and is told nothing more |
+| room, outgoing | Players and timers, and the lines that a room sends |
+| hall, talk, main | The shared state, connections, and startup |
+| exposure, secrecy, discretion | Proofs only: that the cousin misses nothing, and that the game and the room tell no more |
