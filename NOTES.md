@@ -44,7 +44,8 @@
   unwrapped on a later birthday, if its recipient can get at it then.
 - Equal scores are a draw.
 - Copying a key that the cousin already has is refused, and doesn't use up the night.
-- A day or a night lasts at most 5 minutes, with a warning a minute before. Unused moves are lost.
+- While anyone is connected, a day or a night lasts at most 5 minutes, with a warning a minute before.
+  Unused moves are lost.
 - A player who quits or is cut off in a game keeps their place, which only their ticket gets back.
   Once they've been away for a minute, turns don't wait for them. Rejoining ends the old connection.
 - Everyone reads "Time's up." when a turn reaches its deadline, or ends without a player of that side

@@ -90,10 +90,10 @@ That the cousin's screens mention all of this is only tested, on random games in
 - A room passes each of the game's lines to just the connected players that it's for. A `look` or a
   rejoin shows a client the view of its own player. The room has no other way to get those words.
 - The room's own lines, such as chat, comings and goings, the warning and "Time's up.", don't depend on
-  what's hidden. Take two rooms with the same players and clock, in the same day or night of any two
-  games. Give them the same request, rejoin, leaving or check of the clock, or any two actions. If
-  they're still in the same day or night as each other, they've said the same, to the same clients. So
-  have two rooms in which a player ends the turn of one, and the clock that of the other.
+  what's hidden. Take two rooms that differ only in their games, which have the same cousin and family
+  and are in the same day or night. Give them the same request, rejoin, leaving or check of the clock,
+  or any two actions. If they're still in the same day or night as each other, they've said the same, to
+  the same clients. That's also so if a player ends the turn in one, and the clock in the other.
 - Those rooms refuse the same joins and requests in the same words, and an action only in the game's.
 
 The proof stops at the room's list of messages. The hall's lines, such as `help`, and the way from a

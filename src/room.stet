@@ -76,6 +76,12 @@ pub type Room {
           and (now.timer.deadline == was.timer.deadline or is_everyone_away(old @players)))
     }
   }
+  // Nor does anything cut short the time to come back from an outage.
+  claim every method {
+    if old @playing is some(was) and @playing is some(now) and not is_everyone_away(old @players) {
+      now.waits_for_all_until == was.waits_for_all_until
+    }
+  }
   // While nobody is connected, a game stands still.
   claim every pub method except [rejoin] {
     if is_everyone_away(old @players) { identical(@playing, old @playing) }
