@@ -11,6 +11,7 @@ const names = ["ann", "bob", "cy"]  // Cy is the cousin. Nothing is mailed, so t
 type Who = Int where 0 <= it < 3
 
 table Pause | seconds: Int {
+  instant   | 1
   moment    | 10
   minute    | 60
   short     | 230
@@ -162,9 +163,12 @@ fn play(steps: [Step]) {
   _ = tasks.sleep(500ms)
   var party = Party(), model = Model {}
   for step in steps {
-    party.take_step(edit model, step)
-    if model.day > 9 { return }
-    party.compare(model)
+    // A second passes after each step, or the room would slow a player down.
+    for part in [step, :wait(:instant)] {
+      party.take_step(edit model, part)
+      if model.day > 9 { return }
+      party.compare(model)
+    }
   }
 }
 
@@ -175,4 +179,9 @@ test "however players come and go, days end and games are kept as the rules say"
   // Few random runs would get as far as an outage that somebody comes back from.
   recovery: List<Step> = [:outage, :wait(:short), :rejoin(before.size % 3)]
   tasks.cancel_when(() => play(before + recovery + after), hall.keep_time)
+}
+
+test "rejoining again and again puts off no deadline" with Shared = hall.new() {
+  steps = List.filled(30, Step.rejoin(2)) + [Step.wait(:short), Step.wait(:minute)]
+  tasks.cancel_when(() => play(steps), hall.keep_time)
 }
