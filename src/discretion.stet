@@ -172,6 +172,11 @@ pub fn alarms_tell_nothing(edit a: Room, edit b: Room, now: MonotonicTime) -> Pr
     one.timer == other.timer and one.waits_for_all_until == other.waits_for_all_until
   }
 
+  prove if are_in_step(a, b) { (old a).alarm(now) == (old b).alarm(now) }
+  prove if are_in_step(a, b) and (old a).alarm(now) == :time_up {
+    a.unsent.own_lines == b.unsent.own_lines
+  }
+
   prove if are_in_step(a, b) { a.unsent.own_lines == b.unsent.own_lines }
   proof_only(if are_in_step(a, b) { are_alike(a, b) })
 }

@@ -345,6 +345,8 @@ pub fn Room.sound_alarm(edit self, now: MonotonicTime) {
     next.host.phases_left() < was.host.phases_left()
   }
 
+  claim (old self).alarm(now) == :warning or has_run_discreetly(old self, self, now)
+
   alarm = @alarm(now) else return
   edit playing = @playing else panic("only a game has alarms")
   match alarm {
