@@ -1,9 +1,7 @@
 # Notes
 
 ## Open questions about the spec
-- **Should a turn's restarts be limited?** Each outage earns a fresh 5 minutes. So a player who's the
-  only one connected can keep a game and its room's name for ever, by dropping and rejoining. Any other
-  player stops that by rejoining and staying. The owner gave no limit, so there's none.
+None.
 
 ## Rules that must always hold
 1. A box opens only when every padlock on it can be unlocked.
@@ -19,6 +17,10 @@
 8. A game that everyone was cut off from comes back just as it was left.
 9. No line from the room tells the cousin what the family has hidden, such as a relative's packing or
    `done`.
+10. Nose-bot never cheats. Its move depends only on what a person in its place would have been shown,
+    and on lots. Whatever we hide in our hands, or in boxes that it can't open, changes nothing.
+11. Nose-bot is bound by every rule that binds a human cousin, and never keeps us waiting.
+12. Its diary tells all that it got and did, and nothing that didn't happen.
 
 ## Other rules that a player would notice
 - Relatives take their turns at the same time. After a third move, the mover alone is told to type
@@ -51,7 +53,18 @@
 - Everyone reads "Time's up." when a turn reaches its deadline, or ends without a player of that side
   who's no longer waited for. That's so even if the absent player was done, or the line would tell the
   cousin that they weren't.
-- If several players type `cousin`, the last gets the part, for one game.
+- The last `cousin` or `cousin computer` decides the part. A person gets it for one game. Nose-bot keeps
+  it until a person types `cousin` or the room ends, and doesn't get it back when that person has played
+  or left.
+- A room that has chosen the computer still takes five people, though only 2 to 4 can start. "That's
+  enough to play" comes when a third person joins, whoever is to be the cousin.
+- Nose-bot's night looks to the family just like a person's, but takes no time, and has no "Time's up."
+  It has no ticket or place in the room, never chats, and never counts as connected or away.
+- Any key that nose-bot can see makes a parcel worth delaying on a year's last night, even one that it
+  has. Each key or parcel that fits a line of its list is as likely as any other.
+- The diary is shown only when a game has been played to its end. Within one send or copy, the copy comes
+  first, then keys, then presents, each in the order that a human cousin is told them. What a copy
+  brings about is dated that night.
 - A room has no password. Anyone who knows its name can join it before a game, and start one.
 - Nobody can join a game that has begun. A room with no game ends when its last player has gone.
 - A game is kept for 10 minutes after its last connection goes, and stands still meanwhile. Then it
@@ -60,6 +73,7 @@
 - At most 1,000 such games are kept. To keep one more, the one that has been deserted longest ends.
 - The first rejoin of a kept game gives its day or night a fresh 5 minutes, with the warning. For those
   5 minutes, that turn and any later ones wait for absent players too. A turn that ended stays ended.
+  There's no limit on these restarts, so a player who's the only one connected can keep a game for ever.
 - A player counts as connected until the server notices otherwise. If a network fails without closing
   its connections, the game's clock runs on until then.
 - Names of rooms and players are up to 16 letters and digits, and case is ignored.
