@@ -14,7 +14,7 @@ pub type Command =
   | in_room(Request)
 
 // What a player can ask of the room that they're in.
-pub type Request = say(Text) | volunteer | start | look | act(Action)
+pub type Request = say(Text) | volunteer | choose_computer | start | look | act(Action)
 
 // What a player can do only in a game. `pack` is any move but a send, which names a relative.
 pub type Action = pack(Move) | send(Thing, to: Text) | meddle(Trick) | done | whisper(Text)
@@ -29,7 +29,8 @@ pub const help = """
     join ROOM NAME          enter a room, which is made if it's new
     rejoin ROOM TICKET      get back into a game after being cut off
     cousin                  ask to be the cousin in the next game
-    start                   begin a game, with 3 to 5 players
+    cousin computer         let nose-bot be the cousin, until someone types `cousin`
+    start                   begin a game, with 3 to 5 players, or 2 to 4 and nose-bot
     look                    see all that you're allowed to
     say TEXT                talk to the whole room
     done                    end your turn
@@ -91,6 +92,7 @@ fn parse_request(words: [Str], speech: Str) -> Request {
   match words {
     ["say", _, ..] => :say(speech)
     ["cousin"] => :volunteer
+    ["cousin", "computer"] => :choose_computer
     ["start"] => :start
     ["look"] => :look
     else => :act(parse_action(words, speech))

@@ -1,6 +1,8 @@
 expect parse("  JOIN Attic  Ann2 ") == :join("attic", "ann2")
 expect parse("Say  Hello,\tthere ") == :in_room(:say("Hello, there"))
+expect parse("Cousin Computer") == :in_room(:choose_computer)
 expect parse(" ") is none
+expect parse("join attic nose-bot") fails Refused { .. }
 expect parse("join attic") fails Refused { reason: "Type it as: join ROOM NAME" }
 expect parse("join attic <ann>") fails Refused { .. }
 expect parse("join attic {"a".repeat(17)}") fails Refused { .. }

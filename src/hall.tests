@@ -32,7 +32,7 @@ type Verb =
   | delay
   | whisper
 
-type Noun = tin | trunk | red | blue | gift1 | gift2 | p0 | p1 | p2
+type Noun = tin | trunk | red | blue | gift1 | gift2 | p0 | p1 | p2 | computer
 
 test "whatever visitors do, nothing panics, and nothing is left ten minutes after they've gone" (
   steps: List<(VisitorNumber, Step)>,

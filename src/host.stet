@@ -6,6 +6,7 @@ part secrecy
 
 import random
 import ./command { Action, refused }
+import ./computer
 import ./cousin { Cousin, Sight }
 import ./game { Foul, Game, Phase, Role, Trick }
 import ./presents { Outcome }
@@ -17,11 +18,26 @@ pub type Audience = everyone | family | only(Role)
 
 pub data Notice { audience: Audience, text: Text }
 
-// `gifts` says what each present is, in order of Tag.
-pub type Host { game: Game, pub readonly cast: Cast, gifts: List<Text>, notices: List<Notice> = [] }
+// Who plays the cousin.
+pub type Opponent = person(Text) | computer
+
+pub type Host {
+  game: Game,
+  pub readonly cast: Cast,
+  gifts: List<Text>,  // what each present is, in order of Tag
+  has_computer: Bool = false,
+  notices: List<Notice> = [],
+}
   claim @cast.names.size <= things.max_relatives
   claim every method { identical(@cast, old @cast) and @gifts == old @gifts }
-  claim every pub method except [act, advance, take_notices] { @notices == old @notices }
+  claim every pub method except [act, play_computer, advance, take_notices] {
+    @notices == old @notices
+  }
+
+// No person can have the computer's name, since it has a hyphen.
+pub fn Opponent.name(self) -> Text {
+  if self is :person(name) { name } else { "nose-bot" }
+}
 
 pub fn Audience.includes(self, role: Role) -> Bool {
   claim result == match role {
@@ -37,8 +53,8 @@ pub fn Audience.includes(self, role: Role) -> Bool {
 }
 
 // Deals a game, in which the cousin begins with a copy of one key of each relative's.
-pub fn Host.new(relatives: [Text], cousin: Str, seed: Int) -> Host {
-  claim result.cast.names == relatives and result.cast.cousin == cousin
+pub fn Host.new(relatives: [Text], opponent: Opponent, seed: Int) -> Host {
+  claim result.cast.names == relatives and result.cast.cousin == opponent.name()
   claim result.is_waiting_for(:relative(0))
 
   var rng = random.new(seed), gifts = copy screen.gift_ideas
@@ -48,8 +64,14 @@ pub fn Host.new(relatives: [Text], cousin: Str, seed: Int) -> Host {
     seat => Color.all[seat * world.kit_size + rng.below(world.kit_size)],
   )
 
-  cast = Cast { names: relatives, cousin }
-  var host = Host { game: Game(relatives.size, copied_keys), cast, gifts }
+  cousin = opponent.name()
+  var host = Host {
+    game: Game(relatives.size, copied_keys),
+    cast: Cast { names: relatives, cousin },
+    gifts,
+    has_computer: opponent == :computer,
+  }
+
   host.tell(:everyone, "The family is {relatives.join(", ")}. The nosy cousin is {cousin}.")
   host.tell(:everyone, host.cast.calendar(host.game))
   host.tell(:only(:cousin), host.cousin_view())
@@ -132,6 +154,18 @@ pub fn Host.act(edit self, role: Role, action: Action) {
     :meddle(trick) => @meddle(role, trick)
     :done => @end_turn(role)
     :whisper(text) => @tell(:family, "<{@cast.names[seat_of(role)]}, whispering> {text}")
+  }
+}
+
+pub fn Host.is_computers_night(self) -> Bool { @has_computer and @game.phase == :night }
+
+// Takes the computer's turn, by the same steps as a person's. `seed` is for drawing lots.
+pub fn Host.play_computer(edit self, seed: Int) {
+  choice = computer.View(@game).choose(seed)
+  {
+    if choice is some(trick) { @meddle(:cousin, trick) } else { @end_turn(:cousin) }
+  } catch _ {
+    panic("the computer chooses only what the rules allow")
   }
 }
 

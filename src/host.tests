@@ -70,7 +70,7 @@ test "there's no night when the post is empty" {
 }
 
 test "the cousin is dealt one key of each relative's" (seed: Int) {
-  keys = Host(["ann", "bob", "di", "ed"], "cy", seed).game.cousin.keys
+  keys = Host(["ann", "bob", "di", "ed"], :person("cy"), seed).game.cousin.keys
   expect keys.map(color => Int(color) / 3).sorted() == [0, 1, 2, 3]
 }
 
@@ -90,7 +90,7 @@ test "a birthday tells everyone what a surprise is, and keeps a late present sec
 }
 
 test "any of a relative's keys may be the copied one, and a present may be anything" {
-  hosts = List.filled_by(200, seed => Host(["ann", "bob"], "cy", seed))
+  hosts = List.filled_by(200, seed => Host(["ann", "bob"], :person("cy"), seed))
   expect Set.of(hosts.map(host => host.game.cousin.keys.keys())).size == 3 * 3
   expect Set.of(hosts.map(host => host.gifts[0])).size == screen.gift_ideas.size
 }

@@ -97,7 +97,7 @@ fn start_game() -> ignorable Text { start_game_with_tickets()["ann"] }
 test "a game needs three players, and takes no more once it has begun" with scenarios {
   with_server(() => {
     gather("cellar", ["di", "ed"])
-    expect send("di", "start\n") == "! It takes at least 3 players.\n"
+    expect send("di", "start\n") == "! It takes at least 3 players, or 2 and `cousin computer`.\n"
     start_game()
     expect send("flo", "join attic flo\n").ends_with("! A game is going on in that room.\n")
     expect send("ann", "start\n") == "! The game has already begun.\n"
@@ -562,5 +562,223 @@ test "time isn't said to be up for a side whose players are all there" with scen
     wait(2m)
     expect receive("cy").contains("Time's up.\n\n== Year 1, night 2.")
     expect send("cy", "done\n").starts_with("Delivered: red-key")
+  })
+}
+
+// Seeds that deal these keys to the cousin of a family of two.
+table Deal      | seed: Int {
+  red_and_blue  | 0
+  pink_and_teal | 15
+}
+
+// Starts a game against the computer, and returns the line with which each can rejoin it.
+fn start_against_computer(
+  names: [Str] = ["ann", "bob"],
+  deal: Deal = :pink_and_teal,
+) -> ignorable Map<Text, Text> {
+  var rejoins = Map<Text, Text>()
+  for name in names { rejoins[name] = join("attic", name) }
+  Random.below.answer_next(deal.seed)
+  _ = send("ann", "cousin computer\nstart\n")
+  for name in names { _ = receive(name) }
+  rejoins
+}
+
+// Everyone types `done`, with ann last. Returns what they all read from then until their hands.
+fn end_day(names: [Str] = ["ann", "bob"]) -> ignorable Text {
+  for name in reverse names { _ = write_bytes(name, "done\n", 0s) }
+  endings = names.map(name => {
+    (_, rest) = receive(name).cut_text("ann is done for the day.\n")
+    (ending, _) = (rest else panic("ann's day didn't end")).cut_text("{name} has:")
+    copy ending
+  })
+
+  expect endings.all(ending => ending == endings[0])
+  endings[0]
+}
+
+test "two can play once the computer is chosen, and neither is the cousin" with scenarios {
+  with_server(() => {
+    gather("attic", ["ann", "bob"])
+    expect send("ann", "help\n").contains("\n  cousin computer ")
+    expect send("ann", "start\n") == "! It takes at least 3 players, or 2 and `cousin computer`.\n"
+    expect send("bob", "cousin computer\n") == "nose-bot will be the cousin.\n"
+    expect receive("ann") == "nose-bot will be the cousin.\n"
+    for opening in [send("ann", "start\n"), receive("bob")] {
+      expect opening.starts_with("The family is ann, bob. The nosy cousin is nose-bot.\n")
+      expect opening.contains("Delays left: 3.") and not opening.contains("Your keys")
+    }
+
+    expect send("ann", "cousin computer\n") == "! Wait for this game to end.\n"
+    expect send("bob", "delay tin\n") == "! Only the cousin can do that.\n"
+  })
+}
+
+test "the computer takes 2 to 4 players" with scenarios {
+  size = each(1..=5)
+  with_server(() => {
+    names = ["ann", "bob", "cat", "di", "ed"][..size]
+    gather("attic", names)
+    _ = send("ann", "cousin computer\n")
+    reply = send("ann", "start\n")
+    if size is 1 | 5 {
+      expect reply == "! With the computer, it takes 2 to 4 players.\n"
+    } else {
+      expect reply.starts_with("The family is {names.join(", ")}. The nosy cousin is nose-bot.")
+    }
+  })
+}
+
+test "the computer and a person can each take the part from the other" with scenarios {
+  (first, second, cousin) =
+    each(("cousin computer", "cousin", "cat"), ("cousin", "cousin computer", "nose-bot"))
+  with_server(() => {
+    gather("attic", ["ann", "bob", "cat"])
+    _ = send("ann", "{first}\n")
+    expect send("cat", "{second}\nstart\n").contains("The nosy cousin is {cousin}.")
+  })
+}
+
+test "the computer keeps the part when its chooser leaves, and game after game" with scenarios {
+  with_server(() => {
+    gather("attic", ["ann", "bob", "cat"])
+    _ = send("cat", "cousin computer\nquit\n")
+    for _ in 0..2 {
+      expect send("ann", "start\n").contains("The family is ann, bob. The nosy cousin is nose-bot.")
+      for _ in 0..8 { end_day() }
+      expect end_day().contains("== Cousin nose-bot wins. Family 0, cousin 6. ==")
+    }
+
+    expect send("ann", "look\n") == "In the room: ann, bob.\n"
+  })
+}
+
+test "the computer's night takes no time, and doesn't show whether it copied" with scenarios {
+  deal = each(Deal.all)
+  with_server(() => {
+    start_against_computer(deal: deal)
+    _ = send("ann", "send red-key to bob\n")
+    began = Clock.monotonic()
+    expect end_day() == """
+
+      == Year 1, night 1. Birthday in 4 days. Family 0, cousin 0. Delays left: 3. ==
+      nose-bot is going through the post...
+      Delivered: red-key, from ann to bob.
+
+      == Year 1, day 2. Birthday in 3 days. Family 0, cousin 0. Delays left: 3. ==
+
+      """
+    expect Clock.monotonic() - began < 500ms
+    for _ in 0..7 { end_day() }
+    expect end_day().contains(match deal {
+      :red_and_blue => "Keys in nose-bot's pockets: red-key, blue-key.\n"
+      :pink_and_teal => "Keys in nose-bot's pockets: pink-key, teal-key, red-key.\n"
+    })
+  })
+}
+
+test "the computer delays a shut box on the last night, whatever is in it" with scenarios {
+  (contents, day, deal) = (each("gift1", "crate"), each(3, 4), each(Deal.all))
+  with_server(() => {
+    start_against_computer(deal: deal)
+    _ = send("ann", "put {contents} in tin\nlock tin with red\nlock tin with pink\n")
+    for _ in 1..day { end_day() }
+    _ = send("ann", "send tin to bob\n")
+    night = end_day()
+    if day == 3 {
+      expect night.contains("Delivered: tin, from ann to bob.\n")
+      expect night.ends_with("Delays left: 3. ==\n")
+    } else {
+      expect night.contains("Held up: tin, from ann to bob.\n")
+      expect night.contains("gift1, from ann to bob, is late")
+      expect night.ends_with(
+        "== Year 2, day 1. Birthday in 3 days. Family 0, cousin 2. Delays left: 2. ==\n"
+      )
+    }
+  })
+}
+
+test "the computer spends a spare delay early, and keeps one for each birthday" with scenarios {
+  with_server(() => {
+    family = ["ann", "bob", "cat"]
+    start_against_computer(family)
+    expect send("ann", "look\n").contains("Delays left: 4.")
+    _ = send("ann", "put gift1 in tin\nlock tin with red\nlock tin with pink\n")
+    _ = send("bob", "put gift2 in trunk\nlock trunk with blue\nlock trunk with teal\n")
+    end_day(family)
+    _ = send("ann", "send tin to bob\n")
+    expect end_day(family).contains("Held up: tin, from ann to bob.\n")
+    _ = send("bob", "send trunk to cat\n")
+    night = end_day(family)
+    expect night.contains("Delivered: tin, from ann to bob.\nDelivered: trunk, from bob to cat.\n")
+    expect night.ends_with("Delays left: 3. ==\n")
+  })
+}
+
+test "a game against the computer stands still through an outage" with scenarios {
+  with_server(() => {
+    rejoins = start_against_computer()
+    _ = send("ann", "send red-key to bob\n")
+    for name in ["ann", "bob"] { close(name) }
+    wait(9m)
+    view = send("ann", rejoins["ann"])
+    expect view.contains("== Year 1, day 1.")
+    expect view.contains("In the post:\n  ann to bob: red-key\n")
+  })
+}
+
+test "the computer keeps no room alive, and a new room hasn't chosen it" with scenarios {
+  quits = each(false, true)
+  with_server(() => {
+    rejoins = start_against_computer()
+    _ = send("ann", "send red-key to bob\n")
+    for name in ["ann", "bob"] {
+      if quits { _ = send(name, "quit\n") } else { close(name) }
+    }
+
+    if not quits { wait(11m) }
+    expect send("phone", rejoins["ann"])
+      .ends_with("! That ticket is no good, or its game is over.\n")
+    expect send("dan", "join attic dan\nstart\n")
+      .ends_with("In the room: dan.\n! It takes at least 3 players, or 2 and `cousin computer`.\n")
+  })
+}
+
+test "time is up just once when the computer's night follows an absence" with scenarios {
+  with_server(() => {
+    rejoins = start_against_computer()
+    close("bob")
+    wait(2m)
+    _ = send("ann", "send red-key to bob\ndone\n")
+    heard = receive("ann")  // The rooms' clock ticks once a second.
+    expect heard.count("Time's up.") == 1 and heard.contains("Time's up.\n\n== Year 1, night 1.")
+    expect heard.contains("== Year 1, day 2.")
+    expect send("bob", rejoins["bob"]).contains("keys      red-key, blue-key, teal-key, purple-key")
+  })
+}
+
+test "the day after the computer's night has its full five minutes" with scenarios {
+  with_server(() => {
+    start_against_computer()
+    _ = send("ann", "send red-key to bob\n")
+    wait(270s)
+    expect receive("ann") == "60 seconds left for this turn.\n"
+    heard = write_bytes_until("ann", "", 30s, reply => reply.bytes().contains("== Year 1, day 2."))
+    began = Clock.monotonic()
+    expect heard.bytes().utf8_lossy().count("Time's up.") == 1
+    expect receive_at("ann", began + 4m) == "60 seconds left for this turn.\n"
+    expect receive_at("ann", began + 5m).starts_with("Time's up.\n\n== Year 1, day 3.")
+  })
+}
+
+test "relatives who finish at once give the computer just one move" with scenarios {
+  with_server(() => {
+    start_against_computer()
+    lines = [("ann", "send red-key bob\ndone\n"), ("bob", "send blue-key ann\ndone\n")]
+    replies = simulate(only: [], () => tasks.map(lines, ((name, text)) => send(name, text)))
+    for heard in replies {
+      expect heard.count("nose-bot is going through the post...") == 1
+      expect heard.count("Delivered: ") == 2 and heard.count("== Year 1, day ") == 1
+    }
   })
 }

@@ -7,11 +7,12 @@ import rate_limit
 import sha256
 import ./command { Action, Command, Refused, Request, refused }
 import ./game { Role }
-import ./host { Audience, Host, Notice }
+import ./host { Audience, Host, Notice, Opponent }
 import ./outgoing { Message, Outgoing }
 import ./things
 
-const min_players = 3
+const min_relatives = 2
+const min_players = min_relatives + 1
 const max_players = things.max_relatives + 1
 
 const turn_time = 5m  // the longest that a day or a night can last
@@ -56,7 +57,7 @@ pub type Room {
   name: Text,
   players: List<Player> = [],
   allowances: List<rate_limit.Bucket>,  // for each position in `players`, even an empty one
-  volunteer: Text? = none,              // who has asked to be the cousin in the next game
+  volunteer: Opponent? = none,          // who is to be the cousin in the next game
   playing: Playing? = none,
   unsent: Outgoing = Outgoing(),
 }
@@ -224,7 +225,7 @@ pub fn Room.disconnect(edit self, client: ClientId, has_quit: Bool, now: Monoton
   }
 
   player = @players.remove(at)
-  if @volunteer == player.name { @volunteer = none }
+  if @volunteer == :person(player.name) { @volunteer = none }
   @tell_all("{player.name} leaves.")
 }
 
@@ -254,7 +255,8 @@ pub fn Room.handle(edit self, client: ClientId, request: Request, now: Monotonic
   name = copy @players[@position_of(client)].name
   match request {
     :say(text) => @tell_all("<{name}> {text}")
-    :volunteer => @volunteer_as_cousin(name)
+    :volunteer => @choose_cousin(:person(name))
+    :choose_computer => @choose_cousin(:computer)
     :start => @start(now)
     :look => @show(client)
     :act(action) => {
@@ -266,25 +268,45 @@ pub fn Room.handle(edit self, client: ClientId, request: Request, now: Monotonic
   @run_game(now)
 }
 
-fn Room.volunteer_as_cousin(edit self, name: Str) {
+fn Room.choose_cousin(edit self, opponent: Opponent) {
   if @playing is not none { fail refused("Wait for this game to end.") }
-  @volunteer = name
-  @tell_all("{name} will be the cousin.")
+  @volunteer = opponent
+  @tell_all("{opponent.name()} will be the cousin.")
 }
 
 fn Room.start(edit self, now: MonotonicTime) {
   // The cousin isn't also a relative, and every other player is one.
-  claim before Host.new(relatives, cousin, _) {
-    every player in old @players { relatives.has(player.name) == (player.name != cousin) }
+  claim before Host.new(relatives, opponent, _) {
+    every player in old @players {
+      relatives.has(player.name) == (opponent != :person(player.name))
+    }
   }
 
   if @playing is not none { fail refused("The game has already begun.") }
-  if @players.size < min_players { fail refused("It takes at least {min_players} players.") }
-  cousin = @volunteer.take() else @players[Random.below(@players.size)].name
-  relatives = @names().filter(name => name != cousin)
-  host = Host(relatives, cousin, seed: Random.below(1 << 62))
+  opponent = @cast_cousin()
+  relatives = @names().filter(name => opponent != :person(name))
+  host = Host(relatives, opponent, new_seed())
   @playing = Playing { host, timer: Timer.start(now) }
 }
+
+// Settles who is the cousin, if the room has the right number of people. A person has the part for
+// one game, and the computer keeps it.
+fn Room.cast_cousin(edit self) -> Opponent {
+  if @volunteer == :computer {
+    if min_relatives <= @players.size <= things.max_relatives { return :computer }
+    fail refused("With the computer, it takes {min_relatives} to {things.max_relatives} players.")
+  }
+
+  if @players.size < min_players {
+    fail refused(
+      "It takes at least {min_players} players, or {min_relatives} and `cousin computer`."
+    )
+  }
+
+  @volunteer.take() else :person(@players[Random.below(@players.size)].name)
+}
+
+fn new_seed() -> Int { Random.below(1 << 62) }
 
 // Sends a client the view of its own player. It takes no name, so it can't be given the wrong one.
 fn Room.show(edit self, client: ClientId) {
@@ -385,6 +407,11 @@ fn Room.move_on(edit self, now: MonotonicTime) {
   if @is_time_up(now) { @tell_all(time_up_line) }
   edit playing = @playing else panic("only a game moves on")
   playing.host.advance()
+  if playing.host.is_computers_night() {
+    playing.host.play_computer(new_seed())
+    playing.host.advance()
+  }
+
   playing.timer = Timer.start(now)
   pass_on_notices(edit playing.host, @players, edit @unsent)
   if playing.host.is_over() {

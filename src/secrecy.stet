@@ -75,15 +75,15 @@ fn is_told_the_same(a: Host, b: Host, looked_alike: ProofOnly<Bool>) -> ProofOnl
 
 pub fn dealing_shows_nothing_hidden(
   relatives: [Text],
-  cousin: Str,
+  opponent: Opponent,
   a_seed: Int,
   b_seed: Int,
 ) -> ProofOnly<Bool> {
   claim result
 
   is_told_the_same(
-    Host(relatives, cousin, a_seed),
-    Host(relatives, cousin, b_seed),
+    Host(relatives, opponent, a_seed),
+    Host(relatives, opponent, b_seed),
     proof_only(true),
   )
 }
@@ -113,6 +113,18 @@ pub fn meddling_shows_nothing_hidden(edit a: Host, edit b: Host, trick: Trick) -
   a.act(:cousin, :meddle(trick)) catch _ { return proof_only(true) }
   b.act(:cousin, :meddle(trick)) catch _ { return proof_only(true) }
   is_told_the_same(a, b, looked_alike)
+}
+
+// The computer's turn is one that a person could have taken, so the proofs above cover it too.
+pub fn computer_plays_like_a_person(edit a: Host, edit b: Host, seed: Int) -> ProofOnly<Bool>
+    fails nothing {
+  proved require identical(b, Host { ..a, has_computer: false })
+  claim result
+
+  choice = computer.View(a.game).choose(seed)
+  a.play_computer(seed)
+  refusal = b.attempt(:cousin, if choice is some(trick) { :meddle(trick) } else { :done })
+  proof_only(refusal is none and identical(b, Host { ..a, has_computer: false }))
 }
 
 pub fn refusals_show_nothing_hidden(edit a: Host, edit b: Host, action: Action) -> ProofOnly<Bool>
