@@ -8,6 +8,7 @@ import random
 import ./command { Action, refused }
 import ./computer
 import ./cousin { Cousin, Sight }
+import ./diary { Diary }
 import ./game { Foul, Game, Phase, Role, Trick }
 import ./presents { Outcome }
 import ./screen { Cast, KnownGifts }
@@ -24,8 +25,8 @@ pub type Opponent = person(Text) | computer
 pub type Host {
   game: Game,
   pub readonly cast: Cast,
-  gifts: List<Text>,  // what each present is, in order of Tag
-  has_computer: Bool = false,
+  gifts: List<Text>,     // what each present is, in order of Tag
+  diary: Diary? = none,  // There is one just when the computer is the cousin.
   notices: List<Notice> = [],
 }
   claim @cast.names.size <= things.max_relatives
@@ -69,7 +70,7 @@ pub fn Host.new(relatives: [Text], opponent: Opponent, seed: Int) -> Host {
     game: Game(relatives.size, copied_keys),
     cast: Cast { names: relatives, cousin },
     gifts,
-    has_computer: opponent == :computer,
+    diary: if opponent == :computer { Diary(Set.of(copied_keys)) } else { none },
   }
 
   host.tell(:everyone, "The family is {relatives.join(", ")}. The nosy cousin is {cousin}.")
@@ -157,7 +158,7 @@ pub fn Host.act(edit self, role: Role, action: Action) {
   }
 }
 
-pub fn Host.is_computers_night(self) -> Bool { @has_computer and @game.phase == :night }
+pub fn Host.is_computers_night(self) -> Bool { @diary is not none and @game.phase == :night }
 
 // Takes the computer's turn, by the same steps as a person's. `seed` is for drawing lots.
 pub fn Host.play_computer(edit self, seed: Int) {
@@ -178,6 +179,7 @@ fn Host.send(edit self, role: Role, thing: Thing, name: Str) {
   :relative(to) = @role_of(name) else fail refused(screen.foul_text(:no_such_relative))
   before = copy @game.cousin
   @play(role, :send(thing, to))
+  @write_diary(before, none)
   @tell(:only(:cousin), @cast.parcel_arrives(@sight(), thing, from, to))
   @tell_discoveries(before)
 }
@@ -202,10 +204,15 @@ fn Host.meddle(edit self, role: Role, trick: Trick) {
   if role != :cousin { fail refused("Only the cousin can do that.") }
   before = copy @game.cousin
   @game.meddle(trick) catch foul { fail refused(screen.foul_text(foul)) }
+  @write_diary(before, trick)
   if trick is :copy_key(_) {
     @tell_discoveries(before)
     @tell(:only(:cousin), @cousin_view())
   }
+}
+
+fn Host.write_diary(edit self, before: Cousin, trick: Trick?) {
+  if edit @diary is some(kept) { kept.record(@game, before, trick) }
 }
 
 fn Host.end_turn(edit self, role: Role) {
@@ -260,7 +267,12 @@ pub fn Host.advance(edit self) {
 }
 
 fn Host.announce_phase(edit self) {
-  if @is_over() { return @tell(:everyone, "\n{@cast.ending(@game)}") }
+  if @is_over() {
+    @tell(:everyone, "\n{@cast.ending(@game)}")
+    if @diary is some(kept) { @tell(:everyone, @cast.diary(kept)) }
+    return
+  }
+
   @tell(:everyone, "\n{screen.heading(@game)}")
   if @game.phase == :night {
     @tell(:family, "{@cast.cousin} is going through the post...")

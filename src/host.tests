@@ -94,3 +94,27 @@ test "any of a relative's keys may be the copied one, and a present may be anyth
   expect Set.of(hosts.map(host => host.game.cousin.keys.keys())).size == 3 * 3
   expect Set.of(hosts.map(host => host.gifts[0])).size == screen.gift_ideas.size
 }
+
+test "the diary has a copy, then the keys and presents that it leads to, as a cousin is told them" {
+  var host = Host { ..new_host(), diary: Diary(Set()) }
+  for thing in [Thing.present(1), Thing.key(:orange), Thing.key(:pink)] {
+    host.play(ann, :put(thing, :tin))
+  }
+
+  host.advance()
+  host.play(ann, :lock(:tin, :red))
+  host.send(ann, :key(:red), "bob")
+  for _ in 0..2 { host.advance() }
+  host.send(ann, :box(:tin), "bob")
+  host.send(bob, :key(:red), "ann")
+  host.advance()
+  host.play_computer(0)
+  expect host.transcript(:cousin).contains(
+    "red-key.\nYou pocket a copy of pink-key.\nYou pocket a copy of orange-key.\nYou peek at gift1."
+  )
+
+  kept = host.diary else panic("the diary is gone")
+  expect kept.entries.map(entry => entry.deed)
+    == [:copied(:red), :found(:pink), :found(:orange), :peeked(1)]
+  expect kept.entries.all(entry => entry.phase == :night and entry.day == 3)
+}

@@ -135,7 +135,9 @@ test "a whole game, in which the cousin lets one double-locked present by" with 
       for name in ["ann", "bob"] { _ = send(name, "done\n") }
     }
 
-    expect receive("cy").contains("== Cousin cy wins. Family 1, cousin 6. ==")
+    ending = receive("cy")
+    expect ending.contains("== Cousin cy wins. Family 1, cousin 6. ==")
+    expect not ending.contains("diary")
     expect send("bob", "cousin\nstart\n").contains("The family is ann, cy.")
   })
 }
@@ -779,6 +781,59 @@ test "relatives who finish at once give the computer just one move" with scenari
     for heard in replies {
       expect heard.count("nose-bot is going through the post...") == 1
       expect heard.count("Delivered: ") == 2 and heard.count("== Year 1, day ") == 1
+    }
+  })
+}
+
+// Ends the days that are left, and returns what everyone reads from the verdict on.
+fn end_game(days_left: Int) -> Text {
+  for _ in 1..days_left { expect not end_day().contains("diary") }
+  (_, ending) = end_day().cut_text("\n\n== ")
+  ending else panic("the game didn't end")
+}
+
+test "the computer's diary comes after its keys, and each game has a fresh one" with scenarios {
+  with_server(() => {
+    start_against_computer(deal: :pink_and_teal)
+    _ = send("ann", "put gift1 in tin\nput red-key in tin\nsend tin to bob\n")
+    _ = send("bob", "send blue-key to ann\n")
+    expect end_game(9) == """
+      Cousin nose-bot wins. Family 0, cousin 7. ==
+      Keys in nose-bot's pockets: pink-key, teal-key, red-key, blue-key.
+      The diary of nose-bot:
+        Began with pink-key, teal-key.
+        Year 1, day 1: found red-key.
+        Year 1, day 1: peeked at gift1.
+        Year 1, night 1: copied blue-key.
+      Type `start` to play again.
+
+      """
+
+    Random.below.answer_next(Deal.red_and_blue.seed)
+    expect send("ann", "start\n").contains("The nosy cousin is nose-bot.")
+    expect end_game(9)
+      .ends_with("nose-bot:\n  Began with red-key, blue-key.\nType `start` to play again.\n")
+  })
+}
+
+test "the diary dates a peek by the send or the copy that brought it about" with scenarios {
+  deal = each(Deal.all)
+  with_server(() => {
+    start_against_computer(deal: deal)
+    _ = send("ann", "send red to bob\n")
+    for _ in 1..4 { end_day() }
+    _ = send("bob", "put gift2 in trunk\nlock trunk with red\nsend trunk to ann\n")
+    _ = send("ann", "send red-key to bob\n")
+    night = end_day()
+    expect night.contains("as nose-bot has told everyone. (cousin +2)")
+    entries = end_game(5).lines().filter(line => line.starts_with("  Year"))
+    if deal == :red_and_blue {
+      expect night.count("Held up") == 1 and night.contains("Held up: red-key, from ann to bob.")
+      expect entries == ["  Year 1, day 4: peeked at gift2.", "  Year 1, night 4: delayed red-key."]
+    } else {
+      expect not night.contains("Held up")
+      expect entries
+        == ["  Year 1, night 4: copied red-key.", "  Year 1, night 4: peeked at gift2."]
     }
   })
 }

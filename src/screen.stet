@@ -1,5 +1,6 @@
 // Puts a game into words. Who gets to read them is up to host.stet.
 import ./cousin { Cousin, Sight }
+import ./diary { Diary }
 import ./game { Foul, Game }
 import ./presents
 import ./things { BoxName, Color, Places, Seat, Tag, Thing }
@@ -85,6 +86,21 @@ pub fn Cast.ending(self, game: Game) -> Text {
 
   "== {verdict}. Family {score.family}, cousin {score.cousin}. ==\n"
     + "Keys in {@cousin}'s pockets: {key_labels(game.cousin.keys)}."
+}
+
+pub fn Cast.diary(self, diary: Diary) -> Text {
+  lines = diary.entries.map(entry => {
+    deed = match entry.deed {
+      :copied(color) => "copied {Thing.key(color).label()}"
+      :delayed(parcel) => "delayed {parcel.label()}"
+      :found(color) => "found {Thing.key(color).label()}"
+      :peeked(tag) => "peeked at {Thing.present(tag).label()}"
+    }
+
+    "\n  Year {entry.year}, {entry.phase.name} {entry.day}: {deed}."
+  })
+
+  "The diary of {@cousin}:\n  Began with {key_labels(diary.first_keys)}.{lines.join("")}"
 }
 
 // What only the family may read.

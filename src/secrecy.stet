@@ -14,6 +14,7 @@ data Known {
   sight: Sight,
   gifts: KnownGifts,
   is_cousins_turn: Bool,
+  diary: Diary?,  // A person has none.
 }
 
 // This doesn't call `Host.sight` or `Host.known_gifts`, so as not to share a slip in them.
@@ -28,6 +29,7 @@ fn Host.known(self) -> Known {
     sight: @game.cousin.sight(@game.world.places),
     gifts: revealed(@gifts, @game.cousin.seen, @game.outcomes),
     is_cousins_turn: @game.is_waiting_for(:cousin),
+    diary: @diary,
   }
 }
 
@@ -118,13 +120,13 @@ pub fn meddling_shows_nothing_hidden(edit a: Host, edit b: Host, trick: Trick) -
 // The computer's turn is one that a person could have taken, so the proofs above cover it too.
 pub fn computer_plays_like_a_person(edit a: Host, edit b: Host, seed: Int) -> ProofOnly<Bool>
     fails nothing {
-  proved require identical(b, Host { ..a, has_computer: false })
+  proved require identical(b, Host { ..a, diary: none })
   claim result
 
   choice = computer.View(a.game).choose(seed)
   a.play_computer(seed)
   refusal = b.attempt(:cousin, if choice is some(trick) { :meddle(trick) } else { :done })
-  proof_only(refusal is none and identical(b, Host { ..a, has_computer: false }))
+  proof_only(refusal is none and identical(b, Host { ..a, diary: none }))
 }
 
 pub fn refusals_show_nothing_hidden(edit a: Host, edit b: Host, action: Action) -> ProofOnly<Bool>
