@@ -28,6 +28,7 @@ table Line | text: Str {
   say      | "say hi"
   look     | "look"
   cousin   | "cousin"
+  computer | "cousin computer"
   start    | "start"
   help     | "help"
   join     | "join porch eve"

@@ -1,7 +1,9 @@
 // Plays random games against a plain model, in which a box really holds its contents. The model is
 // written from the rules, and calls none of the game's code.
 import random
+import ./computer
 import ./game { Game, Trick }
+import ./host { Host }
 import ./presents { Outcome }
 import ./things { BoxName, Color, Thing }
 import ./world { Move }
@@ -14,7 +16,13 @@ data Model {
   keys: Set<Color>,
   post: List<Parcel> = [],
   seen: Set<Thing> = Set(),
+  bought: List<(Thing, Int)> = [],  // each present, and its recipient
+  outcomes: List<Outcome> = [],
+  date: Text = "",
+  diary: Text = "",
 }
+
+fn Model.write(edit self, deed: Str) { @diary.add("\n  {@date}: {deed}.") }
 
 fn Item.uncover(self, keys: Set<Color>) -> List<Thing> {
   if not @locks.all(color => keys.has(color)) { return [@thing] }
@@ -90,12 +98,14 @@ fn Model.meddle(edit self, trick: Trick) -> Bool {
       is_loose = @post.any(parcel => parcel.item.thing == :key(color))
       if not is_loose or @keys.has(color) { return false }
       @keys.add(color)
+      @write("copied {color.name}-key")
     }
     :delay(thing) => {
       edit parcel = @post.first_where(parcel => parcel.item.thing == thing) else return false
       if parcel.was_delayed { return false }
       parcel.was_delayed = true
       parcel.nights += 1
+      @write("delayed {thing.label()}")
     }
   }
 
@@ -119,7 +129,18 @@ fn Model.judge(self, present: Thing, recipient: Int) -> Outcome {
 
 // Lets the model's cousin peek, and checks that the game's cousin knows and sees just the same.
 fn Model.compare_cousins(edit self, real: Game) {
+  had = copy @keys
   uncovered = rummage(@post.map(parcel => parcel.item), edit @keys)
+  for color in Color.all {
+    if @keys.has(color) and not had.has(color) { @write("found {color.name}-key") }
+  }
+
+  for tag in 1..=12 {
+    if uncovered.has(:present(tag)) and not @seen.has(:present(tag)) {
+      @write("peeked at gift{tag}")
+    }
+  }
+
   @seen.extend(uncovered.filter(thing => thing is :present(_)))
   expect real.cousin.keys == @keys
   expect Set.of(real.cousin.seen.map(tag => Thing.present(tag))) == @seen
@@ -144,7 +165,12 @@ fn random_move(edit rng: random.Rng, hand: [Item], relatives: Int) -> Move {
   }
 }
 
-fn play_day(edit real: Game, edit model: Model, edit rng: random.Rng) {
+// Returns the moves that were made, and by whom.
+fn play_day(edit real: Game, edit model: Model, edit rng: random.Rng) -> ignorable List<(
+  Int,
+  Move,
+)> {
+  var made = List<(Int, Move)>()
   for seat in 0..real.relatives {
     var moves = 0, has_sent = false
     for _ in 0..10 {
@@ -160,6 +186,7 @@ fn play_day(edit real: Game, edit model: Model, edit rng: random.Rng) {
 
       expect was_made == (expected is not none)
       model = expected else continue
+      made.push((seat, move))
       moves += 1
       has_sent = has_sent or is_send
       model.compare_cousins(real)
@@ -167,6 +194,8 @@ fn play_day(edit real: Game, edit model: Model, edit rng: random.Rng) {
 
     expect real.is_waiting_for(:relative(seat))  // Only `done` would end the turn.
   }
+
+  made
 }
 
 fn play_night(edit real: Game, edit model: Model, edit rng: random.Rng) {
@@ -189,22 +218,46 @@ fn Item.drop(edit self, gone: Thing) {
   for edit item in @contents { item.drop(gone) }
 }
 
-test "whole games agree with the model" (seed: u64, relatives: presents.Relatives) {
-  var rng = random.new(seed), real = Game(relatives, [:red, :teal])
-  var model = Model { hands: List.filled(relatives, []), keys: Set.of([Color.red, Color.teal]) }
+fn Model.new(relatives: Int, keys: [Color]) -> Model {
+  var model = Model { hands: List.filled(relatives, []), keys: Set.of(keys) }
   for at in 0..3 * relatives {
     kit: List<Thing> = [:box(BoxName.all[at]), :padlock(Color.all[at]), :key(Color.all[at])]
     model.hands[at / 3].append(kit.map(thing => Item { thing }))
   }
 
-  var bought = List<(Thing, Int)>(), outcomes = List<Outcome>()
-  for year, days in [4, 3, 2] {
-    for giver in 0..relatives {
-      present = Thing.present(bought.size + 1)
-      model.hands[giver].push(Item { thing: present })
-      bought.push((present, (giver + 1 + year % (relatives - 1)) % relatives))
-    }
+  model
+}
 
+fn Model.go_shopping(edit self, years_gone: Int) {
+  relatives = @hands.size
+  for giver in 0..relatives {
+    present = Thing.present(@bought.size + 1)
+    @hands[giver].push(Item { thing: present })
+    @bought.push((present, (giver + 1 + years_gone % (relatives - 1)) % relatives))
+  }
+}
+
+// Has a birthday, and checks that the game's went the same way.
+fn Model.celebrate(edit self, real: Game) {
+  for at, (present, recipient) in copy @bought {
+    if at == @outcomes.size { @outcomes.push(@judge(present, recipient)) }
+    edit hand = @hands[recipient]
+    var keys = keys_in(hand)
+    is_unwrapped = rummage(hand, edit keys).has(present)
+    if not is_unwrapped { continue }
+    expect real.world.places[present] == :unwrapped
+    hand.retain(item => item.thing != present)
+    for edit item in hand { item.drop(present) }
+  }
+
+  expect real.outcomes == @outcomes
+}
+
+test "whole games agree with the model" (seed: u64, relatives: presents.Relatives) {
+  var rng = random.new(seed), real = Game(relatives, [:red, :teal])
+  var model = Model(relatives, [:red, :teal])
+  for years_gone, days in [4, 3, 2] {
+    model.go_shopping(years_gone)
     for _ in 0..days {
       play_day(edit real, edit model, edit rng)
       real.advance()
@@ -213,17 +266,98 @@ test "whole games agree with the model" (seed: u64, relatives: presents.Relative
       model.deliver()
     }
 
-    for at, (present, recipient) in bought {
-      if at == outcomes.size { outcomes.push(model.judge(present, recipient)) }
-      edit hand = model.hands[recipient]
-      var keys = keys_in(hand)
-      is_unwrapped = rummage(hand, edit keys).has(present)
-      if not is_unwrapped { continue }
-      expect real.world.places[present] == :unwrapped
-      hand.retain(item => item.thing != present)
-      for edit item in hand { item.drop(present) }
+    model.celebrate(real)
+  }
+}
+
+// The computer's list of moves, as the README gives it.
+
+fn Item.in_sight(self, keys: Set<Color>) -> List<Item> {
+  if @is_shut(keys) { [self] } else { [self] + @contents.flat_map(item => item.in_sight(keys)) }
+}
+
+fn Item.is_shut(self, keys: Set<Color>) -> Bool { @locks.any(color => not keys.has(color)) }
+
+fn Model.best_tricks(self, delays_left: Int, is_last_night: Bool, birthdays: Int) -> Set<Trick> {
+  var lines = List.filled(4, Set<Trick>())
+  everything = @post.flat_map(parcel => parcel.item.in_sight(@keys))
+  for parcel in @post {
+    if parcel.item.thing is :key(color) and not @keys.has(color) {
+      is_last_key =
+        everything.any(item => item.locks.filter(each => not @keys.has(each)) == [color])
+      lines[if is_last_key { 0 } else { 2 }].add(:copy_key(color))
     }
 
-    expect real.outcomes == outcomes
+    if parcel.was_delayed or delays_left == 0 { continue }
+    for item in parcel.item.in_sight(@keys) {
+      if is_last_night and (item.thing is :key(_) or item.is_shut(@keys)) {
+        lines[1].add(:delay(parcel.item.thing))
+      }
+
+      if delays_left > birthdays and item.is_shut(@keys) { lines[3].add(:delay(parcel.item.thing)) }
+    }
   }
+
+  lines.first_where(line => not line.is_empty()) else Set()
+}
+
+const family: List<Text> = ["ann", "bob", "di", "ed"]
+
+fn heard_by(edit host: Host, role: game.Role) -> Text {
+  notices = host.take_notices().filter(notice => notice.audience.includes(role))
+  notices.map(notice => notice.text).join("\n")
+}
+
+// `real` is a twin of the host's game, which is private.
+fn play_computers_night(edit host: Host, edit real: Game, edit model: Model, seed: Int) {
+  view = computer.View(real)
+  is_last_night = real.day == [4, 3, 2][real.year - 1]
+  expected = model.best_tricks(real.delays_left, is_last_night, 4 - real.year)
+  expect Set.of(view.best_tricks()) == expected and view.best_tricks().size == expected.size
+
+  host.play_computer(seed)
+  trick = view.choose(seed) else return
+  real.meddle(trick)
+  expect model.meddle(trick)
+  model.compare_cousins(real)
+}
+
+test "the computer's moves and its diary agree with the model" (
+  seed: u64,
+  relatives: presents.Relatives,
+) {
+  var rng = random.new(seed), host = Host(family[..relatives], :computer, rng.below(1000))
+  (_, dealt) = host.look(:cousin).cut_text("Your keys: ")
+  keys = Color.all.filter(color => (dealt else "").contains("{color.name}-key"))
+  var real = Game(relatives, keys), model = Model(relatives, keys)
+  for years_gone, days in [4, 3, 2] {
+    model.go_shopping(years_gone)
+    for day in 1..=days {
+      expect not heard_by(edit host, :relative(0)).contains("diary")
+      model.date = "Year {years_gone + 1}, day {day}"
+      for (seat, move) in play_day(edit real, edit model, edit rng) {
+        host.act(
+          :relative(seat),
+          if move is :send(thing, to) { :send(thing, family[to]) } else { :pack(move) },
+        )
+      }
+
+      real.advance()
+      if not model.post.is_empty() {
+        host.advance()
+        model.date = "Year {years_gone + 1}, night {day}"
+        play_computers_night(edit host, edit real, edit model, rng.below(1000))
+      }
+
+      host.advance()
+      real.advance()
+      model.deliver()
+    }
+
+    model.celebrate(real)
+  }
+
+  began = keys.map(color => "{color.name}-key").join(", ")
+  expect heard_by(edit host, :relative(rng.below(relatives)))
+    .ends_with("\nThe diary of nose-bot:\n  Began with {began}.{model.diary}")
 }
