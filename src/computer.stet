@@ -26,12 +26,21 @@ pub fn View.new(game: Game) -> View {
 
 // Draws lots between the best tricks. Returns none to do nothing.
 pub fn View.choose(self, seed: Int) -> Trick? {
+  claim if result is some(trick) { @best_tricks().has(trick) } else { @best_tricks().is_empty() }
+
   var lots = random.new(seed)
   lots.choice(@best_tricks())
 }
 
 // The tricks that fit the first line of its list that any trick fits, each of them once.
 pub fn View.best_tricks(self) -> List<Trick> {
+  claim every trick in result {
+    match trick {
+      :copy_key(color) => @can_copy(color)
+      :delay(parcel) => @can_delay(parcel)
+    }
+  }
+
   keys = Color.all.filter(color => @can_copy(color))
   parcels = @sight.places.keys().filter(thing => @can_delay(thing))
 

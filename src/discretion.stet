@@ -128,7 +128,10 @@ pub fn requests_tell_nothing(
   }
 
   prove if are_in_step(a, b) and request is :say(_) { a.unsent.own_lines == b.unsent.own_lines }
-  prove if are_in_step(a, b) and request is :volunteer { a.unsent.own_lines == b.unsent.own_lines }
+  prove if are_in_step(a, b) and request is :volunteer | :choose_computer {
+    a.unsent.own_lines == b.unsent.own_lines
+  }
+
   prove if are_in_step(a, b) and request is :look { a.unsent.own_lines == b.unsent.own_lines }
   prove if are_in_step(a, b) and request is :start { a.unsent.own_lines == b.unsent.own_lines }
   proof_only(a_refusal == b_refusal and if are_in_step(a, b) { are_alike(a, b) })

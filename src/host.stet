@@ -31,6 +31,7 @@ pub type Host {
 }
   claim @cast.names.size <= things.max_relatives
   claim every method { identical(@cast, old @cast) and @gifts == old @gifts }
+  claim every method { @has_computer() == (old self).has_computer() }
   claim every pub method except [act, play_computer, advance, take_notices] {
     @notices == old @notices
   }
@@ -57,6 +58,7 @@ pub fn Audience.includes(self, role: Role) -> Bool {
 pub fn Host.new(relatives: [Text], opponent: Opponent, seed: Int) -> Host {
   claim result.cast.names == relatives and result.cast.cousin == opponent.name()
   claim result.is_waiting_for(:relative(0))
+  claim result.has_computer() == (opponent == :computer)
 
   var rng = random.new(seed), gifts = copy screen.gift_ideas
   rng.shuffle(edit gifts)
@@ -158,16 +160,38 @@ pub fn Host.act(edit self, role: Role, action: Action) {
   }
 }
 
-pub fn Host.is_computers_night(self) -> Bool { @diary is not none and @game.phase == :night }
+pub spec fn Host.has_computer(self) -> Bool { @diary is not none }
 
-// Takes the computer's turn, by the same steps as a person's. `seed` is for drawing lots.
+pub fn Host.is_computers_night(self) -> Bool {
+  claim result == (@has_computer() and @phases_left() % 2 == 1)
+
+  @diary is not none and @game.phase == :night
+}
+
+// Takes the computer's turn. `seed` is for drawing lots.
 pub fn Host.play_computer(edit self, seed: Int) {
-  choice = computer.View(@game).choose(seed)
-  {
-    if choice is some(trick) { @meddle(:cousin, trick) } else { @end_turn(:cousin) }
-  } catch _ {
+  // It never moves for a person, or out of turn.
+  proved require @has_computer() and @is_waiting_for(:cousin)
+  claim @phases_left() == (old self).phases_left()
+  claim every role: Role { not @is_waiting_for(role) }
+
+  // It makes the one move that it chose, in the way that a person makes theirs.
+  claim Host.act.calls.size == 1
+  claim before Host.act(host, role, action) {
+    identical(host, old self) and role == :cousin and action == host.computers_action(seed)
+  }
+
+  // So the family is told nothing of it.
+  claim (old @notices).is_prefix_of(@notices)
+    and every notice in @notices[(old @notices).size..] { notice.audience == :only(:cousin) }
+
+  @act(:cousin, @computers_action(seed)) catch _ {
     panic("the computer chooses only what the rules allow")
   }
+}
+
+fn Host.computers_action(self, seed: Int) -> Action {
+  if computer.View(@game).choose(seed) is some(trick) { :meddle(trick) } else { :done }
 }
 
 fn seat_of(role: Role) -> Seat {
@@ -249,6 +273,7 @@ pub fn Host.advance(edit self) {
   spec skips_night = old @game.phase == :day
     and every _, place in old @game.world.places { place is not :post(_) }
   claim @phases_left() == (old self).phases_left() - if skips_night { 2 } else { 1 }
+  claim @is_waiting_for(:cousin) == (@phases_left() % 2 == 1)
 
   if @game.phase == :day {
     @game.advance()

@@ -28,24 +28,13 @@ claim never uses outgoing.Outgoing.tell except [
 ]
 
 // Notices come only from the steps that secrecy.stet has proofs for.
-claim never uses host.Host.tell except [
-  host.Host.new,
-  host.Host.act,
-  host.Host.play_computer,
-  host.Host.advance,
-]
-
-claim never uses host.Host.tell_each except [
-  host.Host.act,
-  host.Host.play_computer,
-  host.Host.advance,
-]
+claim never uses host.Host.tell except [host.Host.new, host.Host.act, host.Host.advance]
+claim never uses host.Host.tell_each except [host.Host.act, host.Host.advance]
 
 // What's in a box or a hand, and who has moves left, are worded only in those steps or a look.
 claim never uses screen.Cast.describe except [
   host.Host.new,
   host.Host.act,
-  host.Host.play_computer,
   host.Host.advance,
   host.Host.look,
 ]
@@ -53,7 +42,7 @@ claim never uses screen.Cast.describe except [
 claim never uses screen.Cast.moves_left except [host.Host.look]
 
 // A person's move is made in just one way, which claims whose it is. So is the computer's.
-claim never uses host.Host.act except [room.Room.handle]
+claim never uses host.Host.act except [room.Room.handle, host.Host.play_computer]
 claim never uses host.Host.play_computer except [room.Room.run_game]
 
 // Likewise, each of these claims when it ends a turn.

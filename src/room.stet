@@ -68,6 +68,11 @@ pub type Room {
         or (one.name != other.name and (one.presence is :away(_) or one.presence != other.presence))
     }
   }
+  // Nobody ever waits for the computer, and no person has its part, to read what it's told.
+  claim if @playing is some(now) and now.host.has_computer() {
+    now.host.phases_left() % 2 == 0
+      and every player in @players { now.host.cast.names.has(player.name) }
+  }
   // While anyone is connected, nothing puts off a deadline, until the game moves on. It never goes
   // back.
   claim every method {
@@ -230,10 +235,15 @@ pub fn Room.disconnect(edit self, client: ClientId, has_quit: Bool, now: Monoton
 }
 
 pub fn Room.handle(edit self, client: ClientId, request: Request, now: MonotonicTime) {
-  // A client acts only in the role of its own player.
+  // A client acts only in the role of its own player. If that ends the day, the computer may
+  // follow.
   claim before Host.act(host, role, _) {
-    any player in old @players {
-      player.presence == :here(client) and role == host.role_of(player.name)
+    if Host.advance called {
+      role == :cousin and host.is_computers_night()
+    } else {
+      any player in old @players {
+        player.presence == :here(client) and role == host.role_of(player.name)
+      }
     }
   }
 
@@ -392,6 +402,10 @@ fn Room.run_game(edit self, now: MonotonicTime) {
   claim if old @playing is some(was) and @playing is some(next) {
     next.host.phases_left() < was.host.phases_left()
       or any role: Role { was.host.is_waiting_for(role) }
+  }
+
+  claim every role: Role {
+    if old @playing is some(was) and was.host.is_waiting_for(role) { are_in_step(old self, self) }
   }
 
   claim has_run_discreetly(old self, self, now)

@@ -117,18 +117,6 @@ pub fn meddling_shows_nothing_hidden(edit a: Host, edit b: Host, trick: Trick) -
   is_told_the_same(a, b, looked_alike)
 }
 
-// The computer's turn is one that a person could have taken, so the proofs above cover it too.
-pub fn computer_plays_like_a_person(edit a: Host, edit b: Host, seed: Int) -> ProofOnly<Bool>
-    fails nothing {
-  proved require identical(b, Host { ..a, diary: none })
-  claim result
-
-  choice = computer.View(a.game).choose(seed)
-  a.play_computer(seed)
-  refusal = b.attempt(:cousin, if choice is some(trick) { :meddle(trick) } else { :done })
-  proof_only(refusal is none and identical(b, Host { ..a, diary: none }))
-}
-
 pub fn refusals_show_nothing_hidden(edit a: Host, edit b: Host, action: Action) -> ProofOnly<Bool>
     fails nothing {
   claim result
@@ -136,6 +124,21 @@ pub fn refusals_show_nothing_hidden(edit a: Host, edit b: Host, action: Action) 
   looked_alike = look_alike(a, b)
   (a_refusal, b_refusal) = (a.attempt(:cousin, action), b.attempt(:cousin, action))
   proof_only(if looked_alike { a_refusal == b_refusal })
+}
+
+// With the same lots, the computer makes the same move in any two games that look alike.
+pub proof fn computer_never_cheats(a: Host, b: Host, seed: Int) {
+  require identical(a.known(), b.known())
+  claim a.computers_action(seed) == b.computers_action(seed)
+}
+
+// The rules allow whatever it chooses, so its night is never stuck.
+pub fn computer_is_never_refused(edit host: Host, seed: Int) -> ProofOnly<Bool> fails nothing {
+  proved require host.is_waiting_for(:cousin)
+  claim result
+
+  refusal = host.attempt(:cousin, host.computers_action(seed))
+  proof_only(refusal is none)
 }
 
 // `advance` is proved in three cases, since one search for them all is too long to be steady.
