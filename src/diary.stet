@@ -12,14 +12,50 @@ pub type Diary { pub readonly first_keys: Set<Color>, pub readonly entries: List
 
 pub fn Diary.new(first_keys: Set<Color>) -> Diary { Diary { first_keys } }
 
-// Writes down a send, or else a trick, that has just been made in `game`.
-pub fn Diary.record(edit self, game: Game, before: Cousin, trick: Trick?) {
-  for deed in deeds(before, game.cousin, trick) {
-    @entries.push(Entry { year: game.year, phase: game.phase, day: game.day, deed })
+// Whether a deed was part of a move that took the cousin from `before` to `after`.
+pub spec fn has_happened(deed: Deed, before: Cousin, after: Cousin, trick: Trick?) -> Bool {
+  match deed {
+    :copied(color) => trick == :copy_key(color)
+    :delayed(parcel) => trick == :delay(parcel)
+    :found(color) =>
+      after.keys.has(color) and not before.keys.has(color) and trick != :copy_key(color)
+    :peeked(tag) => after.seen.has(tag) and not before.seen.has(tag)
   }
 }
 
+// Whether `now` is `was`, followed by just what happened in a move, under the date of that move.
+pub spec fn has_recorded(
+  was: Diary,
+  now: Diary,
+  game: Game,
+  before: Cousin,
+  trick: Trick?,
+) -> Bool {
+  identical(now.first_keys, was.first_keys)
+    and was.entries.is_prefix_of(now.entries)
+    and every entry: Entry {
+      now.entries[was.entries.size..].has(entry)
+        == ((entry.year, entry.phase, entry.day) == (game.year, game.phase, game.day)
+          and has_happened(entry.deed, before, game.cousin, trick))
+    }
+}
+
+// Writes down what came of a move that has just been made in `game`, and its trick if it was one.
+pub fn Diary.record(edit self, game: Game, before: Cousin, trick: Trick?) {
+  claim has_recorded(old self, self, game, before, trick)
+
+  news = deeds(before, game.cousin, trick)
+  @entries.append(news.map(deed => Entry {
+    year: game.year,
+    phase: game.phase,
+    day: game.day,
+    deed,
+  }))
+}
+
 fn deeds(before: Cousin, after: Cousin, trick: Trick?) -> List<Deed> {
+  claim every deed: Deed { result.has(deed) == has_happened(deed, before, after, trick) }
+
   played: List<Deed> = match trick {
     some(:copy_key(color)) => [:copied(color)]
     some(:delay(parcel)) => [:delayed(parcel)]
@@ -28,5 +64,21 @@ fn deeds(before: Cousin, after: Cousin, trick: Trick?) -> List<Deed> {
 
   keys = after.keys.difference(before.keys).keys().filter(color => trick != :copy_key(color))
   tags = after.seen.difference(before.seen).keys()
-  played + keys.map(color => Deed.found(color)) + tags.map(tag => Deed.peeked(tag))
+  prove every color: Color {
+    keys.has(color) == has_happened(:found(color), before, after, trick)
+  }
+
+  prove every tag: Tag {
+    tags.has(tag) == has_happened(:peeked(tag), before, after, trick)
+  }
+
+  (finds, peeks) = (keys.map(color => Deed.found(color)), tags.map(tag => Deed.peeked(tag)))
+  prove every color: Color { finds.has(:found(color)) == keys.has(color) }
+  prove every tag: Tag { peeks.has(:peeked(tag)) == tags.has(tag) }
+  all = played + finds + peeks
+  prove every color: Color { all.has(:copied(color)) == (trick == :copy_key(color)) }
+  prove every parcel: Thing { all.has(:delayed(parcel)) == (trick == :delay(parcel)) }
+  prove every color: Color { all.has(:found(color)) == keys.has(color) }
+  prove every tag: Tag { all.has(:peeked(tag)) == tags.has(tag) }
+  all
 }

@@ -32,6 +32,12 @@ pub type Host {
   claim @cast.names.size <= things.max_relatives
   claim every method { identical(@cast, old @cast) and @gifts == old @gifts }
   claim every method { @has_computer() == (old self).has_computer() }
+  // Only a move changes the diary, or anything that it tells of.
+  claim every pub method except [act, play_computer] {
+    identical(@diary, old @diary)
+      and identical(@game.cousin, old @game.cousin)
+      and @game.delays_left == old @game.delays_left
+  }
   claim every pub method except [act, play_computer, advance, take_notices] {
     @notices == old @notices
   }
@@ -59,6 +65,9 @@ pub fn Host.new(relatives: [Text], opponent: Opponent, seed: Int) -> Host {
   claim result.cast.names == relatives and result.cast.cousin == opponent.name()
   claim result.is_waiting_for(:relative(0))
   claim result.has_computer() == (opponent == :computer)
+  claim if result.diary is some(kept) {
+    kept.entries.is_empty() and kept.first_keys == result.game.cousin.keys
+  }
 
   var rng = random.new(seed), gifts = copy screen.gift_ideas
   rng.shuffle(edit gifts)
@@ -125,6 +134,11 @@ pub fn Host.look(self, role: Role) -> Text {
   "{screen.heading(@game)}\n{@cast.calendar(@game)}\n{view}"
 }
 
+spec fn has_told_only_cousin(before: [Notice], after: [Notice]) -> Bool {
+  before.is_prefix_of(after)
+    and every notice in after[before.size..] { notice.audience == :only(:cousin) }
+}
+
 pub fn Host.act(edit self, role: Role, action: Action) {
   claim if fails { identical(self, old self) }
   claim @phases_left() == (old self).phases_left()
@@ -142,21 +156,29 @@ pub fn Host.act(edit self, role: Role, action: Action) {
   }
 
   // The family is told nothing of what the cousin does.
-  claim if role == :cousin {
-    (old @notices).is_prefix_of(@notices)
-      and every notice in @notices[(old @notices).size..] { notice.audience == :only(:cousin) }
+  claim if role == :cousin { has_told_only_cousin(old @notices, @notices) }
+
+  // The diary gains all that the cousin got and did by this action, and nothing else.
+  claim if succeeds and old @diary is some(was) and @diary is some(now) {
+    trick: Trick? = if action is :meddle(played) { played } else { none }
+    diary.has_recorded(was, now, @game, old @game.cousin, trick)
   }
 
   claim before Game.play(_, seat, _) { role == :relative(seat) }
   claim before Game.meddle(_, _) { role == :cousin }
   claim before Game.end_turn(_, ended) { ended == role }
 
+  before = copy @game.cousin
   match action {
     :pack(move) => @play(role, move)
     :send(thing, to) => @send(role, thing, to)
     :meddle(trick) => @meddle(role, trick)
     :done => @end_turn(role)
     :whisper(text) => @tell(:family, "<{@cast.names[seat_of(role)]}, whispering> {text}")
+  }
+
+  if edit @diary is some(kept) {
+    kept.record(@game, before, if action is :meddle(trick) { trick } else { none })
   }
 }
 
@@ -182,8 +204,7 @@ pub fn Host.play_computer(edit self, seed: Int) {
   }
 
   // So the family is told nothing of it.
-  claim (old @notices).is_prefix_of(@notices)
-    and every notice in @notices[(old @notices).size..] { notice.audience == :only(:cousin) }
+  claim has_told_only_cousin(old @notices, @notices)
 
   @act(:cousin, @computers_action(seed)) catch _ {
     panic("the computer chooses only what the rules allow")
@@ -203,7 +224,6 @@ fn Host.send(edit self, role: Role, thing: Thing, name: Str) {
   :relative(to) = @role_of(name) else fail refused(screen.foul_text(:no_such_relative))
   before = copy @game.cousin
   @play(role, :send(thing, to))
-  @write_diary(before, none)
   @tell(:only(:cousin), @cast.parcel_arrives(@sight(), thing, from, to))
   @tell_discoveries(before)
 }
@@ -225,18 +245,15 @@ fn Host.play(edit self, role: Role, move: Move) {
 }
 
 fn Host.meddle(edit self, role: Role, trick: Trick) {
+  claim has_told_only_cousin(old @notices, @notices)
+
   if role != :cousin { fail refused("Only the cousin can do that.") }
   before = copy @game.cousin
   @game.meddle(trick) catch foul { fail refused(screen.foul_text(foul)) }
-  @write_diary(before, trick)
   if trick is :copy_key(_) {
     @tell_discoveries(before)
     @tell(:only(:cousin), @cousin_view())
   }
-}
-
-fn Host.write_diary(edit self, before: Cousin, trick: Trick?) {
-  if edit @diary is some(kept) { kept.record(@game, before, trick) }
 }
 
 fn Host.end_turn(edit self, role: Role) {
@@ -292,6 +309,8 @@ pub fn Host.advance(edit self) {
 }
 
 fn Host.announce_phase(edit self) {
+  claim before Cast.diary(_, _) { old @game.phase == :over }
+
   if @is_over() {
     @tell(:everyone, "\n{@cast.ending(@game)}")
     if @diary is some(kept) { @tell(:everyone, @cast.diary(kept)) }

@@ -41,6 +41,9 @@ claim never uses screen.Cast.describe except [
 
 claim never uses screen.Cast.moves_left except [host.Host.look]
 
+// The diary is worded in just one place, which claims that the game is over.
+claim never uses screen.Cast.diary except [host.Host.announce_phase]
+
 // A person's move is made in just one way, which claims whose it is. So is the computer's.
 claim never uses host.Host.act except [room.Room.handle, host.Host.play_computer]
 claim never uses host.Host.play_computer except [room.Room.run_game]
