@@ -1,5 +1,6 @@
-// Plays 100 games of five at once on the built server, over real sockets, and then deserts more
-// games than it keeps. PROGRAM is its path, and PORT is a free port.
+// Plays 100 games of five at once on the built server, over real sockets, and 100 of four against
+// the computer. Then it deserts more games than are kept. PROGRAM is its path, and PORT is a free
+// port.
 import exec
 import net
 import settings
@@ -9,6 +10,14 @@ const rooms = 100
 
 // What the first relative mails on each of the nine days: its presents, in full view, and decoys.
 const parcels = ["gift1", "tin", "red", "red-key", "gift5", "crate", "pink", "gift9", "pink-key"]
+
+// A box of each relative's, and their colors.
+const kits = [
+  ("tin", ["red", "pink", "orange"]),
+  ("trunk", ["blue", "teal", "purple"]),
+  ("hamper", ["gold", "silver", "bronze"]),
+  ("coffer", ["green", "black", "white"]),
+]
 
 fn main() {
   program = Env.get("PROGRAM") else panic("PROGRAM isn't set")
@@ -21,6 +30,11 @@ fn main() {
   endings = tasks.map_index(rooms, room => play_game(port, room))
   if not endings.all(ending => ending.contains("Cousin p4 wins. Family 0, cousin 15.")) {
     panic("a game had the wrong score")
+  }
+
+  diaries = tasks.map_index(rooms, room => play_computer(port, room))
+  if not diaries.all(diary => diary.count("peeked at") == 12 and diary.count("-key") == 12) {
+    panic("a diary left something out")
   }
 
   // The server may not have noticed the last few go. hall.tests tries the exact limit.
@@ -53,6 +67,36 @@ fn play_game(port: net.Port, room: Int) -> Text {
   }
 
   morning
+}
+
+// Everyone mails their presents in full view, and their keys in boxes. Returns the diary.
+fn play_computer(port: net.Port, room: Int) -> Text {
+  players = List.filled_by(4, _ => net.connect("127.0.0.1", port))
+  for at, player in players { _ = ask(player, "join bot{room} p{at}", "p{at} joins.") }
+  var morning = ask(players[0], "cousin computer\nstart", "You have 3 moves")
+  for day in 0..9 {
+    for at, player in players {
+      (box, colors) = kits[at]
+      to = "p{(at + 1) % 4}"
+      moves = match day {
+        0 | 4 | 7 => "send gift{day / 3 * 4 + at + 1} to {to}\n"
+        1 => colors.map(color => "put {color}-key in {box}\n").join("")
+        2 => "send {box} to {to}\n"
+        else => ""
+      }
+
+      if at == 0 {
+        _ = ask(player, "{moves}done", "p0 is done")
+      } else {
+        player.add("{moves}done\n".bytes)
+      }
+    }
+
+    morning = read_until(players[0], if day == 8 { "play again" } else { "You have 3 moves" })
+  }
+
+  (_, diary) = morning.cut_text("The diary of nose-bot:")
+  diary else panic("there was no diary")
 }
 
 // Returns the line with which one of its players can rejoin. Their connections end with the call.
