@@ -1,7 +1,8 @@
 # Boxes, Padlocks and Cousins
 
-A team game for 3 to 5 players. The relatives mail each other birthday presents in nested, padlocked
-boxes, and every parcel passes through a nosy cousin, who opens whatever the keys will allow.
+A team game for 3 to 5 players, or 2 to 4 against the computer. The relatives mail each other birthday
+presents in nested, padlocked boxes, and every parcel passes through a nosy cousin, who opens whatever
+the keys will allow.
 
     stet build
     tmp/main --listen 127.0.0.1:9000
@@ -48,6 +49,30 @@ Unless the cousin has the red key, all that the cousin sees is:
 
 Now how does bob get in? Ann could mail the key, though not while the tin is held up. Bob could add
 his own padlock and mail the tin back. Or next time, he could mail her an open padlock first.
+
+## Playing the computer
+Before a game, anyone may type `cousin computer`. Then nose-bot is the cousin, game after game, until a
+person types `cousin`. Every person is a relative, so it takes 2 to 4.
+
+Nose-bot has a cousin's usual keys, delays and peeks. When night falls, it at once makes the first move
+in this list that the rules allow, and draws lots between equal choices.
+
+1. Copy a loose key that is the only one it lacks for some box that it can see in the post.
+2. On the last night before a birthday, delay a parcel in which it can see a key, or a box that won't
+   open. The outermost thing counts.
+3. Copy any other loose key.
+4. If it has more delays left than there are birthdays to come, counting this year's, delay a parcel in
+   which it can see a box that won't open.
+5. Do nothing.
+
+When the game has been played to its end, its diary shows where the family slipped:
+
+    The diary of nose-bot:
+      Began with pink-key, teal-key.
+      Year 1, day 1: found red-key.
+      Year 1, day 1: peeked at gift1.
+      Year 1, night 1: copied blue-key.
+      Year 2, night 3: delayed crate.
 
 ## What's proved, and what's only tested
 Each list below is proved, for calls that return. A panic undoes its change, and isn't ruled out.
@@ -102,6 +127,20 @@ and others at random in the hall, and the cousin's connections have to get the s
 family's own screens don't show the cousin's keys or peeks is only tested, on the real `main`. Timing
 isn't hidden: each side can tell when the other's turn ended.
 
+**The computer**
+- It never cheats. In two games that look the same to a cousin, as above, the same lots give the same
+  move.
+- It makes one move a night, in the way that a person does. The rules always allow that move, and the
+  family is told nothing of it. It never moves in a game with a human cousin.
+- A room never rests on its night, and every person in its game is a relative.
+- Its diary begins empty, with the keys that it was dealt. Each action adds just that action's copy or
+  delay, and the keys and presents that it made new to the computer, under that day or night. Nothing
+  else changes the diary or what the computer knows. The diary is put into words only once the game is
+  over.
+
+That it follows its list, that the lots are even, and who has the part in the next game are only tested.
+So are the order of one move's lines in the diary, that none is repeated, and that the diary is shown.
+
 **Scores and time**
 - Each present gets one outcome, after its year's last delivery, which never changes. It's spoiled
   exactly when the cousin has seen it, and is otherwise a surprise exactly when its recipient can get
@@ -123,7 +162,7 @@ naming the winner.
 
 **Also only tested:** the wording of every screen, the deal of the cousin's keys, and slow or flooding
 clients. Random games and random outages are compared with plain models. A script plays 100 games at
-once on the built server, and deserts 1,050 more.
+once on the built server, then 100 against the computer, and deserts 1,050 more.
 
 **Checked on every call:** a client that joins or rejoins a room isn't in it already.
 
@@ -133,6 +172,7 @@ once on the built server, and deserts 1,050 more.
 | things, world | The things, their places, and the moves that change those |
 | reach, cousin | What can be opened, and what the cousin knows |
 | presents, game | Scores, turns and the calendar |
+| computer, diary | How nose-bot chooses its move, and what it writes down |
 | command, screen, host | Lines in, words out, and who is told what |
 | room, outgoing | Players and timers, and the lines that a room sends |
 | hall, talk, main | The shared state, connections, and startup |
