@@ -166,9 +166,12 @@ pub fn alarms_tell_nothing(edit a: Room, edit b: Room, now: MonotonicTime) -> Pr
   proved require are_alike(a, b)
   claim result
 
+  // Either both rooms say "Time's up.", or neither does.
   prove a.is_time_up(now) == b.is_time_up(now)
   a.sound_alarm(now)
   b.sound_alarm(now)
+
+  // Without a step for each field, this proof needs a long search.
   prove if are_in_step(a, b) { a.players == b.players }
   prove if are_in_step(a, b) { a.name == b.name and a.volunteer == b.volunteer }
   prove if are_in_step(a, b) and a.playing is some(one) and b.playing is some(other) {
