@@ -1,7 +1,11 @@
 # Notes
 
 ## Open questions about the spec
-None.
+1. Should `unsend` undo a peek? Its ticket says that the game and its score go as though the parcel had
+   never been mailed. But the cousin looks into a parcel as soon as it's mailed, and may be shown a
+   present or pocket a key. Taking those away would break rules 2, 4 and 12, so the cousin keeps them,
+   and that present is spoiled. For `unsend` to save it, the cousin would have to wait until night to
+   look into the post, which would change the cousin's day and the dates in the diary.
 
 ## Rules that must always hold
 1. A box opens only when every padlock on it can be unlocked.
@@ -21,10 +25,19 @@ None.
     and on lots. Whatever we hide in our hands, or in boxes that it can't open, changes nothing.
 11. Nose-bot is bound by every rule that binds a human cousin, and never keeps us waiting.
 12. Its diary tells all that it got and did, and nothing that didn't happen.
+13. With `unsend`, I get back just what I mailed today, and nobody else can take it back.
+14. However often I take a parcel back, at most three of my moves stand at the end of the day, and at
+    most one is a send.
 
 ## Other rules that a player would notice
 - Relatives take their turns at the same time. After a third move, the mover alone is told to type
   `done`, and a further move is refused. The family's `look` shows a turn that has ended as `done`.
+- `unsend` is refused with the first of these that fits: there's no game, it's from the cousin, it isn't
+  that relative's turn, or they have no parcel of today's in the post.
+- The family and the cousin are told the outermost thing of a parcel that's taken back, and the family
+  alone is told the moves left. The lines are the same whether or not the cousin got anything from it.
+- What the cousin got through a parcel outlasts `unsend`, even from other parcels that its keys opened,
+  and stays in nose-bot's diary. Otherwise, the game goes on as though it had never been mailed.
 - The cousin's turn ends with its one move, or with `done`.
 - There's no night when the post is empty.
 - A loose key is one that's mailed by itself. The cousin sees it, but can't use it without spending the
