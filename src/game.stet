@@ -20,6 +20,7 @@ pub type Foul =
   | no_moves_left
   | no_such_relative
   | already_sent
+  | nothing_to_take_back
   | no_loose_key
   | key_already_copied
   | no_delays_left
@@ -27,7 +28,7 @@ pub type Foul =
 
 // What a relative may still do today. A turn outlasts its moves, so that a `done` after the last
 // one can't fall on the next day.
-pub data Turn { moves_left: Size = moves_per_day, has_sent: Bool = false, is_done: Bool = false }
+pub data Turn { moves_left: Size = moves_per_day, parcel: Thing? = none, is_done: Bool = false }
 
 pub type Game {
   pub readonly relatives: Relatives,
@@ -90,7 +91,7 @@ pub fn Game.new(relatives: Relatives, copied_keys: [Color]) -> Game {
   claim result.relatives == relatives and result.delays_left == relatives + 1
   claim result.phases_left() == 18
   claim every turn in result.turns {
-    turn.moves_left == 3 and not turn.has_sent and not turn.is_done
+    turn.moves_left == 3 and turn.parcel is none and not turn.is_done
   }
 
   claim identical(result.cousin, Cousin(copied_keys))
@@ -158,14 +159,15 @@ pub fn Game.play(edit self, seat: Seat, move: Move) {
       and not old @turns[seat].is_done
       and old @turns[seat].moves_left > 0
       and world.is_possible(old @world.places, seat, move)
-      and if move is :send(_, to) { to < @relatives and not old @turns[seat].has_sent })
+      and if move is :send(_, to) { to < @relatives and old @turns[seat].parcel is none })
 
   claim if fails { identical(self, old self) }
   claim identical(self, Game { ..old self, world: @world, cousin: @cousin, turns: @turns })
   claim if succeeds { world.is_made(old @world.places, @world.places, seat, move) }
   claim if succeeds {
     @turns[seat].moves_left == old @turns[seat].moves_left - 1
-      and @turns[seat].has_sent == (old @turns[seat].has_sent or is_send)
+      and @turns[seat].parcel
+        == (if move is :send(sent, _) { sent } else { old @turns[seat].parcel })
       and every other, turn in @turns { other == seat or turn == old @turns[other] }
   }
 
@@ -186,17 +188,28 @@ pub fn Game.play(edit self, seat: Seat, move: Move) {
   if @turns[seat].moves_left == 0 { fail Foul.no_moves_left }
   if move is :send(_, to) {
     if to >= @relatives { fail Foul.no_such_relative }
-    if @turns[seat].has_sent { fail Foul.already_sent }
+    if @turns[seat].parcel is not none { fail Foul.already_sent }
   }
 
   @world.make(seat, move)
   @turns[seat].moves_left -= 1
-  if move is :send(_, _) {
-    @turns[seat].has_sent = true
+  if move is :send(parcel, _) {
+    @turns[seat].parcel = parcel
     @cousin.peek(@world.places)
   } else {
     proof exposure.still_misses_nothing(@cousin, old @world.places, @world.places)
   }
+}
+
+// Takes back the parcel that this relative mailed today, and returns it. The cousin has already
+// been through it, and keeps whatever was found or seen.
+pub fn Game.unsend(edit self, seat: Seat) -> Thing {
+  if not @is_waiting_for(:relative(seat)) { fail Foul.not_your_turn }
+  parcel = @turns[seat].parcel else fail Foul.nothing_to_take_back
+  @world.take_back(parcel)
+  @turns[seat].parcel = none
+  @turns[seat].moves_left += 1
+  parcel
 }
 
 pub fn Game.meddle(edit self, trick: Trick) {
@@ -281,7 +294,7 @@ pub fn Game.advance(edit self) {
     identical(self, Game { ..old self, phase: :night, cousin_has_moved: false })
   } else {
     every turn in @turns {
-      turn.moves_left == 3 and not turn.has_sent and not turn.is_done
+      turn.moves_left == 3 and turn.parcel is none and not turn.is_done
     }
   }
 

@@ -68,6 +68,59 @@ test "a relative has three moves a day, and one parcel" {
   expect game.play(bob, :lock(:trunk, :blue)) fails Foul.not_your_turn
 }
 
+test "a parcel that's taken back leaves the game as it was, however often that's done" {
+  var game = Game(2, [])
+  game.play(ann, :put(:present(1), :tin))
+  game.play(ann, :lock(:tin, :red))
+  game.play(bob, :send(:key(:blue), ann))
+  before = copy game
+  for _ in 0..5 {
+    game.play(ann, :send(:box(:tin), bob))
+    expect game.unsend(ann) == :box(:tin)
+    expect game.world.places == before.world.places and game.turns == before.turns
+  }
+
+  expect game.unsend(ann) fails Foul.nothing_to_take_back
+}
+
+test "a parcel can't be taken back once its sender's turn is over, even if it's held up" {
+  var game = Game(2, [])
+  game.play(ann, :send(:key(:red), bob))
+  game.play(bob, :send(:key(:blue), ann))
+  game.end_turn(:relative(ann))
+  expect game.unsend(ann) fails Foul.not_your_turn
+  game.advance()
+  expect game.unsend(bob) fails Foul.not_your_turn
+  game.meddle(:delay(:key(:red)))
+  game.advance()
+  expect game.unsend(each(ann, bob)) fails Foul.nothing_to_take_back
+}
+
+test "a present that the cousin has seen is spoiled, though its parcel was taken back" {
+  var game = Game(2, [])
+  game.play(ann, :send(:present(1), bob))
+  _ = game.unsend(ann)
+  game.play(ann, :put(:present(1), :tin))
+  game.play(ann, :lock(:tin, :red))
+  game.play(ann, :send(:box(:tin), bob))
+  game.skip_days(1)
+  game.play(ann, :send(:key(:red), bob))
+  game.skip_days(3)
+  expect game.outcomes == [:spoiled, :late]
+}
+
+test "a key that the cousin found in a parcel still works once that's taken back" {
+  var game = Game(2, [])
+  game.play(ann, :put(:key(:red), :crate))
+  game.play(ann, :send(:box(:crate), bob))
+  _ = game.unsend(ann)
+  game.play(ann, :put(:present(1), :tin))
+  game.play(ann, :lock(:tin, :red))
+  game.skip_days(1)
+  game.play(ann, :send(:box(:tin), bob))
+  expect game.cousin.seen.has(1)
+}
+
 test "the cousin has one move a night, and runs out of delays" {
   var game = Game(2, [])
   for key in [Color.red, Color.pink, Color.orange] {

@@ -178,14 +178,15 @@ pub fn obstacle_text(obstacle: Obstacle) -> Text {
 }
 
 pub table foul_text(foul: Foul) -> Str {
-  :not_your_turn      => "It isn't your turn."
-  :no_moves_left      => "You have no moves left. Type `done`."
-  :no_such_relative   => "No relative has that name."
-  :already_sent       => "You can mail only one parcel a day."
-  :no_loose_key       => "That key isn't loose in the post."
-  :key_already_copied => "You already have a copy of that key."
-  :no_delays_left     => "You've used all your delays."
-  :cannot_delay       => "That isn't a parcel in the post, or it has been delayed already."
+  :not_your_turn        => "It isn't your turn."
+  :no_moves_left        => "You have no moves left. Type `done`."
+  :no_such_relative     => "No relative has that name."
+  :already_sent         => "You can mail only one parcel a day."
+  :nothing_to_take_back => "You have no parcel to take back."
+  :no_loose_key         => "That key isn't loose in the post."
+  :key_already_copied   => "You already have a copy of that key."
+  :no_delays_left       => "You've used all your delays."
+  :cannot_delay         => "That isn't a parcel in the post, or it has been delayed already."
 }
 
 fn Cast.post(self, places: Places, opened: [BoxName]) -> Text {

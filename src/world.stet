@@ -228,6 +228,12 @@ fn World.send(edit self, seat: Seat, thing: Thing, to: Seat) fails Obstacle {
   @places[thing] = :post(Trip { from: seat, to })
 }
 
+// Returns a parcel to whoever mailed it, with all that's in it or on it.
+pub fn World.take_back(edit self, parcel: Thing) {
+  some(:post(trip)) = @places.get(parcel) else panic("only a parcel in the post is taken back")
+  @places[parcel] = :hand(trip.from)
+}
+
 pub spec fn is_delayed(before: Places, after: Places, parcel: Thing) -> Bool {
   every thing: Thing {
     after.get(thing) == match before.get(thing) {
