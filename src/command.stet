@@ -17,7 +17,7 @@ pub type Command =
 pub type Request = say(Text) | volunteer | choose_computer | start | look | act(Action)
 
 // What a player can do only in a game. `pack` is any move but a send, which names a relative.
-pub type Action = pack(Move) | send(Thing, to: Text) | meddle(Trick) | done | whisper(Text)
+pub type Action = pack(Move) | send(Thing, to: Text) | unsend | meddle(Trick) | done | whisper(Text)
 
 // A line that changed nothing, and what to tell whoever typed it.
 pub data Refused { reason: Text }
@@ -43,6 +43,7 @@ pub const help = """
     unlock BOX with COLOR   take one padlock off, with its key
     open BOX                take all its padlocks off, and empty it
     send THING to NAME      mail a box, or anything else by itself
+    unsend                  take today's parcel back, though the cousin has had a look
     whisper TEXT            talk to just the family, at any time
   The cousin, by night:
     copy KEY                copy a key that's mailed by itself
@@ -111,6 +112,7 @@ fn parse_action(words: [Str], speech: Str) -> Action {
       :pack(:unlock(parse_box(box), parse_color(color)))
     ["open", box] => :pack(:open(parse_box(box)))
     ["send", thing, "to", name] | ["send", thing, name] => :send(parse_thing(thing), name)
+    ["unsend"] => :unsend
     ["copy", key] => :meddle(:copy_key(parse_color(key)))
     ["delay", thing] => :meddle(:delay(parse_thing(thing)))
     else => fail refused(usage(words[0]))

@@ -30,7 +30,8 @@ expect parse("open red") fails Refused { reason: "No box is called red." }
 expect parse("help put") fails Refused { reason: "Type it as: help" }
 
 test "each command that has too many words is answered with its own form" {
-  verbs = "join rejoin cousin start look done rules help quit put lock unlock open send copy delay"
+  verbs = "join rejoin cousin start look done rules help quit "
+    + "put lock unlock open send unsend copy delay"
   verb = each(verbs.words().list())
   _ = parse("{verb} a b c d") catch e {
     expect e.reason.starts_with("Type it as: {verb}")

@@ -172,6 +172,7 @@ pub fn Host.act(edit self, role: Role, action: Action) {
   match action {
     :pack(move) => @play(role, move)
     :send(thing, to) => @send(role, thing, to)
+    :unsend => @unsend(role)
     :meddle(trick) => @meddle(role, trick)
     :done => @end_turn(role)
     :whisper(text) => @tell(:family, "<{@cast.names[seat_of(role)]}, whispering> {text}")
@@ -226,6 +227,14 @@ fn Host.send(edit self, role: Role, thing: Thing, name: Str) {
   @play(role, :send(thing, to))
   @tell(:only(:cousin), @cast.parcel_arrives(@sight(), thing, from, to))
   @tell_discoveries(before)
+}
+
+fn Host.unsend(edit self, role: Role) {
+  seat = seat_of(role)
+  parcel = @game.unsend(seat) catch foul { fail refused(screen.foul_text(foul)) }
+  news = @cast.parcel_taken_back(parcel, seat)
+  @tell(:family, "{news} {screen.moves_left_for(@game, seat)}")
+  @tell(:only(:cousin), news)
 }
 
 fn Host.play(edit self, role: Role, move: Move) {

@@ -58,6 +58,10 @@ pub fn Cast.delivery(self, sight: Sight) -> List<Text> {
   })
 }
 
+pub fn Cast.parcel_taken_back(self, parcel: Thing, from: Seat) -> Text {
+  "{@names[from]} takes {parcel.label()} back from the post."
+}
+
 pub fn Cast.birthday(self, game: Game, year: Int, gifts: KnownGifts) -> Text {
   lines = presents.of_year(game.relatives, year).map(present => {
     outcome = game.outcomes[present.tag - 1]
@@ -144,7 +148,11 @@ pub fn Cast.move(self, game: Game, seat: Seat, move: Move) -> Text {
     :send(thing, to) => "mails {@describe(game.world.places, BoxName.all, thing)} to {@names[to]}"
   }
 
-  "{@names[seat]} {deed}. {game.turns[seat].moves_left.with_noun("move", "moves")} left."
+  "{@names[seat]} {deed}. {moves_left_for(game, seat)}"
+}
+
+pub fn moves_left_for(game: Game, seat: Seat) -> Text {
+  "{game.turns[seat].moves_left.with_noun("move", "moves")} left."
 }
 
 // What only the cousin may read. These aren't given the Game, so they can't show what's hidden.
