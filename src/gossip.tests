@@ -35,6 +35,7 @@ table Line | text: Str {
   done     | "done"
   delay    | "delay pink-key"
   mail     | "send pink-key to bob"
+  unsend   | "unsend"
 }
 
 type Event =
@@ -52,9 +53,9 @@ type Twin {
   name: Text,
   clients: Map<Int, ClientId> = Map(),
   rejoins: List<Text> = [],
-  heard: Text = "",          // what the cousin has read since the rooms were last compared
-  heading: Text = "",        // the latest that anyone has read
-  has_mailed: Bool = false,  // in this event
+  heard: Text = "",             // what the cousin has read since the rooms were last compared
+  heading: Text = "",           // the latest that anyone has read
+  has_used_post: Bool = false,  // in this event
 }
 
 fn Twin.new(name: Str) -> Twin {
@@ -81,7 +82,7 @@ fn Twin.type_as(edit self, who: Who, line: Str) {
 fn Twin.read(edit self, who: Who, text: Str) {
   if who == cy { @heard.add(text) }
   if text.lines().last_where(line => line.starts_with("== ")) is some(line) { @heading = line }
-  if text.contains(" mails ") { @has_mailed = true }
+  if text.contains(" mails ") or text.contains(" back from the post") { @has_used_post = true }
 }
 
 fn Twin.listen(edit self) {
@@ -89,7 +90,7 @@ fn Twin.listen(edit self) {
 }
 
 fn Twin.undergo(edit self, event: Event) {
-  @has_mailed = false
+  @has_used_post = false
   match event {
     :secret(in_attic, who, secret) => if in_attic == (@name == "attic") {
       @type_as(who, secret_line(secret)[who])
@@ -125,7 +126,7 @@ fn Twin.undergo(edit self, event: Event) {
 fn compare(edit attic: Twin, edit cellar: Twin) -> Bool {
   attic.listen()
   cellar.listen()
-  if attic.heading != cellar.heading or attic.has_mailed != cellar.has_mailed { return false }
+  if attic.heading != cellar.heading or attic.has_used_post != cellar.has_used_post { return false }
   expect replace(edit attic.heard, "") == replace(edit cellar.heard, "")
   attic.heading.starts_with("== Year")
 }

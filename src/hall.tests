@@ -29,6 +29,7 @@ type Verb =
   | unlock
   | open
   | send
+  | unsend
   | delay
   | whisper
 

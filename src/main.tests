@@ -1009,3 +1009,32 @@ test "the computer keeps what it got from a parcel that's taken back, and says s
       """
   })
 }
+
+test "relatives who take parcels back at once each get their own" with scenarios {
+  with_server(() => {
+    start_against_dan()
+    parcels = [("ann", "red", "bob"), ("bob", "blue", "cat"), ("cat", "gold", "ann")]
+    _ = simulate(only: [], () => tasks.map(parcels, ((name, parcel, to)) => {
+      send(name, "send {parcel} to {to}\nunsend\nunsend\n".repeat(3))
+    }))
+
+    heard = receive("dan")
+    for (name, parcel, _) in parcels {
+      expect heard.count("{name} takes {parcel} back from the post.\n") == 3
+    }
+
+    expect heard.count(" takes ") == 9
+    expect send("ann", "look\n").ends_with("The post is empty.\nMoves left: ann 3, bob 3, cat 3.\n")
+  })
+}
+
+test "taking a parcel back doesn't make the day last longer" with scenarios {
+  with_server(() => {
+    start_game()
+    began = Clock.monotonic()
+    _ = send("ann", "send red to bob\n")
+    wait(270s)
+    _ = send("ann", "unsend\n")
+    expect receive_at("ann", began + 5m).starts_with("Time's up.\n\n== Year 1, day 2.")
+  })
+}

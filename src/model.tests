@@ -1,6 +1,7 @@
 // Plays random games against a plain model, in which a box really holds its contents. The model is
 // written from the rules, and calls none of the game's code.
 import random
+import ./command { Action }
 import ./computer
 import ./game { Game, Trick }
 import ./host { Host }
@@ -9,7 +10,7 @@ import ./things { BoxName, Color, Thing }
 import ./world { Move }
 
 data Item { thing: Thing, locks: List<Color> = [], contents: List<Item> = [] }
-data Parcel { item: Item, to: Int, nights: Int = 1, was_delayed: Bool = false }
+data Parcel { item: Item, from: Int, to: Int, nights: Int = 1, was_delayed: Bool = false }
 
 data Model {
   hands: List<List<Item>>,
@@ -84,11 +85,18 @@ fn Model.after(take self, seat: Int, move: Move) -> Model? {
     :send(thing, to) => {
       if to == seat { return none }
       item = try pick_up(edit hand, thing)
-      @post.push(Parcel { item, to })
+      @post.push(Parcel { item, from: seat, to })
     }
   }
 
   self
+}
+
+// Returns what comes back. By day, a parcel that was never delayed is one of today's.
+fn Model.unsend(edit self, seat: Int) -> Thing? {
+  parcel = @post.remove(try @post.find_where(each => each.from == seat and not each.was_delayed))
+  @hands[seat].push(parcel.item)
+  parcel.item.thing
 }
 
 // Returns false if the trick can't be played.
@@ -165,15 +173,33 @@ fn random_move(edit rng: random.Rng, hand: [Item], relatives: Int) -> Move {
   }
 }
 
-// Returns the moves that were made, and by whom.
-fn play_day(edit real: Game, edit model: Model, edit rng: random.Rng) -> ignorable List<(
-  Int,
-  Move,
-)> {
-  var made = List<(Int, Move)>()
+// Returns false if there was nothing to take back.
+fn try_unsend(edit real: Game, edit model: Model, seat: Int) -> Bool {
+  parcel = model.unsend(seat) else {
+    expect real.unsend(seat) fails game.Foul.nothing_to_take_back
+    return false
+  }
+
+  expect real.unsend(seat) == parcel and real.world.holds(seat, parcel)
+  model.compare_cousins(real)
+  true
+}
+
+// A seat, and what its relative did.
+type Deed = (Int, Action)
+
+// Returns all that was accepted.
+fn play_day(edit real: Game, edit model: Model, edit rng: random.Rng) -> ignorable List<Deed> {
+  var made = List<Deed>()
   for seat in 0..real.relatives {
     var moves = 0, has_sent = false
     for _ in 0..10 {
+      if rng.below(8) == 0 and try_unsend(edit real, edit model, seat) {
+        made.push((seat, :unsend))
+        moves -= 1
+        has_sent = false
+      }
+
       move = random_move(edit rng, model.hands[seat], real.relatives)
       is_send = move is :send(_, _)
       expected = if moves == 3 or (is_send and has_sent) { none } else { model.after(seat, move) }
@@ -186,12 +212,15 @@ fn play_day(edit real: Game, edit model: Model, edit rng: random.Rng) -> ignorab
 
       expect was_made == (expected is not none)
       model = expected else continue
-      made.push((seat, move))
+      made.push(
+        (seat, if move is :send(thing, to) { :send(thing, family[to]) } else { :pack(move) })
+      )
       moves += 1
       has_sent = has_sent or is_send
       model.compare_cousins(real)
     }
 
+    expect real.turns[seat].moves_left == 3 - moves
     expect real.is_waiting_for(:relative(seat))  // Only `done` would end the turn.
   }
 
@@ -335,11 +364,8 @@ test "the computer's moves and its diary agree with the model" (
     for day in 1..=days {
       expect not heard_by(edit host, :relative(0)).contains("diary")
       model.date = "Year {years_gone + 1}, day {day}"
-      for (seat, move) in play_day(edit real, edit model, edit rng) {
-        host.act(
-          :relative(seat),
-          if move is :send(thing, to) { :send(thing, family[to]) } else { :pack(move) },
-        )
+      for (seat, action) in play_day(edit real, edit model, edit rng) {
+        host.act(:relative(seat), action)
       }
 
       real.advance()

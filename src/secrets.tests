@@ -60,7 +60,7 @@ fn Twins.pry(edit self) {
   @reconnect("cy")
   @both(
     "cy",
-    "look\ncopy orange-key\ndelay gift1\ndelay crate\nopen tin\nsend crate bob\nwhisper hi",
+    "look\ncopy orange-key\ndelay gift1\ndelay crate\nopen tin\nsend crate bob\nunsend\nwhisper hi",
   )
   @same_for("cy")
 }
@@ -103,6 +103,32 @@ test "the cousin's connection gets the same all game, whatever the family hides"
     expect heard.contains("Held up: tin") and heard.contains("ann to bob (delayed): tin")
     expect heard.count("You pocket a copy") == 2 and heard.count("You peek at gift4") == 1
     expect heard.contains("Time's up.") and heard.contains("Cousin cy wins. Family 0, cousin 7.")
+  })
+}
+
+test "taking a box back tells the cousin neither what's in it nor how many moves are left"
+    with scenarios {
+  with_server(() => {
+    var twins = Twins(["ann", "bob", "cy"], 1, 1)
+    twins.differ("ann", "put gift1 tin", "put crate tin")
+    twins.both("ann", "lock tin red\nlock tin pink\ndone")
+    twins.both("bob", "done")
+    twins.differ("ann", "send tin bob\nput orange hatbox\nopen hatbox", "unsend\nsend tin bob")
+    twins.both("ann", "unsend")
+    twins.pry()
+    expect twins.same_for("cy").contains("won't open] to bob.\nann takes tin back from the post.\n")
+  })
+}
+
+test "taking a box back doesn't tell the family whether the cousin got into it" with scenarios {
+  with_server(() => {
+    // The first seed deals red-key to the cousin, and the second doesn't.
+    var twins = Twins(["ann", "bob", "cy"], 0, 15)
+    twins.both("ann", "put gift1 tin\nlock tin red\nsend tin bob\nunsend\nlook")
+    twins.both("cy", "")
+    expect rooms.map(room => twins.heard["{room}/cy"].contains("You peek at gift1"))
+      == [true, false]
+    for name in ["ann", "bob"] { expect twins.same_for(name).contains("ann takes tin back") }
   })
 }
 
