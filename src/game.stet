@@ -59,6 +59,20 @@ pub type Game {
     }
   }
 
+  // By day, the post has each relative's one parcel of today, and otherwise only those held up.
+  claim every seat, turn in @turns {
+    every thing: Thing {
+      if @phase == :day {
+        (turn.parcel == thing) == is_new_parcel(@world.places, seat, thing)
+      }
+    }
+  }
+
+  // A parcel in the post has cost a move, so taking it back never leaves more than three.
+  claim every turn in @turns {
+    turn.moves_left <= if turn.parcel is none { 3 } else { 2 }
+  }
+
   // At every moment, the cousin knows all that the keys obtained so far would uncover in the post.
   claim exposure.has_missed_nothing(@cousin, @world.places)
 
@@ -75,6 +89,11 @@ pub type Game {
       @is_waiting_for(:relative(seat)) == (old self).is_waiting_for(:relative(seat))
     }
   }
+
+// Whether this relative has mailed the thing, and it hasn't yet spent a night in the post.
+spec fn is_new_parcel(places: Places, seat: Int, thing: Thing) -> Bool {
+  places.get(thing) is some(:post(trip)) and trip.from == seat and trip.progress == :on_time
+}
 
 // How many days and nights are left, counting this one, in years of 4, 3 and 2 days.
 pub spec fn Game.phases_left(self) -> Int {
@@ -204,12 +223,67 @@ pub fn Game.play(edit self, seat: Seat, move: Move) {
 // Takes back the parcel that this relative mailed today, and returns it. The cousin has already
 // been through it, and keeps whatever was found or seen.
 pub fn Game.unsend(edit self, seat: Seat) -> Thing {
+  claim succeeds
+    == (old @phase == :day
+      and seat < @relatives
+      and not old @turns[seat].is_done
+      and old @turns[seat].parcel is not none)
+
+  claim if fails { identical(self, old self) }
+
+  // The cousin forgets nothing, so a present that has been seen can't become a surprise.
+  claim identical(self, Game { ..old self, world: @world, turns: @turns })
+
+  // Just that parcel moves, and it's neither another relative's nor one from an earlier day.
+  claim if succeeds {
+    old @turns[seat].parcel == result
+      and is_new_parcel(old @world.places, seat, result)
+      and world.is_taken_back(old @world.places, @world.places, seat, result)
+  }
+
+  claim if succeeds {
+    @turns[seat].moves_left == old @turns[seat].moves_left + 1
+      and @turns[seat].parcel is none
+      and every other, turn in @turns { other == seat or turn == old @turns[other] }
+  }
+
   if not @is_waiting_for(:relative(seat)) { fail Foul.not_your_turn }
   parcel = @turns[seat].parcel else fail Foul.nothing_to_take_back
-  @world.take_back(parcel)
+  @world.take_back(seat, parcel)
+  proof exposure.still_misses_nothing(@cousin, old @world.places, @world.places)
   @turns[seat].parcel = none
   @turns[seat].moves_left += 1
   parcel
+}
+
+// For proofs only: that a send and its unsend cancel out, in all but what the cousin has learned,
+// even if somebody makes a move between them.
+pub fn unsend_undoes_send(
+  edit mailed: Game,
+  edit never_mailed: Game,
+  seat: Seat,
+  parcel: Thing,
+  to: Seat,
+  between: (Seat, Move)?,
+) -> ProofOnly<Bool> fails nothing {
+  proved require identical(mailed, never_mailed)
+  claim result
+
+  mailed.play(seat, :send(parcel, to)) catch _ { return proof_only(true) }
+  if between is some((mover, move)) {
+    proof world.send_allows_no_move(
+      never_mailed.world.places, mailed.world.places, seat, parcel, to, mover, move,
+    )
+    mailed.play(mover, move) catch _ { return proof_only(true) }
+    never_mailed.play(mover, move) catch _ { return proof_only(false) }
+  }
+
+  returned = mailed.unsend(seat) catch _ { return proof_only(false) }
+  proof_only(
+    returned == parcel and mailed.turns == never_mailed.turns and every thing: Thing {
+      mailed.world.places.get(thing) == never_mailed.world.places.get(thing)
+    }
+  )
 }
 
 pub fn Game.meddle(edit self, trick: Trick) {

@@ -144,7 +144,7 @@ pub fn Host.act(edit self, role: Role, action: Action) {
   claim @phases_left() == (old self).phases_left()
 
   // Nobody moves for anyone else.
-  claim if succeeds and action is :send(_, _) | :meddle(_) {
+  claim if succeeds and action is :send(_, _) | :unsend | :meddle(_) {
     (role == :cousin) == (action is :meddle(_))
   }
 
@@ -165,6 +165,7 @@ pub fn Host.act(edit self, role: Role, action: Action) {
   }
 
   claim before Game.play(_, seat, _) { role == :relative(seat) }
+  claim before Game.unsend(_, seat) { role == :relative(seat) }
   claim before Game.meddle(_, _) { role == :cousin }
   claim before Game.end_turn(_, ended) { ended == role }
 

@@ -52,13 +52,13 @@ fn Host.attempt(edit self, role: Role, action: Action) -> Text? {
   none
 }
 
-// No action tells the cousin anything, but a send or a trick that's accepted.
+// No action tells the cousin anything, but a send, an unsend or a trick that's accepted.
 pub fn packing_tells_nothing(edit host: Host, role: Role, action: Action) -> ProofOnly<Bool>
     fails nothing {
   claim result
 
   refusal = host.attempt(role, action)
-  if action is :send(_, _) | :meddle(_) and refusal is none { return proof_only(true) }
+  if action is :send(_, _) | :unsend | :meddle(_) and refusal is none { return proof_only(true) }
   proof_only(overheard_in(host.notices) == overheard_in(old host.notices))
 }
 
@@ -103,6 +103,17 @@ pub fn sending_shows_nothing_hidden(
   looked_alike = look_alike(a, b)
   a.act(:relative(seat), :send(parcel, to)) catch _ { return proof_only(true) }
   b.act(:relative(seat), :send(parcel, to)) catch _ { return proof_only(true) }
+  is_told_the_same(a, b, looked_alike)
+}
+
+pub fn unsending_shows_nothing_hidden(edit a: Host, edit b: Host, seat: Seat) -> ProofOnly<Bool>
+    fails nothing {
+  proved require overheard_in(a.notices) == overheard_in(b.notices)
+  claim result
+
+  looked_alike = look_alike(a, b)
+  a.act(:relative(seat), :unsend) catch _ { return proof_only(true) }
+  b.act(:relative(seat), :unsend) catch _ { return proof_only(true) }
   is_told_the_same(a, b, looked_alike)
 }
 

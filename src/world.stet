@@ -114,6 +114,20 @@ pub spec fn is_made(before: Places, after: Places, seat: Seat, move: Move) -> Bo
   }
 }
 
+// A move that's possible after a send was possible before it.
+pub proof fn send_allows_no_move(
+  before: Places,
+  after: Places,
+  seat: Seat,
+  parcel: Thing,
+  to: Seat,
+  mover: Seat,
+  move: Move,
+) {
+  require is_made(before, after, seat, :send(parcel, to)), before.get(parcel) == :hand(seat)
+  claim if is_possible(after, mover, move) { is_possible(before, mover, move) }
+}
+
 pub fn World.make(edit self, seat: Seat, move: Move) fails Obstacle {
   claim succeeds == is_possible(old @places, seat, move)
   claim if succeeds { is_made(old @places, @places, seat, move) }
@@ -228,10 +242,18 @@ fn World.send(edit self, seat: Seat, thing: Thing, to: Seat) fails Obstacle {
   @places[thing] = :post(Trip { from: seat, to })
 }
 
+pub spec fn is_taken_back(before: Places, after: Places, seat: Seat, parcel: Thing) -> Bool {
+  every thing: Thing {
+    after.get(thing) == if thing == parcel { :hand(seat) } else { before.get(thing) }
+  }
+}
+
 // Returns a parcel to whoever mailed it, with all that's in it or on it.
-pub fn World.take_back(edit self, parcel: Thing) {
-  some(:post(trip)) = @places.get(parcel) else panic("only a parcel in the post is taken back")
-  @places[parcel] = :hand(trip.from)
+pub fn World.take_back(edit self, seat: Seat, parcel: Thing) {
+  proved require @places.get(parcel) is some(:post(trip)) and trip.from == seat
+  claim is_taken_back(old @places, @places, seat, parcel)
+
+  @places[parcel] = :hand(seat)
 }
 
 pub spec fn is_delayed(before: Places, after: Places, parcel: Thing) -> Bool {
