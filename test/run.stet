@@ -9,6 +9,7 @@ import tasks
 const rooms = 100
 
 // What the first relative mails on each of the nine days: its presents, in full view, and decoys.
+// Each goes to the wrong relative first, and is taken back.
 const parcels = ["gift1", "tin", "red", "red-key", "gift5", "crate", "pink", "gift9", "pink-key"]
 
 // A box of each relative's, and their colors.
@@ -59,6 +60,7 @@ fn play_game(port: net.Port, room: Int) -> Text {
   _ = ask(cousin, "say {speech}", "<p4> {speech}\n")
   var morning = ask(cousin, "cousin\nstart", "The family is packing")
   for day, parcel in parcels {
+    _ = ask(players[0], "send {parcel} to p2\nunsend", "back from the post. 3 moves left.")
     _ = ask(players[0], "send {parcel} to p1", "p0 mails {parcel}")
     for relative in players[..4] { relative.add("done\n".bytes) }
     _ = read_until(cousin, "Your move")
