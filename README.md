@@ -23,6 +23,10 @@ it in the first year, then 3, then 2. The cousin's keys carry over, and so does 
 - **By day,** each relative makes up to three moves: `put`, `lock`, `unlock`, `open`, and at most one
   `send`. Then they type `done`. A padlock snaps shut without its key. Anything can be mailed, in a box
   or by itself.
+- **Until `done`,** a relative may `unsend` the parcel that they mailed today, as often as they like. It
+  comes back as it was packed, with the move that the send took, and their other moves stand. But the
+  cousin has already had a look: a present that was seen stays spoiled, and a key that was found in a
+  box stays copied. A key that was mailed by itself is safe, since it can be copied only by night.
 - **The cousin** sees into every box in the post whose padlocks can all be unlocked, and keeps a copy
   of each key that's found inside.
 - **By night,** the cousin may `copy` one key that's mailed by itself, or `delay` one parcel by a
@@ -89,7 +93,14 @@ Each list below is proved, for calls that return. A panic undoes its change, and
 - Every present that has been bought is in exactly one place. No move or delivery loses or adds a
   thing, and no box is ever inside itself.
 - No move puts anything in another relative's hand: a parcel goes into the post. It can be delayed
-  once on a trip, and otherwise reaches its addressee the next morning.
+  once on a trip, and otherwise reaches its addressee the next morning, unless it's taken back.
+- The game accepts `unsend` exactly when it's that relative's turn and they have a parcel of today's in
+  the post. Just that parcel comes back, as it was packed, and never another relative's or one that's
+  held up. A refused one changes nothing.
+- A day begins with three moves. Each move costs one, and `unsend` gives back only the one that its
+  send took. A relative never has two of today's parcels in the post.
+- A send and its `unsend`, back to back or with any one move between, leave every thing and every turn as
+  if there had been no send. Longer runs are only tested.
 
 Reading a typed line, and handing it to the game as the move that it names, are only tested.
 
@@ -98,7 +109,8 @@ Reading a typed line, and handing it to the game as the move that it names, are 
   open, and no other. The cousin's *sight* has just the parcels, what's in those boxes, and the
   padlocks on the boxes among them.
 - After each send and each copy, the cousin learns just the presents and keys that this search finds.
-  Packing, a delay and the turn of a day add none. Only a key that's mailed by itself can be copied.
+  Packing, `unsend`, a delay and the turn of a day add none, and take none away. Only a key that's
+  mailed by itself can be copied.
 - At every moment, the cousin has seen each present, and has each boxed key, that the keys obtained so
   far would uncover in the post.
 
@@ -107,8 +119,8 @@ That the cousin's screens mention all of this is only tested, on random games in
 **And nothing more**
 - Take two games with the same players, date, outcomes and delays left, in which the cousin has the
   same keys and sight, and knows the same presents. They may differ in all else. The cousin gets the
-  same `look` and the same refusals in both. If they're still alike after a send, a copy, a delay or
-  the turn of a day, the cousin is told the same of it. The opening lines are the same too.
+  same `look` and the same refusals in both. If they're still alike after a send, an `unsend`, a copy,
+  a delay or the turn of a day, the cousin is told the same of it. The opening lines are the same too.
 - The cousin is told nothing of a relative's packing, whisper, `done` or refused move, and no move
   changes the order in which things are listed.
 - The family is told nothing of a move that the cousin makes or tries. It learns of a delay at dawn.
