@@ -79,7 +79,12 @@ When the game has been played to its end, its diary shows where the family slipp
       Year 2, night 3: delayed crate.
 
 ## What's proved, and what's only tested
-Each list below is proved, for calls that return. A panic undoes its change, and isn't ruled out.
+Each list below is proved, and the words after it say what's only tested. The proofs don't rule out an
+internal error (a panic), which undoes the step that it happens in.
+
+They cover the game and its room, but not the way in or out. Reading a typed line as the move that it
+names is only tested. So are the wording of every screen, and that each line is sent and reaches the
+right connection.
 
 **Boxes and moves**
 - No move puts anything in a box or takes anything out unless the player holds the key to every
@@ -87,9 +92,9 @@ Each list below is proved, for calls that return. A panic undoes its change, and
 - The game accepts a move, a copy or a delay exactly when the rules allow it. Each moves just what it
   should, and a refused one changes nothing. A relative moves only their own things, and a client
   acts only as its own player.
-- Nobody joins a game that has begun. A player who is cut off keeps their place, which their ticket
-  always gets back while the room lasts, and no other does. Leaving and rejoining change nothing in the
-  game, but its clock after an outage.
+- Nobody joins a game that has begun. Being cut off from a game doesn't cost a player their place, and
+  only their own ticket gets it back. Leaving and rejoining change nothing in the game, except that the
+  clock restarts if everyone was cut off.
 - Every present that has been bought is in exactly one place. No move or delivery loses or adds a
   thing, and no box is ever inside itself.
 - No move puts anything in another relative's hand: a parcel goes into the post. It can be delayed
@@ -99,67 +104,64 @@ Each list below is proved, for calls that return. A panic undoes its change, and
   held up. A refused one changes nothing.
 - A day begins with three moves. Each move costs one, and `unsend` gives back only the one that its
   send took. A relative never has two of today's parcels in the post.
-- A send and its `unsend`, back to back or with any one move between, leave every thing and every turn as
-  if there had been no send. Longer runs are only tested.
+- A send and its `unsend` leave everyone with the things and moves that they'd have had without them,
+  even with one other move between the two. But the cousin keeps what the parcel gave away, so the score
+  can differ.
 
-Reading a typed line, and handing it to the game as the move that it names, are only tested.
+That an `unsend` undoes its send after several other moves is only tested. So is that a place and its
+ticket last for the rest of the game. A player who is away when the game ends loses both.
 
 **The cousin sees everything that's reachable**
-- The search of the post ends, and opens every box that the cousin's keys and those found inside can
-  open, and no other. The cousin's *sight* has just the parcels, what's in those boxes, and the
-  padlocks on the boxes among them.
-- After each send and each copy, the cousin learns just the presents and keys that this search finds.
-  Packing, `unsend`, a delay and the turn of a day add none, and take none away. Only a key that's
-  mailed by itself can be copied.
+- The cousin opens every box in the post that can be opened with the keys obtained so far, including
+  keys found inside, and no other. The cousin's *sight* has just the parcels, what's in the opened
+  boxes, and the padlocks on any box in sight.
+- After each send and each copy, the cousin learns just the presents and boxed keys in sight. Packing,
+  `unsend`, a delay and the turn of a day add none, and take none away. `copy` works only on a key
+  that's mailed by itself.
 - At every moment, the cousin has seen each present, and has each boxed key, that the keys obtained so
   far would uncover in the post.
 
 That the cousin's screens mention all of this is only tested, on random games in rooms of each size.
 
 **And nothing more**
-- Take two games with the same players, date, outcomes and delays left, in which the cousin has the
-  same keys and sight, and knows the same presents. They may differ in all else. The cousin gets the
-  same `look` and the same refusals in both. If they're still alike after a send, an `unsend`, a copy,
-  a delay or the turn of a day, the cousin is told the same of it. The opening lines are the same too.
+- What the cousin is told depends only on what the cousin may know: the players, date, scored presents
+  and delays left, the cousin's own keys and sight, and the presents already seen or announced. That
+  goes for the opening lines, `look`, refusals, and the news of a send, an `unsend`, a copy, a delay or
+  the turn of a day.
 - The cousin is told nothing of a relative's packing, whisper, `done` or refused move, and no move
   changes the order in which things are listed.
-- The family is told nothing of a move that the cousin makes or tries. It learns of a delay at dawn.
-- A room passes each of the game's lines to just the connected players that it's for. A `look` or a
-  rejoin shows a client the view of its own player. The room has no other way to get those words.
-- The room's own lines, such as chat, comings and goings, the warning and "Time's up.", don't depend on
-  what's hidden. Take two rooms that differ only in their games, which have the same cousin and family
-  and are in the same day or night. Give them the same request, rejoin, leaving or check of the clock,
-  or any two actions. If they're still in the same day or night as each other, they've said the same, to
-  the same clients. That's also so if a player ends the turn in one, and the clock in the other.
-- Those rooms refuse the same joins and requests in the same words, and an action only in the game's.
+- When the cousin makes or tries a move, the family is told nothing.
+- A room passes the game's lines only to the players that they're for. A `look` or a rejoin shows a
+  player their own view, and nobody else's.
+- Nothing that's hidden changes the words of the room's own lines and refusals, such as chat, comings
+  and goings, the warning and "Time's up."
 
-The proof stops at the room's list of messages. The hall's lines, such as `help`, and the way from a
-room to each socket are only tested: two games with different secrets are played on the real `main`,
-and others at random in the hall, and the cousin's connections have to get the same bytes. That the
-family's own screens don't show the cousin's keys or peeks is only tested, on the real `main`. Timing
-isn't hidden: each side can tell when the other's turn ended.
+Timing isn't hidden: each side can tell when the other's turn ended. If night falls early, for example,
+the cousin knows that every relative who's there was done.
+
+That the family learns of a delay at dawn is only tested. So are that its screens don't show the cousin's
+keys or peeks early, and that lines from outside a room, such as `help`, give nothing away. The tests play
+pairs of games with different secrets, and compare all that a player is sent.
 
 **The computer**
-- It never cheats. In two games that look the same to a cousin, as above, the same lots give the same
-  move.
-- It makes one move a night, in the way that a person does. The rules always allow that move, and the
-  family is told nothing of it. It never moves in a game with a human cousin.
-- A room never rests on its night, and every person in its game is a relative.
-- Its diary begins empty, with the keys that it was dealt. Each action adds just that action's copy or
-  delay, and the keys and presents that it made new to the computer, under that day or night. Nothing
-  else changes the diary or what the computer knows. The diary is put into words only once the game is
-  over.
+- It never cheats. Its move depends only on what a cousin may know, as above, and on lots.
+- It makes one move a night, or passes, in the way that a person does. The rules always allow that
+  move, and it never moves in a game with a human cousin.
+- Nobody ever waits for it, and every person in its game is a relative.
+- Its diary begins with just the keys that it was dealt. It gains each copy, delay, new key and newly
+  seen present, under the day or night when that happened, and nothing else. It isn't shown before the
+  game is over.
 
 That it follows its list, that the lots are even, and who has the part in the next game are only tested.
-So are the order of one move's lines in the diary, that none is repeated, and that the diary is shown.
+So are the order of one move's lines in the diary, and that none is repeated.
 
 **Scores and time**
 - Each present gets one outcome, after its year's last delivery, which never changes. It's spoiled
-  exactly when the cousin has seen it, and is otherwise a surprise exactly when its recipient can get
-  at it. The points add up as described above.
+  exactly when the cousin has seen it by then, and is otherwise a surprise exactly when its recipient
+  can get at it. The points add up as described above.
 - A game has nine days, and skips a night just when the post is empty. While its room lasts, it ends
   only on its last day or night.
-- No line that anyone types ends a relative's day, but their own `done`. Before the deadline, the clock
+- The only typed line that ends a relative's day is their own `done`. Before the deadline, the clock
   takes a turn only from a player who has been away for a minute.
 - While anyone is connected, nothing puts off a deadline, and the game moves on if its clock is checked
   after that.
@@ -168,11 +170,15 @@ So are the order of one move's lines in the diary, that none is repeated, and th
 - A room counts as abandoned exactly when nobody is connected, and it has no game, or everyone has quit,
   or everyone has been away for 10 minutes.
 
-That the hall ends just those rooms, and the longest deserted one beyond 1,000, is only tested. So are
-that the clock is checked each second, the length of an ordinary turn, when the warning comes, and
-naming the winner.
+A player counts as connected until the server notices otherwise, so the clock runs on if a network fails
+without closing its connections.
 
-**Also only tested:** the wording of every screen, the deal of the cousin's keys, and slow or flooding
+That the server closes just the abandoned rooms is only tested. So is the exception: it keeps at most
+1,000 games with nobody connected, and to keep one more, it ends the one that has waited longest. Also
+only tested are that the clock is checked each second, the length of an ordinary turn, when the warning
+comes, and naming the winner.
+
+**Also only tested:** the deal of the cousin's keys, that tickets are hard to guess, and slow or flooding
 clients. Random games and random outages are compared with plain models. A script plays 100 games at
 once on the built server, then 100 against the computer, and deserts 1,050 more.
 
