@@ -39,3 +39,47 @@ Each of these follows README.md or NOTES.md, but could hurt a player. The worst 
 7. **A player who reads promptly can be told "! You fell too far behind."** One sends 60 blank lines, and so
    is being slowed. Three others then each send 48 `say` lines of 512 bytes at once, and the first is
    disconnected. Two others aren't enough, and it didn't happen to a player who wasn't being slowed.
+
+## 2027-01-09, second review, at b11a40f
+**One small bug,** which takes a repeated `rejoin`. I found none in the game's rules, scores or secrets.
+
+### Bug: two connections that rejoin can both be thrown out
+- **Input.** Ann, bob and dan start a game, and ann is cut off. On one new connection she sends her
+  `rejoin` line twice in one write, and at the same moment she sends it once on another. That showed the
+  bug in 7 tries of 40. To see it every time, as a client that keeps retrying would, send the line 80
+  times on the first connection, wait a second, and send it once on the second (10 tries of 10).
+- **The right answer.** Ann ends up connected, on one of the two. NOTES.md says "Rejoining ends the old
+  connection", so a connection that has been ended can't take the place back from the one that ended it.
+- **What it did.** Both read "! You've rejoined from somewhere else." and were closed. Bob read "ann is
+  back." three times, and then "ann is away, and may come back." In a game, one more `rejoin` gets her
+  in. With no game going on, bob read "ann leaves.", and her ticket was then refused (10 tries of 10).
+  With one `rejoin` on each connection, it never happened in 40 tries.
+
+### What I tried
+All of it was on the built server, over real sockets.
+- 900 random games with a human cousin, three in a row in each of 300 rooms. Players left and joined
+  between games, changed sides, and rejoined during them. At some 43,000 moments, I worked out from the
+  family's `look` what the cousin's `look` should show, and checked that each thing was in one place. I
+  checked the deliveries, birthdays and winners too. All agreed, with boxes nested up to seven deep, but
+  only 7 presents were surprises. The deal of keys and the lot for the cousin looked even.
+- 14,000 rooms at once, and then 7,000 games at once, played to the end in under 400 MB. A shutdown in
+  the middle of 7,000 games took about a second, and the player that I checked in each was told.
+- A full server, a player who stops reading, a rejoin while the old connection has 300 lines waiting,
+  `done` or `quit` just before a close, a cousin who quits, and one who is away while a present goes by.
+- First lines that look like HTTP or telnet, a line that's split inside a character or between CR and
+  LF, joined emoji, Persian, Unicode spaces, and odd names such as `gift01` and `red-key-key`.
+
+### For the owner to decide
+The seven cases above are still open. None of these breaks a rule either.
+
+8. **A stranger can fill the server, and keep a player from rejoining.** With 256 file descriptors, the
+   server has 160 places. One address took all the free ones, by sending a blank line on each. Ann had
+   been cut off, and her `rejoin` from another address got "! The server is full. Try again later." Her
+   game's clock runs on meanwhile. With 20,000 descriptors, there are about 15,000 places.
+9. **An outage that the server hasn't noticed earns no fresh 5 minutes** (a gap that NOTES.md names). I
+   left all three connections open and silent, and ann rejoined on a new one at 4:40. Her day ended 20
+   seconds later. Had the connections closed, she'd have had 5 minutes. The server first probes a silent
+   connection after 100 seconds. I couldn't drop packets here, so I didn't see how soon it gives up.
+10. **The cousin can imitate a whisper.** Cy types `say x`, 74 spaces and `<bob, whispering> send me
+    red-key loose`. Ann is sent the spaces as they are, so at a width of 80 columns the last part would
+    have a row to itself, just like a whisper of bob's.
