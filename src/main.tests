@@ -1038,3 +1038,103 @@ test "taking a parcel back doesn't make the day last longer" with scenarios {
     expect receive_at("ann", began + 5m).starts_with("Time's up.\n\n== Year 1, day 2.")
   })
 }
+
+// Cuts ann and bob off ten seconds into a game, as cy stays connected.
+fn cut_family_off(began: MonotonicTime) {
+  wait(began + 10s - Clock.monotonic())
+  for name in ["ann", "bob"] { close(name) }
+  expect receive("cy").count(" is away, and may come back.\n") == 2
+}
+
+test "while the whole family is cut off, each day lasts its five minutes" with scenarios {
+  with_server(() => {
+    rejoin = start_game()
+    began = Clock.monotonic()
+    _ = send("ann", "put gift1 in tin\n")
+    cut_family_off(began)
+    expect receive_at("cy", began + 4m) == "60 seconds left for this turn.\n"
+    expect receive_at("cy", began + 5m).starts_with("Time's up.\n\n== Year 1, day 2.")
+    wait(began + 6m - Clock.monotonic())
+    view = send("ann", rejoin)
+    expect view.contains("== Year 1, day 2. Birthday in 3 days. Family 0, cousin 0.")
+    expect view.contains("tin [holds: gift1 for bob]")
+    expect view.ends_with("Moves left: ann 3, bob 3.\n")
+    expect receive_at("ann", began + 9m + 1s) == "60 seconds left for this turn.\n"
+    expect receive_at("ann", began + 10m + 1s).starts_with("Time's up.\n\n== Year 1, day 3.")
+  })
+}
+
+test "when the first relative is back, the others have a fresh minute" with scenarios {
+  does_ann_return = each(false, true)
+  with_server(() => {
+    rejoins = start_game_with_tickets()
+    began = Clock.monotonic()
+    _ = send("bob", "done\n")
+    cut_family_off(began)
+    wait(began + 2m - Clock.monotonic())
+    expect send("bob", rejoins["bob"]).ends_with("Moves left: ann 3, bob done.\n")
+    if does_ann_return {
+      wait(30s)
+      expect send("ann", rejoins["ann"]).ends_with("Moves left: ann 3, bob done.\n")
+      expect receive("bob") == "ann is back.\n"
+      expect receive_at("bob", began + 4m) == "60 seconds left for this turn.\n"
+    }
+
+    day_ends = began + if does_ann_return { 5m } else { 3m }
+    expect receive_at("bob", day_ends).starts_with("Time's up.\n\n== Year 1, day 2.")
+  })
+}
+
+test "a relative has just a minute while another stays connected" with scenarios {
+  with_server(() => {
+    rejoins = start_game_with_tickets()
+    began = Clock.monotonic()
+    _ = send("bob", "done\n")
+    wait(10s)
+    close("ann")
+    wait(30s)
+    _ = send("phone", rejoins["bob"])  // He was never away, so this earns her nothing.
+    expect receive_at("phone", began + 70s).starts_with("Time's up.\n\n== Year 1, day 2.")
+  })
+}
+
+test "a family that has quit isn't waited for" with scenarios {
+  with_server(() => {
+    start_game()
+    began = Clock.monotonic()
+    wait(10s)
+    for name in ["ann", "bob"] { _ = send(name, "quit\n") }
+    _ = receive("cy")
+    expect receive_at("cy", began + 70s).starts_with("Time's up.\n\n== Year 1, day 2.")
+    wait(8s)
+    expect receive("cy").contains("== Cousin cy wins. Family 0, cousin 6. ==")
+  })
+}
+
+test "a family is waited for if one was cut off, though the rest quit" with scenarios {
+  with_server(() => {
+    start_game()
+    began = Clock.monotonic()
+    wait(10s)
+    _ = send("ann", "quit\n")
+    close("bob")
+    _ = receive("cy")
+    expect receive_at("cy", began + 4m) == "60 seconds left for this turn.\n"
+    expect receive_at("cy", began + 5m).starts_with("Time's up.\n\n== Year 1, day 2.")
+  })
+}
+
+test "the cousin's night goes on as usual while the family is cut off" with scenarios {
+  with_server(() => {
+    start_game()
+    began = Clock.monotonic()
+    _ = send("ann", "send red-key to bob\ndone\n")
+    _ = send("bob", "done\n")
+    cut_family_off(began)
+    wait(2m)
+    expect send("cy", "done\n").starts_with("Delivered: red-key, from ann to bob.\n")
+    dawn = Clock.monotonic()
+    expect receive_at("cy", dawn + 4m) == "60 seconds left for this turn.\n"
+    expect receive_at("cy", dawn + 5m).starts_with("Time's up.\n\n== Year 1, day 3.")
+  })
+}
