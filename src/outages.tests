@@ -18,7 +18,15 @@ table Pause | seconds: Int {
   long      | 590
 }
 
-type Step = cut_off(Who) | quit(Who) | outage | rejoin(Who) | done(Who) | wait(Pause)
+type Step =
+  | cut_off(Who)
+  | quit(Who)
+  | outage
+  | family_leaves(ann_quits: Bool, bob_quits: Bool)
+  | rejoin(Who)
+  | done(Who)
+  | wait(Pause)
+
 type Steps = List<Step> where it.size <= 25
 
 // Times are in half seconds. The clock ticks at even ones, and players act at odd ones.
@@ -38,6 +46,8 @@ data Model {
   has_ended: Bool = false,
 }
 
+fn Model.is_family_away(self) -> Bool { @people[..2].all(person => person.left_at is not none) }
+
 fn Model.next_day(edit self) {
   @day += 1
   @deadline = @now + 5 * minute
@@ -56,7 +66,8 @@ fn Model.pass_half_a_second(edit self) {
     not person.is_done and (@now < @recovers_at or @now - (person.left_at else @now) < minute)
   })
 
-  if @now >= @deadline or not is_anyone_awaited { return @next_day() }
+  is_family_awaited = @is_family_away() and not (@people[0].has_quit and @people[1].has_quit)
+  if @now >= @deadline or not (is_anyone_awaited or is_family_awaited) { return @next_day() }
   if minute - second < @deadline - @now <= minute { @warnings += 1 }
 }
 
@@ -67,6 +78,8 @@ fn Model.leave(edit self, who: Who, has_quit: Bool) {
 }
 
 fn Model.come_back(edit self, who: Who) {
+  // The first relative back starts the other's minute again.
+  if who != 2 and @is_family_away() { @people[1 - who].left_at = @now }
   @people[who] = Person { is_done: @people[who].is_done }
   if @empty_since.take() is not none {
     @deadline = @now + 5 * minute
@@ -105,6 +118,10 @@ fn Party.take_step(edit self, edit model: Model, step: Step) {
     :cut_off(who) => @leave(edit model, who, false)
     :quit(who) => @leave(edit model, who, true)
     :outage => for who in 0..3 { @leave(edit model, who, false) }
+    :family_leaves(ann_quits, bob_quits) => {
+      @leave(edit model, 0, ann_quits)
+      @leave(edit model, 1, bob_quits)
+    }
     :rejoin(who) => {
       client = connect()
       if model.has_ended {
@@ -178,6 +195,22 @@ test "however players come and go, days end and games are kept as the rules say"
 ) with Shared = hall.new() {
   // Few random runs would get as far as an outage that somebody comes back from.
   recovery: List<Step> = [:outage, :wait(:short), :rejoin(before.size % 3)]
+  tasks.cancel_when(() => play(before + recovery + after), hall.keep_time)
+}
+
+test "however a family goes, and whenever one of it is back, days end as the rules say" (
+  before: Steps,
+  quits: (Bool, Bool),
+  absence: Pause,
+  is_first_done: Bool,
+  after: Steps,
+) with Shared = hall.new() {
+  first = before.size % 2
+  var recovery: List<Step> = [:family_leaves(quits.0, quits.1), :wait(absence), :rejoin(first)]
+  if is_first_done {
+    recovery.extend([:done(first), :wait(:moment), :wait(:minute)])
+  }
+
   tasks.cancel_when(() => play(before + recovery + after), hall.keep_time)
 }
 

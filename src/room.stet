@@ -106,6 +106,15 @@ spec fn is_everyone_away(players: [Player]) -> Bool {
   every player in players { player.presence is not :here(_) }
 }
 
+spec fn is_family_cut_off(host: Host, players: [Player]) -> Bool {
+  (every player in players {
+    if host.cast.names.has(player.name) { player.presence is not :here(_) }
+  })
+    and any player in players {
+      host.cast.names.has(player.name) and player.presence is :away(gone) and not gone.has_quit
+    }
+}
+
 pub fn Room.is_deserted(self) -> Bool { @players.all(player => player.presence is :away(_)) }
 
 // Whether there's no reason to keep the room any longer.
@@ -370,6 +379,13 @@ pub fn Room.sound_alarm(edit self, now: MonotonicTime) {
         player.presence is :away(gone) and now - gone.since >= 1m and now >= was.waits_for_all_until
       }
     }
+  }
+
+  // While the whole family is cut off, each day lasts its full time.
+  claim if old @playing is some(was) and is_family_cut_off(was.host, old @players) {
+    now >= was.timer.deadline
+      or was.host.is_phase_of(:cousin)
+      or (@playing is some(next) and identical(next.host, was.host))
   }
 
   // At the deadline, the game moves on or ends, whatever its players have done.
