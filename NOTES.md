@@ -28,6 +28,8 @@
 13. With `unsend`, I get back just what I mailed today, and nobody else can take it back.
 14. However often I take a parcel back, at most three of my moves stand at the end of the day, and at
     most one is a send.
+15. While my whole family is cut off, each day lasts its full time, and still nobody can put off a
+    deadline.
 
 ## Other rules that a player would notice
 - Relatives take their turns at the same time. After a third move, the mover alone is told to type
@@ -63,6 +65,9 @@
   Unused moves are lost.
 - A player who quits or is cut off in a game keeps their place, which only their ticket gets back.
   Once they've been away for a minute, turns don't wait for them. Rejoining ends the old connection.
+- While no relative is connected, a day lasts until its deadline, unless every relative's latest
+  connection ended with `quit`. The first relative back, by day or by night, gives each one who's still
+  away a fresh minute, even one who quit.
 - Everyone reads "Time's up." when a turn reaches its deadline, or ends without a player of that side
   who's no longer waited for. That's so even if the absent player was done, or the line would tell the
   cousin that they weren't.

@@ -12,6 +12,7 @@ Each player connects with a line-by-line client, such as `nc 127.0.0.1 9000`, an
 is drawn by lot. Then anyone types `start`. `help` lists the commands, and `rules` sums up the game.
 A room has no password, so choose a name for it that's hard to guess. Games are kept in memory, and
 connections aren't encrypted. A game that everyone is cut off from waits 10 minutes for a `rejoin`.
+If just the family is cut off, the game goes on, but each day lasts its full 5 minutes.
 
 ## The game
 Each relative starts with three boxes, three padlocks and their keys. The cousin starts with a copy of
@@ -93,8 +94,8 @@ right connection.
   should, and a refused one changes nothing. A relative moves only their own things, and a client
   acts only as its own player.
 - Nobody joins a game that has begun. Being cut off from a game doesn't cost a player their place, and
-  only their own ticket gets it back. Leaving and rejoining change nothing in the game, except that the
-  clock restarts if everyone was cut off.
+  only their own ticket gets it back. Leaving and rejoining change nothing in the game but how long
+  it waits, as described under "Scores and time".
 - Every present that has been bought is in exactly one place. No move or delivery loses or adds a
   thing, and no box is ever inside itself.
 - No move puts anything in another relative's hand: a parcel goes into the post. It can be delayed
@@ -163,6 +164,8 @@ So are the order of one move's lines in the diary, and that none is repeated.
   only on its last day or night.
 - The only typed line that ends a relative's day is their own `done`. Before the deadline, the clock
   takes a turn only from a player who has been away for a minute.
+- While no relative is connected, a day lasts until its deadline, unless they have all quit. For a minute
+  after the first of them is back, the clock takes no turn before its deadline.
 - While anyone is connected, nothing puts off a deadline, and the game moves on if its clock is checked
   after that.
 - With nobody connected, a game stands still. The first rejoin finds it as it was left, with a fresh 5
@@ -175,8 +178,8 @@ without closing its connections.
 
 That the server closes just the abandoned rooms is only tested. So is the exception: it keeps at most
 1,000 games with nobody connected, and to keep one more, it ends the one that has waited longest. Also
-only tested are that the clock is checked each second, the length of an ordinary turn, when the warning
-comes, and naming the winner.
+only tested are that the clock is checked each second, the length of an ordinary turn, that a turn does
+stop waiting for an absent player, when the warning comes, and naming the winner.
 
 **Also only tested:** the deal of the cousin's keys, that tickets are hard to guess, and slow or flooding
 clients. Random games and random outages are compared with plain models. A script plays 100 games at

@@ -45,12 +45,27 @@ fn Timer.start(now: MonotonicTime) -> Timer { Timer { deadline: now + turn_time 
 data Playing {
   host: Host,
   timer: Timer,
-  // After everyone has been cut off, turns wait until then even for those who aren't back.
+  // After everyone or the whole family has been away, turns wait until then for those not back.
   waits_for_all_until: MonotonicTime = MonotonicTime.distant_past(),
 }
 
 fn Playing.has_given_up_on(self, player: Player, now: MonotonicTime) -> Bool {
   player.has_been_away(away_time, now) and now >= @waits_for_all_until
+}
+
+fn Playing.is_relative(self, player: Player) -> Bool { @host.role_of(player.name) != :cousin }
+
+fn Playing.is_family_away(self, players: [Player]) -> Bool {
+  players.all(player => player.presence is :away(_) or not @is_relative(player))
+}
+
+// A family that has gone is waited for, unless all of it has quit.
+fn Playing.waits_for_family(self, players: [Player]) -> Bool {
+  claim result == is_family_cut_off(@host, players)
+
+  @is_family_away(players) and players.any(player => {
+    @is_relative(player) and player.presence is :away(absence) and not absence.has_quit
+  })
 }
 
 pub type Room {
@@ -82,10 +97,14 @@ pub type Room {
           and (now.timer.deadline == was.timer.deadline or is_everyone_away(old @players)))
     }
   }
-  // Nor does anything cut short the time to come back from an outage.
+  // Nor does anything cut short the time to come back from an outage. It grows only when the first
+  // relative is back.
   claim every method {
     if old @playing is some(was) and @playing is some(now) and not is_everyone_away(old @players) {
       now.waits_for_all_until == was.waits_for_all_until
+        or (now.waits_for_all_until > was.waits_for_all_until
+          and has_no_relative_here(was.host, old @players)
+          and not has_no_relative_here(now.host, @players))
     }
   }
   // While nobody is connected, a game stands still.
@@ -106,13 +125,16 @@ spec fn is_everyone_away(players: [Player]) -> Bool {
   every player in players { player.presence is not :here(_) }
 }
 
-spec fn is_family_cut_off(host: Host, players: [Player]) -> Bool {
-  (every player in players {
+spec fn has_no_relative_here(host: Host, players: [Player]) -> Bool {
+  every player in players {
     if host.cast.names.has(player.name) { player.presence is not :here(_) }
-  })
-    and any player in players {
-      host.cast.names.has(player.name) and player.presence is :away(gone) and not gone.has_quit
-    }
+  }
+}
+
+spec fn is_family_cut_off(host: Host, players: [Player]) -> Bool {
+  has_no_relative_here(host, players) and any player in players {
+    host.cast.names.has(player.name) and player.presence is :away(gone) and not gone.has_quit
+  }
 }
 
 pub fn Room.is_deserted(self) -> Bool { @players.all(player => player.presence is :away(_)) }
@@ -199,6 +221,14 @@ pub fn Room.rejoin(edit self, client: ClientId, ticket: Str, now: MonotonicTime)
       and identical(next.host, was.host)
       and next.timer == Timer { deadline: now + 5m, has_warned: false }
       and next.waits_for_all_until == now + 5m
+  } else if old @playing is some(was)
+      and has_no_relative_here(was.host, old @players)
+      and not has_no_relative_here(was.host, @players) {
+    // The first relative back earns the others a fresh minute, and moves no deadline.
+    @playing is some(next)
+      and identical(next.host, was.host)
+      and next.timer == was.timer
+      and next.waits_for_all_until == max(was.waits_for_all_until, now + 1m)
   } else {
     identical(@playing, old @playing)
   }
@@ -207,6 +237,11 @@ pub fn Room.rejoin(edit self, client: ClientId, ticket: Str, now: MonotonicTime)
   if @is_deserted() and edit @playing is some(playing) {
     playing.timer = Timer.start(now)
     playing.waits_for_all_until = playing.timer.deadline
+  } else if edit @playing is some(playing)
+      and playing.is_family_away(@players)
+      and playing.is_relative(@players[at]) {
+    // The cousin is connected, so this gives time only to relatives.
+    playing.waits_for_all_until = max(playing.waits_for_all_until, now + away_time)
   }
 
   before = replace(edit @players[at].presence, :here(client))
@@ -361,7 +396,7 @@ fn Room.alarm(self, now: MonotonicTime) -> Alarm? {
   if @is_deserted() { return none }
   playing = try @playing
   waiting_for = playing.host.waiting_for()
-  may_still_move = @players.any(player => {
+  may_still_move = playing.waits_for_family(@players) or @players.any(player => {
     not playing.has_given_up_on(player, now) and waiting_for.has(playing.host.role_of(player.name))
   })
 
