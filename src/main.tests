@@ -1138,3 +1138,33 @@ test "the cousin's night goes on as usual while the family is cut off" with scen
     expect receive_at("cy", dawn + 5m).starts_with("Time's up.\n\n== Year 1, day 3.")
   })
 }
+
+const rejoined_elsewhere = "! You've rejoined from somewhere else.\n"
+
+test "a connection that's replaced can't take the place back with a line that was waiting"
+    with scenarios {
+  is_in_game = each(true, false)
+  with_server(() => {
+    rejoin = join("attic", "ann")
+    gather("attic", ["bob", "cy"])
+    if is_in_game {
+      _ = send("cy", "cousin\nstart\n")
+      close("ann")
+    }
+
+    _ = write_bytes("phone", rejoin.repeat(80), 10ms)
+    wait(1s)
+    greeting = write_bytes("laptop", rejoin, 1s)
+    expect greeting.bytes().contains("ann is back.") and not greeting.is_closed()
+    last_words = write_bytes_until("phone", "", 5s, reply => reply.is_closed())
+    expect last_words.is_closed() and last_words.bytes().ends_with(rejoined_elsewhere)
+    expect receive("laptop") == ""
+    heard = receive("bob")
+    expect heard.count("ann is back.") == 2 and not heard.contains("ann leaves.")
+    if is_in_game {
+      expect send("laptop", "put gift1 in tin\n") == "ann puts gift1 in the tin. 2 moves left.\n"
+    } else {
+      expect send("laptop", "look\n") == "In the room: ann, bob, cy.\n"
+    }
+  })
+}
