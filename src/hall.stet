@@ -25,6 +25,16 @@ pub type Hall {
   deserted: KeyQueue<Text> = KeyQueue(),  // the rooms with nobody connected, longest first
   connections_so_far: Int = 0,
 }
+  // A connection that has been ended stays ended, until it has gone.
+  claim every method except [connect] {
+    every client: ClientId {
+      if (old self).has_ended(client) { @has_ended(client) or not @clients.has(client) }
+    }
+  }
+
+spec fn Hall.has_ended(self, client: ClientId) -> Bool {
+  @clients.get(client) is some(known) and known.outbox.is_last
+}
 
 fn Hall.visit_tables(edit self, edit visitor: Visitor) {
   @clients.visit(edit visitor)
@@ -75,6 +85,9 @@ fn Hall.close(edit self, room_name: Str) {
 
 // Runs a client's line, unless its room says to wait and try again.
 pub fn Hall.run(edit self, edit tx: Tx, client: ClientId, typed: Command) -> rate_limit.Decision {
+  // Once the server has ended a connection, nothing more from it takes effect.
+  claim if (old self).has_ended(client) { succeeds and identical(self, old self) }
+
   if @count_line(client, typed) is :wait(delay) { return :wait(delay) }
   match typed {
     :help => @tell(edit tx, client, command.help)

@@ -52,6 +52,11 @@ claim never uses host.Host.play_computer except [room.Room.run_game]
 claim never uses host.Host.advance except [room.Room.run_game]
 claim never uses host.Host.end_all_turns except [room.Room.sound_alarm]
 
+// A client's line reaches a room in just one way, which ignores a connection that has been ended.
+claim never uses room.Room.join except [hall.Hall.run]
+claim never uses room.Room.rejoin except [hall.Hall.run]
+claim never uses room.Room.handle except [hall.Hall.run]
+
 data Options is cli.Cli {
   listen: net.Address,  // where players connect
 }

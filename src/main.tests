@@ -1168,3 +1168,29 @@ test "a connection that's replaced can't take the place back with a line that wa
     }
   })
 }
+
+// How many times a connection sends its `rejoin` line, and how many tenths of a second late.
+type Repeats = Int where 1 <= it <= 80
+type Lateness = Int where 0 <= it <= 12
+type Attempts = List<(Repeats, Lateness)> where 1 <= it.size <= 4
+
+test "however a player's rejoins race, each counts once, and just one connection is left" (
+  attempts: Attempts,
+  is_in_game: Bool,
+) with scenarios {
+  with_server(() => {
+    rejoin = join("attic", "ann")
+    gather("attic", ["bob", "cy"])
+    if is_in_game { _ = send("cy", "cousin\nstart\n") }
+    _ = receive("bob")
+    replies = tasks.map_index(attempts.size, at => {
+      (repeats, lateness) = attempts[at]
+      _ = tasks.sleep(100ms * lateness)
+      write_bytes_until("phone{at}", rejoin.repeat(repeats), 6s, reply => reply.is_closed())
+    })
+
+    expect replies.count(reply => not reply.is_closed()) == 1
+    expect replies.all(reply => reply.is_closed() == reply.bytes().ends_with(rejoined_elsewhere))
+    expect receive("bob") == "ann is back.\n".repeat(attempts.size)
+  })
+}
