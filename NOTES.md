@@ -30,6 +30,7 @@
     most one is a send.
 15. While my whole family is cut off, each day lasts its full time, and still nobody can put off a
     deadline.
+16. A connection that has been ended can't act for me, or take my place back.
 
 ## Other rules that a player would notice
 - Relatives take their turns at the same time. After a third move, the mover alone is told to type

@@ -181,6 +181,12 @@ That the server closes just the abandoned rooms is only tested. So is the except
 only tested are that the clock is checked each second, the length of an ordinary turn, that a turn does
 stop waiting for an absent player, when the warning comes, and naming the winner.
 
+**Connections**
+- Once the server has given a connection its last line, after a `quit`, a rejoin from somewhere else or
+  falling behind, no command from it changes anything.
+
+That rejoins which race leave their player on exactly one connection is only tested.
+
 **Also only tested:** the deal of the cousin's keys, that tickets are hard to guess, and slow or flooding
 clients. Random games and random outages are compared with plain models. A script plays 100 games at
 once on the built server, then 100 against the computer, and deserts 1,050 more.

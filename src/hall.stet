@@ -25,15 +25,15 @@ pub type Hall {
   deserted: KeyQueue<Text> = KeyQueue(),  // the rooms with nobody connected, longest first
   connections_so_far: Int = 0,
 }
-  // A connection that has been ended stays ended, until it has gone.
+  // A connection that has been ended stays ended.
   claim every method except [connect] {
     every client: ClientId {
-      if (old self).has_ended(client) { @has_ended(client) or not @clients.has(client) }
+      if (old self).has_ended(client) { @has_ended(client) }
     }
   }
 
 spec fn Hall.has_ended(self, client: ClientId) -> Bool {
-  @clients.get(client) is some(known) and known.outbox.is_last
+  if @clients.get(client) is some(known) { known.outbox.is_last } else { true }
 }
 
 fn Hall.visit_tables(edit self, edit visitor: Visitor) {
@@ -88,6 +88,7 @@ pub fn Hall.run(edit self, edit tx: Tx, client: ClientId, typed: Command) -> rat
   // Once the server has ended a connection, nothing more from it takes effect.
   claim if (old self).has_ended(client) { succeeds and identical(self, old self) }
 
+  if @clients.at(client).outbox.is_last { return :allowed }
   if @count_line(client, typed) is :wait(delay) { return :wait(delay) }
   match typed {
     :help => @tell(edit tx, client, command.help)
@@ -171,7 +172,8 @@ fn Hall.sound_alarm(edit self, edit tx: Tx, room_name: Str, now: MonotonicTime) 
 pub fn Hall.has_output(self, client: ClientId) -> Bool { @clients.at(client).outbox.text != "" }
 
 pub fn Hall.take_output(edit self, client: ClientId) -> Outbox {
-  replace(edit @clients.at_to_edit(client).outbox, Outbox {})
+  edit outbox = @clients.at_to_edit(client).outbox
+  Outbox { text: replace(edit outbox.text, ""), is_last: outbox.is_last }
 }
 
 pub fn Hall.tell(edit self, edit tx: Tx, client: ClientId, text: Str) {
