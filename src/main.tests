@@ -1194,3 +1194,73 @@ test "however a player's rejoins race, each counts once, and just one connection
     expect receive("bob") == "ann is back.\n".repeat(attempts.size)
   })
 }
+
+const game_over = "That game is over. Type `join ROOM NAME` to play again.\n"
+const bad_ticket = "! That ticket is no good, or its game is over.\n"
+
+// Plays the computer until ann has ended the last day, after bob. Returns the ending that she read.
+fn finish_after_bob(is_bob_cut_off: Bool) -> Text {
+  for _ in 0..8 { end_day() }
+  _ = send("bob", "done\n")
+  if is_bob_cut_off { close("bob") }
+  (_, rest) = send("ann", "done\n").cut_text("\n\n")
+  ending = (rest else panic("the game didn't end")).trim_suffix("Type `start` to play again.\n")
+  expect ending == """
+    == Cousin nose-bot wins. Family 0, cousin 6. ==
+    Keys in nose-bot's pockets: pink-key, teal-key.
+    The diary of nose-bot:
+      Began with pink-key, teal-key.
+
+    """
+  ending
+}
+
+// Sends the first lines of a new connection, and returns what follows the welcome.
+fn send_afresh(connection: Str, text: Str) -> Text {
+  expect receive(connection).starts_with("Welcome")
+  send(connection, text)
+}
+
+test "a player who was away at the end reads the ending, until the next game" with scenarios {
+  with_server(() => {
+    rejoin = start_against_computer()["bob"]
+    ending = finish_after_bob(is_bob_cut_off: true)
+    expect send_afresh("bob", rejoin) == ending + game_over
+    expect send("bob", rejoin) == ending + game_over
+    expect send("bob", "look\n") == "! First type: join ROOM NAME\n"
+    expect send("ann", "start\n") == "! With the computer, it takes 2 to 4 players.\n"
+    expect send("bob", "join attic bob\n").ends_with("In the room: ann, bob.\n")
+    expect send("bob", rejoin) == "! You're already in a room.\n"
+
+    // The old ticket doesn't get the place of a new player with the same name.
+    expect send_afresh("phone", rejoin) == ending + game_over
+    expect send("ann", "start\n").contains("The family is ann, bob.")
+    expect send("phone", rejoin) == bad_ticket
+  })
+}
+
+test "a game's ending goes with its room" with scenarios {
+  with_server(() => {
+    rejoin = start_against_computer()["bob"]
+    ending = finish_after_bob(is_bob_cut_off: true)
+    expect send_afresh("bob", rejoin) == ending + game_over
+    expect send("ann", "quit\n") == "Goodbye.\n"
+    expect send("bob", rejoin) == bad_ticket
+    gather("attic", ["cat"])
+    expect send("bob", rejoin) == bad_ticket
+  })
+}
+
+test "a player who kept their place reads the ending on a rejoin, and a newcomer doesn't"
+    with scenarios {
+  with_server(() => {
+    rejoin = start_against_computer()["bob"]
+    ending = finish_after_bob(is_bob_cut_off: false)
+    expect send_afresh("phone", rejoin) == ending + "bob is back.\nIn the room: ann, bob.\n"
+    last_words = write_bytes("bob", "", 1s)
+    expect last_words.is_closed() and last_words.bytes().ends_with(rejoined_elsewhere)
+    expect receive("ann") == "bob is back.\n"
+    expect send_afresh("laptop", join("attic", "cat"))
+      == "cat is back.\nIn the room: ann, bob, cat.\n"
+  })
+}
