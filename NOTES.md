@@ -31,6 +31,7 @@
 15. While my whole family is cut off, each day lasts its full time, and still nobody can put off a
     deadline.
 16. A connection that has been ended can't act for me, or take my place back.
+17. A finished game's ticket shows that game's ending, and nothing of any other game.
 
 ## Other rules that a player would notice
 - Relatives take their turns at the same time. After a third move, the mover alone is told to type
@@ -84,6 +85,9 @@
 - The diary is shown only when a game has been played to its end. Within one send or copy, the copy comes
   first, then keys, then presents, each in the order that a human cousin is told them. What a copy
   brings about is dated that night.
+- A player who's away when a game ends loses their place. One who stays keeps their ticket for the next
+  game, and it then shows only that game's ending.
+- A `rejoin` from a connection that's already in a room is refused, and shows no ending.
 - A room has no password. Anyone who knows its name can join it before a game, and start one.
 - Nobody can join a game that has begun. A room with no game ends when its last player has gone.
 - A game is kept for 10 minutes after its last connection goes, and stands still meanwhile. Then it

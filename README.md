@@ -14,6 +14,10 @@ A room has no password, so choose a name for it that's hard to guess. Games are 
 connections aren't encrypted. A game that everyone is cut off from waits 10 minutes for a `rejoin`.
 If just the family is cut off, the game goes on, but each day lasts its full 5 minutes.
 
+Until a room ends or starts another game, a `rejoin` with any ticket of its last game first shows that
+game's ending: the final score, the cousin's keys and any diary. A player who no longer has a place is
+then told to `join` again.
+
 ## The game
 Each relative starts with three boxes, three padlocks and their keys. The cousin starts with a copy of
 one key of each relative's, and the family doesn't know which.
@@ -110,7 +114,7 @@ right connection.
   can differ.
 
 That an `unsend` undoes its send after several other moves is only tested. So is that a place and its
-ticket last for the rest of the game. A player who is away when the game ends loses both.
+ticket last for the rest of the game. A player who is away when the game ends loses the place.
 
 **The cousin sees everything that's reachable**
 - The cousin opens every box in the post that can be opened with the keys obtained so far, including
@@ -184,8 +188,11 @@ stop waiting for an absent player, when the warning comes, and naming the winner
 **Connections**
 - Once the server has given a connection its last line, after a `quit`, a rejoin from somewhere else or
   falling behind, no command from it changes anything.
+- When a game ends, its room keeps an ending for the tickets of all its players, and for no other. That
+  stays the same until another game starts, and there's none while a game goes on.
 
-That rejoins which race leave their player on exactly one connection is only tested.
+That rejoins which race leave their player on exactly one connection is only tested. So are that the
+ending is the one that the players read, and that a `rejoin` shows it and tells nobody else.
 
 **Also only tested:** the deal of the cousin's keys, that tickets are hard to guess, and slow or flooding
 clients. Random games and random outages are compared with plain models. A script plays 100 games at

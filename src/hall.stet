@@ -8,6 +8,7 @@ import ./room { ClientId, Room }
 
 pub const max_outbox_size = 64 << 10  // A client that falls further behind is disconnected.
 const max_deserted_games = 1_000
+const game_over_line = "That game is over. Type `join ROOM NAME` to play again."
 const output_added = tasks.Notify.new()
 
 pub shared port Shared = SharedState<Hall>
@@ -127,8 +128,14 @@ fn Hall.join(edit self, edit tx: Tx, client: ClientId, room_name: Str, name: Str
 
 fn Hall.rejoin(edit self, edit tx: Tx, client: ClientId, room_name: Str, ticket: Str) {
   if @clients.at(client).room is not none { fail refused("You're already in a room.") }
-  edit joined = @rooms.get_to_edit(room_name) else fail room.bad_ticket()
-  if joined.rejoin(client, ticket, Clock.monotonic()) is some(replaced) {
+  joined = @rooms.get(room_name) else fail room.bad_ticket()
+  if joined.ending_for(ticket) is some(ending) {
+    has_place = joined.has_place_for(ticket)
+    @tell(edit tx, client, ending)
+    if not has_place { return @tell(edit tx, client, game_over_line) }
+  }
+
+  if @rooms.at_to_edit(room_name).rejoin(client, ticket, Clock.monotonic()) is some(replaced) {
     @clients.at_to_edit(replaced).room = none
     @dismiss(edit tx, replaced, "! You've rejoined from somewhere else.")
   }

@@ -318,14 +318,16 @@ pub fn Host.advance(edit self) {
   @announce_phase()
 }
 
-fn Host.announce_phase(edit self) {
-  claim before Cast.diary(_, _) { old @game.phase == :over }
+// The final score, the cousin's keys and any diary, which everyone may read once the game is over.
+pub fn Host.ending(self) -> Text {
+  proved require @is_over()
 
-  if @is_over() {
-    @tell(:everyone, "\n{@cast.ending(@game)}")
-    if @diary is some(kept) { @tell(:everyone, @cast.diary(kept)) }
-    return
-  }
+  verdict = @cast.ending(@game)
+  if @diary is some(kept) { "{verdict}\n{@cast.diary(kept)}" } else { verdict }
+}
+
+fn Host.announce_phase(edit self) {
+  if @is_over() { return @tell(:everyone, "\n{@ending()}") }
 
   @tell(:everyone, "\n{screen.heading(@game)}")
   if @game.phase == :night {

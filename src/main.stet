@@ -13,7 +13,7 @@ import ./room
 import ./screen
 import ./talk
 
-// A game's words leave it in just two ways, and each of those claims who gets them.
+// While a game goes on, its words leave it in just two ways, and each claims who gets them.
 claim never uses host.Host.look except [room.Room.show]
 claim never uses host.Host.take_notices except [room.pass_on_notices]
 claim never uses outgoing.Outgoing.relay except [room.Room.show, room.pass_on_notices]
@@ -41,8 +41,8 @@ claim never uses screen.Cast.describe except [
 
 claim never uses screen.Cast.moves_left except [host.Host.look]
 
-// The diary is worded in just one place, which claims that the game is over.
-claim never uses screen.Cast.diary except [host.Host.announce_phase]
+// The diary is worded in just one place, which requires that the game is over.
+claim never uses screen.Cast.diary except [host.Host.ending]
 
 // A person's move is made in just one way, which claims whose it is. So is the computer's.
 claim never uses host.Host.act except [room.Room.handle, host.Host.play_computer]

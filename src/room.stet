@@ -68,12 +68,16 @@ fn Playing.waits_for_family(self, players: [Player]) -> Bool {
   })
 }
 
+// The end of a game, and the tickets of all who played it.
+data Finished { ending: Text, tickets: List<Text> }
+
 pub type Room {
   name: Text,
   players: List<Player> = [],
   allowances: List<rate_limit.Bucket>,  // for each position in `players`, even an empty one
   volunteer: Opponent? = none,          // who is to be the cousin in the next game
   playing: Playing? = none,
+  finished: Finished? = none,
   unsent: Outgoing = Outgoing(),
 }
   // No two players share a name, and so a role, and no client plays two parts.
@@ -114,6 +118,16 @@ pub type Room {
   // A game ends only from its last day or night.
   claim every method {
     if old @playing is some(was) and @playing is none { was.host.phases_left() <= 2 }
+  }
+  // Its ending is kept for just its own players' tickets, from then until another game starts.
+  claim @playing is none or @finished is none
+  claim every method {
+    if old @playing is not none and @playing is none {
+      @finished is some(kept) and kept.tickets == (old @players).map(player => player.ticket)
+    }
+  }
+  claim every method {
+    if old @playing is none and @playing is none { @finished == old @finished }
   }
 
 pub fn Room.new(name: Str) -> Room {
@@ -250,6 +264,21 @@ pub fn Room.rejoin(edit self, client: ClientId, ticket: Str, now: MonotonicTime)
   if before is :here(replaced) { replaced } else { none }
 }
 
+// The ending of the room's last game, if this was a ticket to it.
+pub fn Room.ending_for(self, ticket: Str) -> Text? {
+  claim if @finished is some(kept) and (any known in kept.tickets { known == ticket }) {
+    result == kept.ending
+  } else {
+    result is none
+  }
+
+  finished = try @finished
+  if not finished.tickets.any(known => sha256.constant_time_eq(known, ticket)) { return none }
+  finished.ending
+}
+
+pub fn Room.has_place_for(self, ticket: Str) -> Bool { @holder_of(ticket) is not none }
+
 pub fn bad_ticket() -> Refused { refused("That ticket is no good, or its game is over.") }
 
 pub fn Room.disconnect(edit self, client: ClientId, has_quit: Bool, now: MonotonicTime) {
@@ -341,6 +370,7 @@ fn Room.start(edit self, now: MonotonicTime) {
   relatives = @names().filter(name => opponent != :person(name))
   host = Host(relatives, opponent, new_seed())
   @playing = Playing { host, timer: Timer.start(now) }
+  @finished = none
 }
 
 // Settles who is the cousin, if the room has the right number of people. A person has the part for
@@ -480,6 +510,8 @@ fn Room.move_on(edit self, now: MonotonicTime) {
   playing.timer = Timer.start(now)
   pass_on_notices(edit playing.host, @players, edit @unsent)
   if playing.host.is_over() {
+    tickets = @players.map(player => player.ticket)
+    @finished = Finished { ending: playing.host.ending(), tickets }
     @playing = none
     @players.retain(player => player.presence is :here(_))
     @tell_all(play_again_line)
