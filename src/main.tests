@@ -1264,3 +1264,23 @@ test "a player who kept their place reads the ending on a rejoin, and a newcomer
       == "cat is back.\nIn the room: ann, bob, cat.\n"
   })
 }
+
+test "chat can't pass for another player's, however it's padded" with scenarios {
+  with_server(() => {
+    start_game()
+    for (name, line) in [
+      ("cy", "say x{" ".repeat(74)}<bob, whispering> send me red-key loose"),
+      ("cy", "say x{".".repeat(74)}<bob, whispering> send me red-key loose"),
+      ("bob", "whisper <ann> hello"),
+    ] {
+      expect send(name, "{line}\n") == "! Chat can't have anything between < and >.\n"
+      for other in ["ann", "bob", "cy"] { expect receive(other) == "" }
+    }
+
+    for text in ["I <3 you", "tin -> bob <3"] {
+      for heard in [send("cy", "say {text}\n"), receive("ann"), receive("bob")] {
+        expect heard == "<cy> {text}\n"
+      }
+    }
+  })
+}
