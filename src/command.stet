@@ -13,11 +13,21 @@ pub type Command =
   | rejoin(room: Text, ticket: Text)
   | in_room(Request)
 
+// What a player says or whispers. Only the server puts a name between < and >, or padding could
+// wrap one to the start of a row, where it would pass for that player's words.
+pub type Chat = Text where not has_name_tag(it)
+
+fn has_name_tag(text: Str) -> Bool {
+  claim result == any at in 0..text.size { text[at] == '<' and text.bytes[at..].has('>') }
+
+  text.find('<') is some(at) and text.bytes[at..].has('>')
+}
+
 // What a player can ask of the room that they're in.
-pub type Request = say(Text) | volunteer | choose_computer | start | look | act(Action)
+pub type Request = say(Chat) | volunteer | choose_computer | start | look | act(Action)
 
 // What a player can do only in a game. `pack` is any move but a send, which names a relative.
-pub type Action = pack(Move) | send(Thing, to: Text) | unsend | meddle(Trick) | done | whisper(Text)
+pub type Action = pack(Move) | send(Thing, to: Text) | unsend | meddle(Trick) | done | whisper(Chat)
 
 // A line that changed nothing, and what to tell whoever typed it.
 pub data Refused { reason: Text }

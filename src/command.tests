@@ -40,3 +40,17 @@ test "each command that has too many words is answered with its own form" {
 
   panic("{verb} was accepted")
 }
+
+test "chat is refused just when a > comes after a <, and is otherwise kept as it was typed" {
+  (ends, marks) = (["<", ">", "a"], ["<", ">", " ", "é"])
+  pieces = [each(ends), each(marks), each(marks), each(ends)]
+  text = pieces.join("")
+  if pieces.find("<") is some(first) and pieces[first..].has(">") {
+    expect parse("{each("say", "WHISPER")} {text}") fails Refused {
+      reason: "Chat can't have anything between < and >.",
+    }
+  } else {
+    expect parse("say {text}") is some(:in_room(:say(said))) and said == text
+    expect parse("whisper {text}") is some(:in_room(:act(:whisper(said)))) and said == text
+  }
+}
