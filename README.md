@@ -18,6 +18,9 @@ Until a room ends or starts another game, a `rejoin` with any ticket of its last
 game's ending: the final score, the cousin's keys and any diary. A player who no longer has a place is
 then told to `join` again.
 
+So that nobody can fake another player's line, a `say` or `whisper` is refused if it has a `<` with a `>`
+anywhere after it. That doesn't catch look-alike characters, or imitations of the server's own lines.
+
 ## The game
 Each relative starts with three boxes, three padlocks and their keys. The cousin starts with a copy of
 one key of each relative's, and the family doesn't know which.
@@ -198,7 +201,8 @@ ending is the one that the players read, and that a `rejoin` shows it and tells 
 clients. Random games and random outages are compared with plain models. A script plays 100 games at
 once on the built server, then 100 against the computer, and deserts 1,050 more.
 
-**Checked on every call:** a client that joins or rejoins a room isn't in it already.
+**Checked on every call:** a client that joins or rejoins a room isn't in it already, and chat has no `<`
+with a `>` after it.
 
 ## The code
 | In src/ | What it has |

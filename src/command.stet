@@ -101,7 +101,7 @@ pub fn parse(bytes: [u8]) -> Command? {
 
 fn parse_request(words: [Str], speech: Str) -> Request {
   match words {
-    ["say", _, ..] => :say(speech)
+    ["say", _, ..] => :say(parse_chat(speech))
     ["cousin"] => :volunteer
     ["cousin", "computer"] => :choose_computer
     ["start"] => :start
@@ -112,7 +112,7 @@ fn parse_request(words: [Str], speech: Str) -> Request {
 
 fn parse_action(words: [Str], speech: Str) -> Action {
   match words {
-    ["whisper", _, ..] => :whisper(speech)
+    ["whisper", _, ..] => :whisper(parse_chat(speech))
     ["done"] => :done
     ["put", thing, "in", box] | ["put", thing, box] =>
       :pack(:put(parse_thing(thing), parse_box(box)))
@@ -127,6 +127,10 @@ fn parse_action(words: [Str], speech: Str) -> Action {
     ["delay", thing] => :meddle(:delay(parse_thing(thing)))
     else => fail refused(usage(words[0]))
   }
+}
+
+fn parse_chat(speech: Str) -> Chat {
+  Chat.of(speech) else fail refused("Chat can't have anything between < and >.")
 }
 
 fn parse_thing(word: Str) -> Thing {
