@@ -1284,3 +1284,31 @@ test "chat can't pass for another player's, however it's padded" with scenarios 
     }
   })
 }
+
+const longest_say = "say {"x".repeat(508)}\n"
+
+// Sends lines, and reads promptly until `wanted` of the longest have been said, or for 20 seconds.
+fn send_and_hear(connection: Str, text: Str, wanted: Int) -> Text {
+  reply = write_bytes_until(connection, text, 20s, so_far => {
+    so_far.bytes().count(byte => byte == '>') >= wanted
+  })
+
+  expect not reply.is_closed()
+  reply.bytes().utf8_lossy()
+}
+
+test "a player who's being slowed keeps up with a room that all talks at once" with scenarios {
+  with_server(() => {
+    names = ["ann", "bob", "cat", "dan"]
+    gather("attic", names)
+    wait(6s)
+    heard = tasks.map(names, name => {
+      if name == "ann" { return send_and_hear(name, "\n".repeat(60), 144) }
+      _ = tasks.sleep(20ms)
+      send_and_hear(name, longest_say.repeat(48), 144)
+    })
+
+    expect heard.all(lines => lines.count("> {"x".repeat(508)}\n") == 144)
+    expect send("ann", "look\n") == "In the room: ann, bob, cat, dan.\n"
+  })
+}
