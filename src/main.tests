@@ -1312,3 +1312,43 @@ test "a player who's being slowed keeps up with a room that all talks at once" w
     expect send("ann", "look\n") == "In the room: ann, bob, cat, dan.\n"
   })
 }
+
+// Ways to be slowed for two seconds. The last is by the room, and the others by the connection.
+table Flood | line: Str | times: Int {
+  blank     | "\n"      | 70
+  refused   | "what\n"  | 70
+  too_long  | " "       | 70 * 512
+  looks     | "look\n"  | 70
+  rejoined  | "look\n"  | 20
+}
+
+type Delay = Int where 200 <= it <= 1500  // in milliseconds
+type Burst = Int where 35 <= it <= 55     // Four of these are more than an outbox holds.
+
+test "however a player is slowed, and whatever the room says, no line is lost either way" (
+  flood: Flood,
+  delay: Delay,
+  bursts: [Burst; 4],
+) with scenarios {
+  with_server(() => {
+    rejoin = join("attic", "ann")
+    gather("attic", ["p0", "p1", "p2", "p3"])
+    wait(6s)
+    _ = send("ann", if flood == :rejoined { "look\n".repeat(50) } else { "" })
+    (slowed, hello) = if flood == :rejoined { ("phone", rejoin) } else { ("ann", "") }
+    wanted = bursts.sum() + 1
+    heard = tasks.map_index(5, at => {
+      if at == 4 {
+        return send_and_hear(slowed, "{hello}{flood.line.repeat(flood.times)}\nsay bye\n", wanted)
+      }
+
+      _ = tasks.sleep(1ms * delay)
+      send_and_hear("p{at}", longest_say.repeat(bursts[at]), wanted)
+    })
+
+    for lines in heard {
+      expect lines.count("<ann> bye\n") == 1
+      for at, burst in bursts { expect lines.count("<p{at}> {"x".repeat(508)}\n") == burst }
+    }
+  })
+}
