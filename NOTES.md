@@ -104,5 +104,6 @@
   leaves the connection open.
 - After a burst of 50, a client's lines are slowed to 10 a second. One that's too long counts once
   for each 512 bytes. Joining a room again, or rejoining it, earns no fresh burst.
+- Being slowed holds up only what a client sends. It's still sent its output, and loses no line.
 - A client is disconnected if it falls 64 KB behind, takes none of its waiting output for a minute, or
   is silent for an hour.

@@ -199,7 +199,8 @@ ending is the one that the players read, and that a `rejoin` shows it and tells 
 
 **Also only tested:** the deal of the cousin's keys, that tickets are hard to guess, and slow or flooding
 clients. Random games and random outages are compared with plain models. A script plays 100 games at
-once on the built server, then 100 against the computer, and deserts 1,050 more.
+once on the built server, then 100 against the computer, floods 100 rooms with chat, and deserts 1,050
+more games.
 
 **Checked on every call:** a client that joins or rejoins a room isn't in it already, and chat has no `<`
 with a `>` after it.

@@ -1352,3 +1352,25 @@ test "however a player is slowed, and whatever the room says, no line is lost ei
     }
   })
 }
+
+test "a player who's being slowed and has stopped reading is still dropped" with scenarios {
+  with_server(() => {
+    gather("attic", ["ann", "bob", "cat"])
+    _ = write_bytes("ann", "\n".repeat(2000), 10ms)
+    _ = tasks.map(["bob", "cat"], name => send_and_hear(name, longest_say.repeat(150), 300))
+    last_words = write_bytes_until("ann", "", 5s, reply => reply.is_closed())
+    expect last_words.is_closed() and last_words.bytes().ends_with("! You fell too far behind.\n")
+    expect receive("bob") == "ann leaves.\n"
+  })
+}
+
+test "a shutdown tells a player who's being slowed" with scenarios {
+  with_server(() => {
+    gather("attic", ["ann", "bob"])
+    _ = write_bytes("ann", "\n".repeat(2000), 10ms)
+    _ = write_bytes("bob", each("say hi\n", ""), 10ms)
+    send_sigterm()
+    last_words = write_bytes_until("ann", "", 5s, reply => reply.is_closed())
+    expect last_words.bytes().ends_with("! The server is shutting down.\n")
+  })
+}

@@ -39,15 +39,25 @@ pub fn handle_connection(edit connection: listener.Connection) {
   var input = Input { allowance: rate_limit.Bucket.full(pace, Clock.monotonic()) }
   tell(client, welcome)
   loop {
-    outbox = shared_state.change(Shared, (state, _) => state.take_output(session.client))
-    connection.send(outbox.text)
-    if outbox.is_last { return }
+    is_last = send_output(edit connection, session.client)
+    if is_last { return }
 
-    connection.mark_idle()
     serve_line(edit connection, edit input, client) catch Refused(e) {
       tell(client, "! {e.reason}")
     }
   }
+}
+
+// Sends what's in the client's outbox, and returns whether that's the last.
+fn send_output(edit connection: listener.Connection, client: ClientId) -> Bool {
+  outbox = shared_state.change(Shared, (state, _) => state.take_output(client))
+  connection.send(outbox.text)
+  connection.mark_idle()
+  outbox.is_last
+}
+
+fn has_output(client: ClientId) -> Bool {
+  shared_state.read(Shared, state => state.has_output(client))
 }
 
 // Runs the client's next line, unless there's output to send before one comes.
@@ -55,16 +65,16 @@ fn serve_line(edit connection: listener.Connection, edit input: Input, client: C
   received = connection.read_line_or(
     max_line_size,
     hall.output_signal(client),
-    () => shared_state.read(Shared, state => state.has_output(client)),
+    () => has_output(client),
   ) catch :too_long {
     // `skip_line` would wait for the line's end, and send no output until then.
     connection.skip(max_line_size)
     input.is_too_long = true
-    return keep_pace(edit connection, edit input.allowance)
+    return keep_pace(edit connection, edit input.allowance, client)
   }
 
   line = received else return
-  keep_pace(edit connection, edit input.allowance)
+  keep_pace(edit connection, edit input.allowance, client)
   if replace(edit input.is_too_long, false) {
     fail refused("A line can have at most {max_line_size} bytes.")
   }
@@ -73,20 +83,32 @@ fn serve_line(edit connection: listener.Connection, edit input: Input, client: C
   loop {
     decision = shared_state.change(Shared, (state, tx) => state.run(edit tx, client, typed))
     :wait(delay) = decision else return
-    pause(edit connection, delay)
+    pause(edit connection, client, delay)
   }
 }
 
 // A room paces only the lines that it runs. This paces all that a connection sends.
-fn keep_pace(edit connection: listener.Connection, edit allowance: rate_limit.Bucket) {
+fn keep_pace(
+  edit connection: listener.Connection,
+  edit allowance: rate_limit.Bucket,
+  client: ClientId,
+) {
   while allowance.try_take(pace, Clock.monotonic()) is :wait(delay) {
-    pause(edit connection, delay)
+    pause(edit connection, client, delay)
   }
 }
 
-fn pause(edit connection: listener.Connection, delay: Duration) {
-  connection.flush()
-  if tasks.sleep(delay) is not :woke { fail listener.EndReason.draining }
+// Holds up the client's input, but not its output, which could otherwise overflow its outbox.
+fn pause(edit connection: listener.Connection, client: ClientId, delay: Duration) {
+  until = Clock.monotonic() + delay
+  loop {
+    connection.flush()
+    time_left = until - Clock.monotonic()
+    if time_left <= 0s { return }
+    is_output_ready = hall.output_signal(client).wait_until(time_left, () => has_output(client))
+    if not tasks.may_wait() { fail listener.EndReason.draining }
+    if is_output_ready { _ = send_output(edit connection, client) }
+  }
 }
 
 fn tell(client: ClientId, text: Str) {

@@ -1,6 +1,6 @@
 // Plays 100 games of five at once on the built server, over real sockets, and 100 of four against
-// the computer. Then it deserts more games than are kept. PROGRAM is its path, and PORT is a free
-// port.
+// the computer. Then it floods rooms with chat, and deserts more games than are kept. PROGRAM is
+// its path, and PORT is a free port.
 import exec
 import net
 import settings
@@ -37,6 +37,8 @@ fn main() {
   if not diaries.all(diary => diary.count("peeked at") == 12 and diary.count("-key") == 12) {
     panic("a diary left something out")
   }
+
+  _ = tasks.map_index(rooms, max_tasks: 10, room => flood_room(port, room))
 
   // The server may not have noticed the last few go. hall.tests tries the exact limit.
   rejoins = List.filled_by(1_050, room => desert_game(port, room))
@@ -99,6 +101,19 @@ fn play_computer(port: net.Port, room: Int) -> Text {
 
   (_, diary) = morning.cut_text("The diary of nose-bot:")
   diary else panic("there was no diary")
+}
+
+// One player is being slowed while the other four each send a full burst of the longest lines.
+fn flood_room(port: net.Port, room: Int) {
+  players = List.filled_by(5, _ => net.connect("127.0.0.1", port))
+  for at, player in players { _ = ask(player, "join loud{room} p{at}", "p{at} joins.") }
+  speech = "x".repeat(508)
+  players[0].add("{"\n".repeat(52)}say bye\n".bytes)
+  for talker in players[1..] { talker.add("say {speech}\n".repeat(49).bytes) }
+  _ = tasks.map(players, player => {
+    var heard = read_until(player, "<p0> bye\n")
+    while heard.count(speech) < 4 * 49 { heard.add(read_until(player, "\n")) }
+  })
 }
 
 // Returns the line with which one of its players can rejoin. Their connections end with the call.
