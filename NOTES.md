@@ -1,12 +1,5 @@
 # Notes
 
-## Open questions about the spec
-1. Should `unsend` undo a peek? Its ticket says that the game and its score go as though the parcel had
-   never been mailed. But the cousin looks into a parcel as soon as it's mailed, and may be shown a
-   present or pocket a key. Taking those away would break rules 2, 4 and 12, so the cousin keeps them,
-   and that present is spoiled. For `unsend` to save it, the cousin would have to wait until night to
-   look into the post, which would change the cousin's day and the dates in the diary.
-
 ## Rules that must always hold
 1. A box opens only when every padlock on it can be unlocked.
 2. The cousin sees everything that's reachable with the keys obtained so far, including keys found
@@ -66,8 +59,8 @@
 - While anyone is connected, a day or a night lasts at most 5 minutes, with a warning a minute before.
   Unused moves are lost.
 - A player who quits or is cut off in a game keeps their place, which only their ticket gets back.
-  Once they've been away for a minute, turns don't wait for them. Rejoining ends the old connection.
-- While no relative is connected, a day lasts until its deadline, unless every relative's latest
+  Rejoining ends the old connection. Once they've been away for a minute, turns don't wait for them.
+- But while no relative is connected, a day lasts until its deadline, unless every relative's latest
   connection ended with `quit`. The first relative back, by day or by night, gives each one who's still
   away a fresh minute, even one who quit.
 - Everyone reads "Time's up." when a turn reaches its deadline, or ends without a player of that side

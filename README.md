@@ -11,12 +11,13 @@ Each player connects with a line-by-line client, such as `nc 127.0.0.1 9000`, an
 `join attic ann`, with the same room and a name of their own. One may type `cousin`, or else the part
 is drawn by lot. Then anyone types `start`. `help` lists the commands, and `rules` sums up the game.
 A room has no password, so choose a name for it that's hard to guess. Games are kept in memory, and
-connections aren't encrypted. A game that everyone is cut off from waits 10 minutes for a `rejoin`.
-If just the family is cut off, the game goes on, but each day lasts its full 5 minutes.
+connections aren't encrypted. A hostile stranger can fill the server, or push out the games that it's
+keeping, so it's meant for a network whose users are trusted.
 
-Until a room ends or starts another game, a `rejoin` with any ticket of its last game first shows that
-game's ending: the final score, the cousin's keys and any diary. A player who no longer has a place is
-then told to `join` again.
+A game that everyone is cut off from waits 10 minutes for a `rejoin`. If just the family is cut off, the
+game goes on, but each day lasts its full 5 minutes. Until a room ends or starts another game, a `rejoin`
+with any ticket of its last game first shows that game's ending: the final score, the cousin's keys and
+any diary. A player who no longer has a place is then told to `join` again.
 
 So that nobody can fake another player's line, a `say` or `whisper` is refused if it has a `<` with a `>`
 anywhere after it. That doesn't catch look-alike characters, or imitations of the server's own lines.
@@ -90,7 +91,7 @@ When the game has been played to its end, its diary shows where the family slipp
 Each list below is proved, and the words after it say what's only tested. The proofs don't rule out an
 internal error (a panic), which undoes the step that it happens in.
 
-They cover the game and its room, but not the way in or out. Reading a typed line as the move that it
+They cover the game and its room, but little of the way in or out. Reading a typed line as the move that it
 names is only tested. So are the wording of every screen, and that each line is sent and reaches the
 right connection.
 
@@ -172,7 +173,7 @@ So are the order of one move's lines in the diary, and that none is repeated.
 - The only typed line that ends a relative's day is their own `done`. Before the deadline, the clock
   takes a turn only from a player who has been away for a minute.
 - While no relative is connected, a day lasts until its deadline, unless they have all quit. For a minute
-  after the first of them is back, the clock takes no turn before its deadline.
+  after the first of them is back, the clock ends no turn early.
 - While anyone is connected, nothing puts off a deadline, and the game moves on if its clock is checked
   after that.
 - With nobody connected, a game stands still. The first rejoin finds it as it was left, with a fresh 5
@@ -188,7 +189,7 @@ That the server closes just the abandoned rooms is only tested. So is the except
 only tested are that the clock is checked each second, the length of an ordinary turn, that a turn does
 stop waiting for an absent player, when the warning comes, and naming the winner.
 
-**Connections**
+**Connections and tickets**
 - Once the server has given a connection its last line, after a `quit`, a rejoin from somewhere else or
   falling behind, no command from it changes anything.
 - When a game ends, its room keeps an ending for the tickets of all its players, and for no other. That
