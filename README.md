@@ -91,8 +91,8 @@ When the game has been played to its end, its diary shows where the family slipp
 Each list below is proved, and the words after it say what's only tested. The proofs don't rule out an
 internal error (a panic), which undoes the step that it happens in.
 
-They cover the game and its room, but little of the way in or out. Reading a typed line as the move that it
-names is only tested. So are the wording of every screen, and that each line is sent and reaches the
+They cover the game and its room, but little of the way in or out. Reading a typed line as the move that
+it names is only tested. So are the wording of every screen, and that each line is sent and reaches the
 right connection.
 
 **Boxes and moves**
@@ -192,8 +192,8 @@ stop waiting for an absent player, when the warning comes, and naming the winner
 **Connections and tickets**
 - Once the server has given a connection its last line, after a `quit`, a rejoin from somewhere else or
   falling behind, no command from it changes anything.
-- When a game ends, its room keeps an ending for the tickets of all its players, and for no other. That
-  stays the same until another game starts, and there's none while a game goes on.
+- When a game ends, its room keeps an ending for the tickets of all its players, and for no other. While
+  the room lasts, that stays the same until another game starts. There's none while a game goes on.
 
 That rejoins which race leave their player on exactly one connection is only tested. So are that the
 ending is the one that the players read, and that a `rejoin` shows it and tells nobody else.
