@@ -6,7 +6,7 @@ import ./command { Refused }
 import ./hall { Shared }
 import ./room { ClientId }
 
-const names = ["ann", "bob", "cy"]
+const names = ["ann", "bob", "dan"]
 
 type Who = Int where 0 <= it < 3
 type Step = join(Who) | cut_off(Who) | volunteer(Who) | start | finish | rejoin(ticket: u8)

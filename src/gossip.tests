@@ -6,8 +6,8 @@ import ./command { Refused }
 import ./hall { Shared }
 import ./room { ClientId }
 
-const names = ["ann", "bob", "di", "cy"]
-const cy = 3
+const names = ["ann", "bob", "di", "dan"]
+const dan = 3
 
 type Who = Int where 0 <= it < 4
 type Relative = Int where 0 <= it < 3
@@ -65,9 +65,9 @@ fn Twin.new(name: Str) -> Twin {
     twin.rejoins.push(join(twin.clients[who], name, player))
   }
 
-  twin.type_as(cy, "cousin")
+  twin.type_as(dan, "cousin")
   Random.below.answer_next(1)
-  twin.type_as(cy, "start")
+  twin.type_as(dan, "start")
   twin
 }
 
@@ -80,7 +80,7 @@ fn Twin.type_as(edit self, who: Who, line: Str) {
 }
 
 fn Twin.read(edit self, who: Who, text: Str) {
-  if who == cy { @heard.add(text) }
+  if who == dan { @heard.add(text) }
   if text.lines().last_where(line => line.starts_with("== ")) is some(line) { @heading = line }
   if text.contains(" mails ") or text.contains(" back from the post") { @has_used_post = true }
 }

@@ -2,7 +2,7 @@ const ann = Role.relative(0)
 const bob = Role.relative(1)
 
 fn new_host(copied_keys: [Color] = []) -> Host {
-  cast = Cast { names: ["ann", "bob"], cousin: "cy" }
+  cast = Cast { names: ["ann", "bob"], cousin: "dan" }
   Host { game: Game(2, copied_keys), cast, gifts: screen.gift_ideas }
 }
 
@@ -56,7 +56,7 @@ test "the cousin is told of a peek and a copy, and the family of neither" {
 test "each side is kept to its own moves" {
   var host = new_host()
   expect host.play(:cousin, :lock(:tin, :red)) fails command.Refused { .. }
-  expect host.send(ann, :key(:red), each("cy", "zed")) fails command.Refused { .. }
+  expect host.send(ann, :key(:red), each("dan", "zed")) fails command.Refused { .. }
   host.send(ann, :key(:red), "bob")
   host.advance()
   expect host.meddle(bob, :copy_key(:red)) fails command.Refused { .. }
@@ -70,7 +70,7 @@ test "there's no night when the post is empty" {
 }
 
 test "the cousin is dealt one key of each relative's" (seed: Int) {
-  keys = Host(["ann", "bob", "di", "ed"], :person("cy"), seed).game.cousin.keys
+  keys = Host(["ann", "bob", "di", "ed"], :person("dan"), seed).game.cousin.keys
   expect keys.map(color => Int(color) / 3).sorted() == [0, 1, 2, 3]
 }
 
@@ -90,7 +90,7 @@ test "a birthday tells everyone what a surprise is, and keeps a late present sec
 }
 
 test "any of a relative's keys may be the copied one, and a present may be anything" {
-  hosts = List.filled_by(200, seed => Host(["ann", "bob"], :person("cy"), seed))
+  hosts = List.filled_by(200, seed => Host(["ann", "bob"], :person("dan"), seed))
   expect Set.of(hosts.map(host => host.game.cousin.keys.keys())).size == 3 * 3
   expect Set.of(hosts.map(host => host.gifts[0])).size == screen.gift_ideas.size
 }

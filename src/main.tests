@@ -37,10 +37,10 @@ fn gather(room: Str, names: [Str]) {
 test "players hear their own room, and no other" with scenarios {
   with_server(() => {
     gather("attic", ["ann", "bob"])
-    gather("cellar", ["cy"])
+    gather("cellar", ["cat"])
     expect send("ann", "say Hello!\r\n") == "<ann> Hello!\n"
     expect receive("bob") == "<ann> Hello!\n"
-    expect receive("cy") == ""
+    expect receive("cat") == ""
   })
 }
 
@@ -56,11 +56,11 @@ test "a bad line is refused, and the connection carries on" with scenarios {
 
 test "a name is free again once its player has gone" with scenarios {
   with_server(() => {
-    gather("attic", ["ann", "bob", "cy"])
+    gather("attic", ["ann", "bob", "cat"])
     expect send("other", "join attic ann\n").ends_with("! That name is taken here.\n")
     expect write_bytes("ann", "quit\n", 1s).is_closed()
-    close("cy")
-    expect receive("bob") == "ann leaves.\ncy leaves.\n"
+    close("cat")
+    expect receive("bob") == "ann leaves.\ncat leaves.\n"
     expect send("other", "join attic ann\n").contains("ann joins. In the room: bob, ann.")
   })
 }
@@ -82,11 +82,11 @@ test "a shutdown tells the players, and doesn't wait for them" with scenarios {
   })
 }
 
-// Starts a game in which cy is the cousin, and returns the line with which each can rejoin it.
+// Starts a game in which dan is the cousin, and returns the line with which each can rejoin it.
 fn start_game_with_tickets() -> Map<Text, Text> {
   var rejoins = Map<Text, Text>()
-  for name in ["ann", "bob", "cy"] { rejoins[name] = join("attic", name) }
-  expect send("cy", "cousin\nstart\n").contains("The family is ann, bob. The nosy cousin is cy.")
+  for name in ["ann", "bob", "dan"] { rejoins[name] = join("attic", name) }
+  expect send("dan", "cousin\nstart\n").contains("The family is ann, bob. The nosy cousin is dan.")
   for name in ["ann", "bob"] { expect receive(name).contains("{name} has:") }
   rejoins
 }
@@ -108,7 +108,7 @@ test "the cousin hears what's said, but not whispers or packing" with scenarios 
   with_server(() => {
     start_game()
     _ = send("ann", "whisper it's in the tin\nput gift1 in tin\nsay nothing to see\n")
-    expect receive("cy") == "<ann> nothing to see\n"
+    expect receive("dan") == "<ann> nothing to see\n"
     expect receive("bob")
       == "<ann, whispering> it's in the tin\n"
         + "ann puts gift1 in the tin. 2 moves left.\n<ann> nothing to see\n"
@@ -126,19 +126,19 @@ test "a whole game, in which the cousin lets one double-locked present by" with 
     ] {
       _ = send("ann", "{ann}\n")
       _ = send("bob", "{bob}\n")
-      expect send("cy", "done\n").contains("Delivered: ")
+      expect send("dan", "done\n").contains("Delivered: ")
     }
 
     birthday = receive("ann")
-    expect birthday.contains("What a surprise!") and birthday.contains("as cy has told everyone")
+    expect birthday.contains("What a surprise!") and birthday.contains("as dan has told everyone")
     for _ in 0..5 {
       for name in ["ann", "bob"] { _ = send(name, "done\n") }
     }
 
-    ending = receive("cy")
-    expect ending.contains("== Cousin cy wins. Family 1, cousin 6. ==")
+    ending = receive("dan")
+    expect ending.contains("== Cousin dan wins. Family 1, cousin 6. ==")
     expect not ending.contains("diary")
-    expect send("bob", "cousin\nstart\n").contains("The family is ann, cy.")
+    expect send("bob", "cousin\nstart\n").contains("The family is ann, dan.")
   })
 }
 
@@ -147,7 +147,7 @@ test "relatives who finish at once bring on just one night" with scenarios {
     start_game()
     lines = [("ann", "send gift1 bob\ndone\n"), ("bob", "send gift2 ann\ndone\n")]
     _ = simulate(only: [], () => tasks.map(lines, ((name, text)) => send(name, text)))
-    heard = receive("cy")
+    heard = receive("dan")
     expect heard.count("You peek at") == 2 and heard.count("== Year 1, night 1.") == 1
     expect not heard.contains("Delivered")
   })
@@ -158,10 +158,10 @@ test "only a player's own ticket gets their place back" with scenarios {
     rejoin = start_game()
     _ = send("ann", "put gift1 tin\n")
     close("ann")
-    expect receive("cy") == "ann is away, and may come back.\n"
+    expect receive("dan") == "ann is away, and may come back.\n"
     expect send("spy", "join attic ann\n").ends_with("! A game is going on in that room.\n")
     expect send("spy", "rejoin attic {"0".repeat(32)}\n").starts_with("! That ticket is no good")
-    expect send("cy", rejoin) == "! You're already in a room.\n"
+    expect send("dan", rejoin) == "! You're already in a room.\n"
     expect send("phone", rejoin).contains("tin [holds: gift1 for bob]")
     expect send("phone", "lock tin red\n") == "ann snaps the red padlock on the tin. 1 move left.\n"
   })
@@ -205,8 +205,8 @@ test "the game waits a minute for a player who's away, and then no longer" with 
       wait(2s)
     }
 
-    expect receive("cy").contains("== Cousin cy wins. Family 0, cousin 6. ==")
-    expect send("cy", "look\n") == "In the room: bob, cy.\n"
+    expect receive("dan").contains("== Cousin dan wins. Family 0, cousin 6. ==")
+    expect send("dan", "look\n") == "In the room: bob, dan.\n"
   })
 }
 
@@ -239,13 +239,13 @@ test "each day has its full five minutes, and a game in which nobody moves ends"
     start_game()
     for _ in 0..9 {
       wait(295s)
-      expect receive("cy") == "60 seconds left for this turn.\n"
+      expect receive("dan") == "60 seconds left for this turn.\n"
 
       // The rooms' clock ticks once a second.
-      expect write_bytes("cy", "", 6s).bytes().starts_with("Time's up.")
+      expect write_bytes("dan", "", 6s).bytes().starts_with("Time's up.")
     }
 
-    expect send("cy", "look\n") == "In the room: ann, bob, cy.\n"
+    expect send("dan", "look\n") == "In the room: ann, bob, dan.\n"
   })
 }
 
@@ -316,11 +316,11 @@ test "whatever a client sends, it's read at ten lines of 512 bytes a second" wit
 
 test "the cousin can't cut off a slow reader by rejoining for fresh bursts" with scenarios {
   with_server(() => {
-    rejoin = join("attic", "cy")
+    rejoin = join("attic", "dan")
     gather("attic", ["ann", "bob"])
-    _ = send("cy", "cousin\nstart\n")
+    _ = send("dan", "cousin\nstart\n")
     burst = "say {"x".repeat(500)}\n".repeat(49)
-    for at in 0..8 { _ = write_bytes("cy{at}", rejoin + burst, 10ms) }
+    for at in 0..8 { _ = write_bytes("dan{at}", rejoin + burst, 10ms) }
     expect not write_bytes("ann", "", 1s).is_closed()
   })
 }
@@ -333,20 +333,20 @@ test "coming back to a room earns no fresh burst, and loses no line" (visits: Vi
   way = each("join", "rejoin", "rejoin a game")
   with_server(() => {
     gather("attic", ["ann", "bob"])
-    rejoin = join("attic", "cy")
-    if way == "join" { close("cy") }
+    rejoin = join("attic", "dan")
+    if way == "join" { close("dan") }
     if way == "rejoin a game" { _ = send("bob", "start\n") }
     _ = receive("ann")
-    (hello, goodbye) = if way == "join" { ("join attic cy\n", "quit\n") } else { (rejoin, "") }
+    (hello, goodbye) = if way == "join" { ("join attic dan\n", "quit\n") } else { (rejoin, "") }
     began = Clock.monotonic()
     for at, lines in visits {
       typed = "{hello}{"say hi\n".repeat(lines)}say bye\n{goodbye}"
-      _ = write_bytes_until("cy{at}", typed, 7s, reply => reply.bytes().contains("<cy> bye"))
+      _ = write_bytes_until("dan{at}", typed, 7s, reply => reply.bytes().contains("<dan> bye"))
     }
 
     said = visits.sum() + visits.size
     expect said + visits.size <= 50 + (Clock.monotonic() - began).ms() / 100
-    expect receive("ann").count("<cy> ") == said
+    expect receive("ann").count("<dan> ") == said
   })
 }
 
@@ -357,7 +357,7 @@ test "rejoins that come at once are slowed, and no other player is" with scenari
     heard = write_bytes("bob", "say hi\n".repeat(40), 10ms).bytes().utf8_lossy()
     expect 50 <= heard.count("ann is back.") <= 53 and heard.count("<bob> hi") == 40
     wait(5s)
-    expect receive("cy").count("ann is back.") == 100
+    expect receive("dan").count("ann is back.") == 100
   })
 }
 
@@ -390,7 +390,7 @@ test "a `done` after the third move ends that day, and not the next" with scenar
     _ = send("bob", "done\n")
     expect send("ann", "put gift1 in tin\nlock tin with red\nlock tin with orange\n")
       .ends_with("on the tin. 0 moves left.\nType `done` to end your turn.\n")
-    expect receive("bob").ends_with("on the tin. 0 moves left.\n") and receive("cy") == ""
+    expect receive("bob").ends_with("on the tin. 0 moves left.\n") and receive("dan") == ""
     view = send("bob", "look\n")
     expect view.starts_with("== Year 1, day 1.")
       and view.ends_with("Moves left: ann 0, bob done.\n")
@@ -406,16 +406,16 @@ test "night waits for a relative whose third move was a send, until the deadline
     began = Clock.monotonic()
     _ = send("bob", "done\n")
     _ = send("ann", "put gift1 in tin\nlock tin with red\nsend tin to bob\n")
-    expect receive("cy").starts_with("ann mails tin [locked: red; ")
-    expect send("cy", "delay tin\n") == "! It isn't your turn.\n"
-    expect receive_at("cy", began + 4m) == "60 seconds left for this turn.\n"
-    expect receive_at("cy", began + 5m).starts_with("Time's up.\n\n== Year 1, night 1.")
+    expect receive("dan").starts_with("ann mails tin [locked: red; ")
+    expect send("dan", "delay tin\n") == "! It isn't your turn.\n"
+    expect receive_at("dan", began + 4m) == "60 seconds left for this turn.\n"
+    expect receive_at("dan", began + 5m).starts_with("Time's up.\n\n== Year 1, night 1.")
     expect send("ann", "look\n").ends_with("Moves left: ann done, bob done.\n")
   })
 }
 
 fn cut_everyone_off() {
-  for name in ["ann", "bob", "cy"] { close(name) }
+  for name in ["ann", "bob", "dan"] { close(name) }
 }
 
 test "a game that everyone was cut off from comes back as it was, with a fresh five minutes"
@@ -427,7 +427,7 @@ test "a game that everyone was cut off from comes back as it was, with a fresh f
     wait(2m)
     cut_everyone_off()
     wait(9m)
-    expect send("dan", "join attic dan\n").ends_with("! A game is going on in that room.\n")
+    expect send("eve", "join attic eve\n").ends_with("! A game is going on in that room.\n")
     came_back = Clock.monotonic()
     view = send("ann", rejoin)
     expect view.contains("== Year 1, day 1.") and view.contains("tin [holds: gift1 for bob]")
@@ -443,7 +443,7 @@ test "after an outage, the cousin can't run out the family's day by coming back 
     rejoins = start_game_with_tickets()
     cut_everyone_off()
     wait(3m)
-    expect send("cy", rejoins["cy"]).contains("cy is back.")
+    expect send("dan", rejoins["dan"]).contains("dan is back.")
     wait(4m)
     view = send("bob", rejoins["bob"])
     expect view.contains("== Year 1, day 1.") and view.ends_with("Moves left: ann 3, bob 3.\n")
@@ -461,7 +461,7 @@ test "after an outage by night, the night waits for the cousin" with scenarios {
     came_back = Clock.monotonic()
     expect send("ann", rejoins["ann"]).contains("== Year 1, night 1.")
     expect receive_at("ann", came_back + 4m) == "60 seconds left for this turn.\n"
-    expect send("cy", rejoins["cy"] + "delay red-key\n").contains("Held up: red-key")
+    expect send("dan", rejoins["dan"] + "delay red-key\n").contains("Held up: red-key")
   })
 }
 
@@ -482,26 +482,26 @@ test "a game that nobody comes back to ends after ten minutes" with scenarios {
     rejoins = start_game_with_tickets()
     cut_everyone_off()
     wait(11m)
-    expect send("cy", rejoins["cy"]).ends_with("! That ticket is no good, or its game is over.\n")
-    expect send("dan", "join attic dan\n").ends_with("In the room: dan.\n")
+    expect send("dan", rejoins["dan"]).ends_with("! That ticket is no good, or its game is over.\n")
+    expect send("eve", "join attic eve\n").ends_with("In the room: eve.\n")
   })
 }
 
 test "a game ends at once when everyone has quit" with scenarios {
   with_server(() => {
     rejoin = start_game()
-    for name in ["ann", "bob", "cy"] { _ = send(name, "quit\n") }
+    for name in ["ann", "bob", "dan"] { _ = send(name, "quit\n") }
     expect send("phone", rejoin).ends_with("! That ticket is no good, or its game is over.\n")
     expect send("phone", "join attic ann\n").ends_with("In the room: ann.\n")
   })
 }
 
 test "a game is kept for everyone if one was cut off, though the rest quit" with scenarios {
-  first_back = each("ann", "bob", "cy")
+  first_back = each("ann", "bob", "dan")
   with_server(() => {
     rejoins = start_game_with_tickets()
     close("ann")
-    for name in ["bob", "cy"] { _ = send(name, "quit\n") }
+    for name in ["bob", "dan"] { _ = send(name, "quit\n") }
     expect send("phone", rejoins[first_back]).contains("{first_back} is back.")
     for name, rejoin in rejoins { expect send("{name}2", rejoin).contains("{name} is back.") }
   })
@@ -513,7 +513,7 @@ test "a relative's rejoin tells the cousin nothing of their packing" with scenar
     _ = send("ann", "put gift1 in tin\n")
     close("ann")
     _ = send("ann", rejoin)
-    expect receive("cy") == "ann is away, and may come back.\nann is back.\n"
+    expect receive("dan") == "ann is away, and may come back.\nann is back.\n"
   })
 }
 
@@ -523,7 +523,7 @@ test "a relative's leaving doesn't tell the cousin whether they were done" with 
     start_game()
     _ = send("ann", typed)
     close("ann")
-    expect receive("cy") == "ann is away, and may come back.\n"
+    expect receive("dan") == "ann is away, and may come back.\n"
   })
 }
 
@@ -533,7 +533,7 @@ test "the warning doesn't tell the cousin who is done" with scenarios {
     start_game()
     began = Clock.monotonic()
     _ = send("ann", typed)
-    expect receive_at("cy", began + 4m) == "60 seconds left for this turn.\n"
+    expect receive_at("dan", began + 4m) == "60 seconds left for this turn.\n"
   })
 }
 
@@ -544,26 +544,26 @@ test "a day's end doesn't tell the cousin whether an absent relative was done" w
     _ = send("ann", typed)
     close("ann")
     wait(2m)
-    expect receive("cy") == "ann is away, and may come back.\n"
+    expect receive("dan") == "ann is away, and may come back.\n"
     _ = send("bob", "done\n")
     wait(1s)
-    expect receive("cy").starts_with("Time's up.\n\n== Year 1, day 2.")
+    expect receive("dan").starts_with("Time's up.\n\n== Year 1, day 2.")
   })
 }
 
 test "time isn't said to be up for a side whose players are all there" with scenarios {
   with_server(() => {
     rejoins = start_game_with_tickets()
-    close("cy")
+    close("dan")
     wait(2m)
     _ = send("bob", "done\n")
     expect send("ann", "done\n").contains("ann is done for the day.\n\n== Year 1, day 2.")
-    _ = send("cy", rejoins["cy"])
+    _ = send("dan", rejoins["dan"])
     close("bob")
     _ = send("ann", "send red-key bob\ndone\n")
     wait(2m)
-    expect receive("cy").contains("Time's up.\n\n== Year 1, night 2.")
-    expect send("cy", "done\n").starts_with("Delivered: red-key")
+    expect receive("dan").contains("Time's up.\n\n== Year 1, night 2.")
+    expect send("dan", "done\n").starts_with("Delivered: red-key")
   })
 }
 
@@ -741,8 +741,8 @@ test "the computer keeps no room alive, and a new room hasn't chosen it" with sc
     if not quits { wait(11m) }
     expect send("phone", rejoins["ann"])
       .ends_with("! That ticket is no good, or its game is over.\n")
-    expect send("dan", "join attic dan\nstart\n")
-      .ends_with("In the room: dan.\n! It takes at least 3 players, or 2 and `cousin computer`.\n")
+    expect send("eve", "join attic eve\nstart\n")
+      .ends_with("In the room: eve.\n! It takes at least 3 players, or 2 and `cousin computer`.\n")
   })
 }
 
@@ -1039,11 +1039,11 @@ test "taking a parcel back doesn't make the day last longer" with scenarios {
   })
 }
 
-// Cuts ann and bob off ten seconds into a game, as cy stays connected.
+// Cuts ann and bob off ten seconds into a game, as dan stays connected.
 fn cut_family_off(began: MonotonicTime) {
   wait(began + 10s - Clock.monotonic())
   for name in ["ann", "bob"] { close(name) }
-  expect receive("cy").count(" is away, and may come back.\n") == 2
+  expect receive("dan").count(" is away, and may come back.\n") == 2
 }
 
 test "while the whole family is cut off, each day lasts its five minutes" with scenarios {
@@ -1052,8 +1052,8 @@ test "while the whole family is cut off, each day lasts its five minutes" with s
     began = Clock.monotonic()
     _ = send("ann", "put gift1 in tin\n")
     cut_family_off(began)
-    expect receive_at("cy", began + 4m) == "60 seconds left for this turn.\n"
-    expect receive_at("cy", began + 5m).starts_with("Time's up.\n\n== Year 1, day 2.")
+    expect receive_at("dan", began + 4m) == "60 seconds left for this turn.\n"
+    expect receive_at("dan", began + 5m).starts_with("Time's up.\n\n== Year 1, day 2.")
     wait(began + 6m - Clock.monotonic())
     view = send("ann", rejoin)
     expect view.contains("== Year 1, day 2. Birthday in 3 days. Family 0, cousin 0.")
@@ -1104,10 +1104,10 @@ test "a family that has quit isn't waited for" with scenarios {
     began = Clock.monotonic()
     wait(10s)
     for name in ["ann", "bob"] { _ = send(name, "quit\n") }
-    _ = receive("cy")
-    expect receive_at("cy", began + 70s).starts_with("Time's up.\n\n== Year 1, day 2.")
+    _ = receive("dan")
+    expect receive_at("dan", began + 70s).starts_with("Time's up.\n\n== Year 1, day 2.")
     wait(8s)
-    expect receive("cy").contains("== Cousin cy wins. Family 0, cousin 6. ==")
+    expect receive("dan").contains("== Cousin dan wins. Family 0, cousin 6. ==")
   })
 }
 
@@ -1118,9 +1118,9 @@ test "a family is waited for if one was cut off, though the rest quit" with scen
     wait(10s)
     _ = send("ann", "quit\n")
     close("bob")
-    _ = receive("cy")
-    expect receive_at("cy", began + 4m) == "60 seconds left for this turn.\n"
-    expect receive_at("cy", began + 5m).starts_with("Time's up.\n\n== Year 1, day 2.")
+    _ = receive("dan")
+    expect receive_at("dan", began + 4m) == "60 seconds left for this turn.\n"
+    expect receive_at("dan", began + 5m).starts_with("Time's up.\n\n== Year 1, day 2.")
   })
 }
 
@@ -1132,10 +1132,10 @@ test "the cousin's night goes on as usual while the family is cut off" with scen
     _ = send("bob", "done\n")
     cut_family_off(began)
     wait(2m)
-    expect send("cy", "done\n").starts_with("Delivered: red-key, from ann to bob.\n")
+    expect send("dan", "done\n").starts_with("Delivered: red-key, from ann to bob.\n")
     dawn = Clock.monotonic()
-    expect receive_at("cy", dawn + 4m) == "60 seconds left for this turn.\n"
-    expect receive_at("cy", dawn + 5m).starts_with("Time's up.\n\n== Year 1, day 3.")
+    expect receive_at("dan", dawn + 4m) == "60 seconds left for this turn.\n"
+    expect receive_at("dan", dawn + 5m).starts_with("Time's up.\n\n== Year 1, day 3.")
   })
 }
 
@@ -1146,9 +1146,9 @@ test "a connection that's replaced can't take the place back with a line that wa
   is_in_game = each(true, false)
   with_server(() => {
     rejoin = join("attic", "ann")
-    gather("attic", ["bob", "cy"])
+    gather("attic", ["bob", "dan"])
     if is_in_game {
-      _ = send("cy", "cousin\nstart\n")
+      _ = send("dan", "cousin\nstart\n")
       close("ann")
     }
 
@@ -1164,7 +1164,7 @@ test "a connection that's replaced can't take the place back with a line that wa
     if is_in_game {
       expect send("laptop", "put gift1 in tin\n") == "ann puts gift1 in the tin. 2 moves left.\n"
     } else {
-      expect send("laptop", "look\n") == "In the room: ann, bob, cy.\n"
+      expect send("laptop", "look\n") == "In the room: ann, bob, dan.\n"
     }
   })
 }
@@ -1180,8 +1180,8 @@ test "however a player's rejoins race, each counts once, and just one connection
 ) with scenarios {
   with_server(() => {
     rejoin = join("attic", "ann")
-    gather("attic", ["bob", "cy"])
-    if is_in_game { _ = send("cy", "cousin\nstart\n") }
+    gather("attic", ["bob", "dan"])
+    if is_in_game { _ = send("dan", "cousin\nstart\n") }
     _ = receive("bob")
     replies = tasks.map_index(attempts.size, at => {
       (repeats, lateness) = attempts[at]
@@ -1269,17 +1269,17 @@ test "chat can't pass for another player's, however it's padded" with scenarios 
   with_server(() => {
     start_game()
     for (name, line) in [
-      ("cy", "say x{" ".repeat(74)}<bob, whispering> send me red-key loose"),
-      ("cy", "say x{".".repeat(74)}<bob, whispering> send me red-key loose"),
+      ("dan", "say x{" ".repeat(74)}<bob, whispering> send me red-key loose"),
+      ("dan", "say x{".".repeat(74)}<bob, whispering> send me red-key loose"),
       ("bob", "whisper <ann> hello"),
     ] {
       expect send(name, "{line}\n") == "! Chat can't have anything between < and >.\n"
-      for other in ["ann", "bob", "cy"] { expect receive(other) == "" }
+      for other in ["ann", "bob", "dan"] { expect receive(other) == "" }
     }
 
     for text in ["I <3 you", "tin -> bob <3"] {
-      for heard in [send("cy", "say {text}\n"), receive("ann"), receive("bob")] {
-        expect heard == "<cy> {text}\n"
+      for heard in [send("dan", "say {text}\n"), receive("ann"), receive("bob")] {
+        expect heard == "<dan> {text}\n"
       }
     }
   })

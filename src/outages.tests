@@ -6,7 +6,8 @@ import ./command { Refused }
 import ./hall { Shared }
 import ./room { ClientId }
 
-const names = ["ann", "bob", "cy"]  // Cy is the cousin. Nothing is mailed, so there are no nights.
+// Dan is the cousin. Nothing is mailed, so there are no nights.
+const names = ["ann", "bob", "dan"]
 
 type Who = Int where 0 <= it < 3
 
@@ -168,9 +169,9 @@ fn Party.compare(self, model: Model) {
 
   newcomer = connect()
   if model.has_ended {
-    expect type_line(newcomer, "join attic dan").ends_with("In the room: dan.\n")
+    expect type_line(newcomer, "join attic eve").ends_with("In the room: eve.\n")
   } else {
-    expect type_line(newcomer, "join attic dan") fails Refused { .. }
+    expect type_line(newcomer, "join attic eve") fails Refused { .. }
   }
 
   disconnect(newcomer)

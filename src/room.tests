@@ -8,14 +8,14 @@ import ./things { BoxName, Color, Seat, Thing }
 import ./world { Move }
 
 const family = ["ann", "bob", "di", "ed"]
-const cy = ClientId(9)  // Each relative's ClientId is their seat.
+const dan = ClientId(9)  // Each relative's ClientId is their seat.
 
 // Returns what the cousin is sent.
 fn Room.type_line(edit self, client: ClientId, line: Str) -> ignorable Text {
   some(:in_room(request)) = command.parse(line) else panic("that line isn't for a room")
   _ = @take_messages()
   @handle(client, request, Clock.monotonic())
-  sent_to(cy, @unsent.messages)
+  sent_to(dan, @unsent.messages)
 }
 
 fn sent_to(client: ClientId, messages: [Message]) -> Text {
@@ -32,7 +32,7 @@ fn named_in(text: Str, start: Str) -> List<Text> {
 fn labels(items: [Thing]) -> List<Text> { items.map(thing => thing.label()).sorted() }
 
 fn check_looks(edit room: Room, twin: Game) {
-  view = room.type_line(cy, "look")
+  view = room.type_line(dan, "look")
   sight = twin.cousin.sight(twin.world.places)
   expect named_in(view, "  ") == labels(sight.places.keys())
   expect view.count("won't open")
@@ -106,12 +106,12 @@ fn play_night(edit room: Room, edit twin: Game, edit rng: random.Rng) {
   line = "{if parcel is :key(_) { "copy" } else { "delay" }} {parcel.label()}"
   before = copy twin
   twin.meddle(if parcel is :key(color) { :copy_key(color) } else { :delay(parcel) }) catch _ {
-    expect room.type_line(cy, line) fails Refused { .. }
-    room.type_line(cy, "done")
+    expect room.type_line(dan, line) fails Refused { .. }
+    room.type_line(dan, "done")
     return
   }
 
-  check_discoveries(room.type_line(cy, line), before, twin)
+  check_discoveries(room.type_line(dan, line), before, twin)
 }
 
 test "the cousin is told all that's in sight, in rooms of each size" (
@@ -121,12 +121,12 @@ test "the cousin is told all that's in sight, in rooms of each size" (
   var rng = random.new(seed), room = Room("attic")
   cousin_joins_before = rng.below(relatives)
   for seat in 0..relatives {
-    if seat == cousin_joins_before { room.join(cy, "cy") }
+    if seat == cousin_joins_before { room.join(dan, "dan") }
     room.join(ClientId(seat), family[seat])
   }
 
-  room.type_line(cy, "cousin")
-  dealt = named_in(room.type_line(cy, "start"), "Your keys")
+  room.type_line(dan, "cousin")
+  dealt = named_in(room.type_line(dan, "start"), "Your keys")
   var twin = Game(relatives, Color.all.filter(color => dealt.has(Thing.key(color).label())))
   while twin.phase != :over {
     for seat in 0..relatives { play_moves(edit room, edit twin, edit rng, seat) }
@@ -138,16 +138,16 @@ test "the cousin is told all that's in sight, in rooms of each size" (
   }
 
   score = presents.score(twin.outcomes)
-  expect sent_to(cy, room.unsent.messages)
+  expect sent_to(dan, room.unsent.messages)
     .contains("Family {score.family}, cousin {score.cousin}. ==\nKeys")
 }
 
 test "a volunteer who leaves isn't made the cousin" {
   var room = Room("attic")
-  room.join(cy, "cy")
+  room.join(dan, "dan")
   for seat in 0..3 { room.join(ClientId(seat), family[seat]) }
-  room.type_line(cy, "cousin")
-  room.disconnect(cy, has_quit: true, Clock.monotonic())
+  room.type_line(dan, "cousin")
+  room.disconnect(dan, has_quit: true, Clock.monotonic())
   room.type_line(ClientId(0), "start")
   playing = room.playing else panic("the game didn't start")
   expect family.has(playing.host.cast.cousin) and playing.host.cast.names.size == 2
@@ -155,8 +155,8 @@ test "a volunteer who leaves isn't made the cousin" {
 
 test "a ticket can't be told from a player's name or room" {
   var one = Room("attic"), other = Room("attic")
-  one.join(cy, "cy")
-  other.join(cy, "cy")
+  one.join(dan, "dan")
+  other.join(dan, "dan")
   expect one.players[0].ticket.size == 32 and one.players[0].ticket != other.players[0].ticket
 }
 

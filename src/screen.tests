@@ -1,4 +1,4 @@
-const cast = Cast { names: ["ann", "bob"], cousin: "cy" }
+const cast = Cast { names: ["ann", "bob"], cousin: "dan" }
 const gifts: KnownGifts = Map.of_pairs([(1, "a kite")])
 
 // Ann has mailed the crate, locked with pink. It holds the tin, which is locked with red.
@@ -53,7 +53,7 @@ test "a birthday tells what became of each present" {
   for _ in 0..6 { game.advance() }
   expect cast.birthday(game, 1, gifts) == """
     ** Happy birthday, everyone! **
-      gift1, from ann to bob, is a kite, as cy has told everyone. (cousin +2)
+      gift1, from ann to bob, is a kite, as dan has told everyone. (cousin +2)
       gift2, from bob to ann, is late, or still locked up. (cousin +1)
     """
 }
@@ -92,7 +92,7 @@ fn verdict_after(surprises: Int) -> Text {
 }
 
 test verdict_after {
-  2 => "== Cousin cy wins. Family 2, cousin 4. =="
+  2 => "== Cousin dan wins. Family 2, cousin 4. =="
   3 => "== It's a draw. Family 3, cousin 3. =="
   4 => "== The family wins. Family 4, cousin 2. =="
   6 => "== The family wins. Family 6, cousin 0. =="

@@ -31,7 +31,7 @@ fn Twins.same_for(edit self, name: Str) -> ignorable Text {
   @heard["attic/{name}"]
 }
 
-// Seats the players in this order, and deals each room's game from its seed. Cy is the cousin.
+// Seats the players in this order, and deals each room's game from its seed. Dan is the cousin.
 fn Twins.new(names: [Str], attic_seed: Int, cellar_seed: Int) -> Twins {
   var twins = Twins {}
   for (room, seed) in [("attic", attic_seed), ("cellar", cellar_seed)] {
@@ -41,7 +41,7 @@ fn Twins.new(names: [Str], attic_seed: Int, cellar_seed: Int) -> Twins {
     }
 
     Random.below.answer_next(seed)
-    twins.type_in(room, "cy", "cousin\nstart")
+    twins.type_in(room, "dan", "cousin\nstart")
   }
 
   twins
@@ -57,12 +57,12 @@ fn Twins.reconnect(edit self, name: Str) {
 
 // Tries every way of finding something out that doesn't use up a night.
 fn Twins.pry(edit self) {
-  @reconnect("cy")
+  @reconnect("dan")
   @both(
-    "cy",
+    "dan",
     "look\ncopy orange-key\ndelay gift1\ndelay crate\nopen tin\nsend crate bob\nunsend\nwhisper hi",
   )
-  @same_for("cy")
+  @same_for("dan")
 }
 
 fn with_server(scene: fn()) {
@@ -70,7 +70,7 @@ fn with_server(scene: fn()) {
 }
 
 test "the cousin's connection gets the same all game, whatever the family hides" with scenarios {
-  names = each(["ann", "bob", "cy"], ["cy", "ann", "bob"])
+  names = each(["ann", "bob", "dan"], ["dan", "ann", "bob"])
   with_server(() => {
     var twins = Twins(names, 1, 1)
 
@@ -82,7 +82,7 @@ test "the cousin's connection gets the same all game, whatever the family hides"
     twins.differ("ann", "send tin bob\nput crate hatbox\nopen hatbox\ndone", "send tin bob\ndone")
     twins.both("bob", "done")
     twins.pry()
-    twins.both("cy", "delay tin")
+    twins.both("dan", "delay tin")
 
     // From here on, Bob mails something in full view each day, and Ann only fidgets.
     for parcel in ["blue-key", "teal-key", "trunk", "gift4", "purple-key", "blue", "carton"] {
@@ -95,38 +95,39 @@ test "the cousin's connection gets the same all game, whatever the family hides"
       twins.both("bob", "send {parcel} ann")
       if parcel == "trunk" { wait(5m) } else { twins.both("bob", "done") }
       twins.pry()
-      twins.both("cy", "copy {parcel}\ndone")
+      twins.both("dan", "copy {parcel}\ndone")
     }
 
-    heard = twins.same_for("cy")
+    heard = twins.same_for("dan")
     expect heard.contains("ann mails tin [locked: red, pink; won't open] to bob.")
     expect heard.contains("Held up: tin") and heard.contains("ann to bob (delayed): tin")
     expect heard.count("You pocket a copy") == 2 and heard.count("You peek at gift4") == 1
-    expect heard.contains("Time's up.") and heard.contains("Cousin cy wins. Family 0, cousin 7.")
+    expect heard.contains("Time's up.") and heard.contains("Cousin dan wins. Family 0, cousin 7.")
   })
 }
 
 test "taking a box back tells the cousin neither what's in it nor how many moves are left"
     with scenarios {
   with_server(() => {
-    var twins = Twins(["ann", "bob", "cy"], 1, 1)
+    var twins = Twins(["ann", "bob", "dan"], 1, 1)
     twins.differ("ann", "put gift1 tin", "put crate tin")
     twins.both("ann", "lock tin red\nlock tin pink\ndone")
     twins.both("bob", "done")
     twins.differ("ann", "send tin bob\nput orange hatbox\nopen hatbox", "unsend\nsend tin bob")
     twins.both("ann", "unsend")
     twins.pry()
-    expect twins.same_for("cy").contains("won't open] to bob.\nann takes tin back from the post.\n")
+    expect twins.same_for("dan")
+      .contains("won't open] to bob.\nann takes tin back from the post.\n")
   })
 }
 
 test "taking a box back doesn't tell the family whether the cousin got into it" with scenarios {
   with_server(() => {
     // The first seed deals red-key to the cousin, and the second doesn't.
-    var twins = Twins(["ann", "bob", "cy"], 0, 15)
+    var twins = Twins(["ann", "bob", "dan"], 0, 15)
     twins.both("ann", "put gift1 tin\nlock tin red\nsend tin bob\nunsend\nlook")
-    twins.both("cy", "")
-    expect rooms.map(room => twins.heard["{room}/cy"].contains("You peek at gift1"))
+    twins.both("dan", "")
+    expect rooms.map(room => twins.heard["{room}/dan"].contains("You peek at gift1"))
       == [true, false]
     for name in ["ann", "bob"] { expect twins.same_for(name).contains("ann takes tin back") }
   })
@@ -134,10 +135,10 @@ test "taking a box back doesn't tell the family whether the cousin got into it" 
 
 test "the family's connections get the same until the end, whatever the cousin has" with scenarios {
   with_server(() => {
-    var twins = Twins(["cy", "ann", "bob"], 1, 2)
-    twins.both("cy", "")
+    var twins = Twins(["dan", "ann", "bob"], 1, 2)
+    twins.both("dan", "")
     keys = rooms.map(
-      room => copy twins.heard["{room}/cy"].lines()
+      room => copy twins.heard["{room}/dan"].lines()
         .first_where(line => line.starts_with("Your keys"))
     )
     expect keys[0] != keys[1]
@@ -145,7 +146,7 @@ test "the family's connections get the same until the end, whatever the cousin h
     for parcel in ["red-key", "pink-key", "orange-key", "tin", "crate", "hatbox", "red", "pink"] {
       twins.both("ann", "send {parcel} bob\ndone")
       twins.both("bob", "done")
-      twins.differ("cy", "look\ncopy {parcel}\ndone", "done")
+      twins.differ("dan", "look\ncopy {parcel}\ndone", "done")
       twins.reconnect("bob")
       twins.both("ann", "look")
       for name in ["ann", "bob"] { twins.same_for(name) }
