@@ -1,3 +1,5 @@
+import ./tests/replies { rejoin_line }
+
 test "a client that falls too far behind is cut off, and the others aren't" {
   var hall = Hall {}, tx = Tx.for_test()
   (slow, quick) = (hall.connect(), hall.connect())
@@ -72,7 +74,7 @@ test "whatever visitors do, nothing panics, and nothing is left ten minutes afte
 fn Hall.desert(edit self, edit tx: Tx, room_name: Str) -> ignorable Text {
   clients = List.filled_by(3, _ => @connect())
   for at, client in clients { @join(edit tx, client, room_name, "p{at}") }
-  ticket = copy @take_output(clients[0]).text.lines()[0].last_bytes(32)
+  ticket = copy rejoin_line(@take_output(clients[0]).text).last_bytes(32)
   @handle(edit tx, clients[0], :start)
   for client in clients { @disconnect(edit tx, client) }
   ticket

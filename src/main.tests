@@ -1,38 +1,8 @@
 // These tests run the real main on a simulated network and clock.
 import tasks
 import server/scenarios { checkpoint, close, send_sigterm, wait, write_bytes, write_bytes_until }
-
-fn with_server(scenario: fn()) {
-  scenarios.run(main, settings: ["--listen", "127.0.0.1:8090"], scenario)
-}
-
-// Sends text on the named connection, which stays open, and returns what arrives within a second.
-fn send(connection: Str, text: Str) -> Text {
-  write_bytes(connection, text, 1s).bytes().utf8_lossy()
-}
-
-fn receive(connection: Str) -> Text { send(connection, "") }
-
-// Returns what arrives within two seconds of `due`, and expects nothing before that.
-fn receive_at(connection: Str, due: MonotonicTime) -> Text {
-  wait(due - Clock.monotonic() - 3s)
-  expect receive(connection) == ""
-  write_bytes(connection, "", 4s).bytes().utf8_lossy()
-}
-
-// Joins on a connection of the same name, and returns the line that would rejoin.
-fn join(room: Str, name: Str) -> Text {
-  reply = send(name, "join {room} {name}\n")
-  (_, rest) = reply.cut_text("connect again and type: ")
-  (rest else panic("{name} couldn't join")).lines()[0] + "\n"
-}
-
-// Joins each player, and reads all that they've been sent.
-fn gather(room: Str, names: [Str]) {
-  for name in names { _ = join(room, name) }
-
-  for name in names { _ = receive(name) }
-}
+import ./tests/replies { bad_ticket, game_over, rejoined_elsewhere, warning }
+import ./tests/scenes { gather, join, receive, receive_at, send, with_server }
 
 test "players hear their own room, and no other" with scenarios {
   with_server(() => {
@@ -183,7 +153,7 @@ test "a day or a night ends after five minutes, with one warning" with scenarios
     start_game()
     _ = send("ann", "send red-key bob\n")
     wait(270s)
-    expect receive("ann") == "60 seconds left for this turn.\n"
+    expect receive("ann") == warning
     wait(30s)
     expect receive("ann").starts_with("Time's up.\n\n== Year 1, night 1.")
     wait(5m)
@@ -239,7 +209,7 @@ test "each day has its full five minutes, and a game in which nobody moves ends"
     start_game()
     for _ in 0..9 {
       wait(295s)
-      expect receive("dan") == "60 seconds left for this turn.\n"
+      expect receive("dan") == warning
 
       // The rooms' clock ticks once a second.
       expect write_bytes("dan", "", 6s).bytes().starts_with("Time's up.")
@@ -408,7 +378,7 @@ test "night waits for a relative whose third move was a send, until the deadline
     _ = send("ann", "put gift1 in tin\nlock tin with red\nsend tin to bob\n")
     expect receive("dan").starts_with("ann mails tin [locked: red; ")
     expect send("dan", "delay tin\n") == "! It isn't your turn.\n"
-    expect receive_at("dan", began + 4m) == "60 seconds left for this turn.\n"
+    expect receive_at("dan", began + 4m) == warning
     expect receive_at("dan", began + 5m).starts_with("Time's up.\n\n== Year 1, night 1.")
     expect send("ann", "look\n").ends_with("Moves left: ann done, bob done.\n")
   })
@@ -432,7 +402,7 @@ test "a game that everyone was cut off from comes back as it was, with a fresh f
     view = send("ann", rejoin)
     expect view.contains("== Year 1, day 1.") and view.contains("tin [holds: gift1 for bob]")
     expect view.ends_with("Moves left: ann 2, bob done.\n")
-    expect receive_at("ann", came_back + 4m) == "60 seconds left for this turn.\n"
+    expect receive_at("ann", came_back + 4m) == warning
     expect receive_at("ann", came_back + 5m).starts_with("Time's up.\n\n== Year 1, day 2.")
   })
 }
@@ -460,7 +430,7 @@ test "after an outage by night, the night waits for the cousin" with scenarios {
     wait(2m)
     came_back = Clock.monotonic()
     expect send("ann", rejoins["ann"]).contains("== Year 1, night 1.")
-    expect receive_at("ann", came_back + 4m) == "60 seconds left for this turn.\n"
+    expect receive_at("ann", came_back + 4m) == warning
     expect send("dan", rejoins["dan"] + "delay red-key\n").contains("Held up: red-key")
   })
 }
@@ -482,7 +452,7 @@ test "a game that nobody comes back to ends after ten minutes" with scenarios {
     rejoins = start_game_with_tickets()
     cut_everyone_off()
     wait(11m)
-    expect send("dan", rejoins["dan"]).ends_with("! That ticket is no good, or its game is over.\n")
+    expect send("dan", rejoins["dan"]).ends_with(bad_ticket)
     expect send("eve", "join attic eve\n").ends_with("In the room: eve.\n")
   })
 }
@@ -491,7 +461,7 @@ test "a game ends at once when everyone has quit" with scenarios {
   with_server(() => {
     rejoin = start_game()
     for name in ["ann", "bob", "dan"] { _ = send(name, "quit\n") }
-    expect send("phone", rejoin).ends_with("! That ticket is no good, or its game is over.\n")
+    expect send("phone", rejoin).ends_with(bad_ticket)
     expect send("phone", "join attic ann\n").ends_with("In the room: ann.\n")
   })
 }
@@ -533,7 +503,7 @@ test "the warning doesn't tell the cousin who is done" with scenarios {
     start_game()
     began = Clock.monotonic()
     _ = send("ann", typed)
-    expect receive_at("dan", began + 4m) == "60 seconds left for this turn.\n"
+    expect receive_at("dan", began + 4m) == warning
   })
 }
 
@@ -739,8 +709,7 @@ test "the computer keeps no room alive, and a new room hasn't chosen it" with sc
     }
 
     if not quits { wait(11m) }
-    expect send("phone", rejoins["ann"])
-      .ends_with("! That ticket is no good, or its game is over.\n")
+    expect send("phone", rejoins["ann"]).ends_with(bad_ticket)
     expect send("eve", "join attic eve\nstart\n")
       .ends_with("In the room: eve.\n! It takes at least 3 players, or 2 and `cousin computer`.\n")
   })
@@ -764,11 +733,11 @@ test "the day after the computer's night has its full five minutes" with scenari
     start_against_computer()
     _ = send("ann", "send red-key to bob\n")
     wait(270s)
-    expect receive("ann") == "60 seconds left for this turn.\n"
+    expect receive("ann") == warning
     heard = write_bytes_until("ann", "", 30s, reply => reply.bytes().contains("== Year 1, day 2."))
     began = Clock.monotonic()
     expect heard.bytes().utf8_lossy().count("Time's up.") == 1
-    expect receive_at("ann", began + 4m) == "60 seconds left for this turn.\n"
+    expect receive_at("ann", began + 4m) == warning
     expect receive_at("ann", began + 5m).starts_with("Time's up.\n\n== Year 1, day 3.")
   })
 }
@@ -1052,14 +1021,14 @@ test "while the whole family is cut off, each day lasts its five minutes" with s
     began = Clock.monotonic()
     _ = send("ann", "put gift1 in tin\n")
     cut_family_off(began)
-    expect receive_at("dan", began + 4m) == "60 seconds left for this turn.\n"
+    expect receive_at("dan", began + 4m) == warning
     expect receive_at("dan", began + 5m).starts_with("Time's up.\n\n== Year 1, day 2.")
     wait(began + 6m - Clock.monotonic())
     view = send("ann", rejoin)
     expect view.contains("== Year 1, day 2. Birthday in 3 days. Family 0, cousin 0.")
     expect view.contains("tin [holds: gift1 for bob]")
     expect view.ends_with("Moves left: ann 3, bob 3.\n")
-    expect receive_at("ann", began + 9m + 1s) == "60 seconds left for this turn.\n"
+    expect receive_at("ann", began + 9m + 1s) == warning
     expect receive_at("ann", began + 10m + 1s).starts_with("Time's up.\n\n== Year 1, day 3.")
   })
 }
@@ -1077,7 +1046,7 @@ test "when the first relative is back, the others have a fresh minute" with scen
       wait(30s)
       expect send("ann", rejoins["ann"]).ends_with("Moves left: ann 3, bob done.\n")
       expect receive("bob") == "ann is back.\n"
-      expect receive_at("bob", began + 4m) == "60 seconds left for this turn.\n"
+      expect receive_at("bob", began + 4m) == warning
     }
 
     day_ends = began + if does_ann_return { 5m } else { 3m }
@@ -1119,7 +1088,7 @@ test "a family is waited for if one was cut off, though the rest quit" with scen
     _ = send("ann", "quit\n")
     close("bob")
     _ = receive("dan")
-    expect receive_at("dan", began + 4m) == "60 seconds left for this turn.\n"
+    expect receive_at("dan", began + 4m) == warning
     expect receive_at("dan", began + 5m).starts_with("Time's up.\n\n== Year 1, day 2.")
   })
 }
@@ -1134,12 +1103,10 @@ test "the cousin's night goes on as usual while the family is cut off" with scen
     wait(2m)
     expect send("dan", "done\n").starts_with("Delivered: red-key, from ann to bob.\n")
     dawn = Clock.monotonic()
-    expect receive_at("dan", dawn + 4m) == "60 seconds left for this turn.\n"
+    expect receive_at("dan", dawn + 4m) == warning
     expect receive_at("dan", dawn + 5m).starts_with("Time's up.\n\n== Year 1, day 3.")
   })
 }
-
-const rejoined_elsewhere = "! You've rejoined from somewhere else.\n"
 
 test "a connection that's replaced can't take the place back with a line that was waiting"
     with scenarios {
@@ -1194,9 +1161,6 @@ test "however a player's rejoins race, each counts once, and just one connection
     expect receive("bob") == "ann is back.\n".repeat(attempts.size)
   })
 }
-
-const game_over = "That game is over. Type `join ROOM NAME` to play again.\n"
-const bad_ticket = "! That ticket is no good, or its game is over.\n"
 
 // Plays the computer until ann has ended the last day, after bob. Returns the ending that she read.
 fn finish_after_bob(is_bob_cut_off: Bool) -> Text {

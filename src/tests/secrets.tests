@@ -1,7 +1,8 @@
 // Plays two games side by side on the real main, which differ only in what one side mustn't know.
 // Every byte that reaches that side's connections has to be the same in both.
 import server/scenarios { close, wait, write_bytes }
-import ./main
+import ./replies { rejoin_line }
+import ./scenes { with_server }
 
 const rooms = ["attic", "cellar"]
 
@@ -36,8 +37,7 @@ fn Twins.new(names: [Str], attic_seed: Int, cellar_seed: Int) -> Twins {
   var twins = Twins {}
   for (room, seed) in [("attic", attic_seed), ("cellar", cellar_seed)] {
     for name in names {
-      (_, rest) = exchange(room, name, "join {room} {name}").cut_text("connect again and type: ")
-      twins.rejoins["{room}/{name}"] = (rest else panic("{name} couldn't join")).lines()[0]
+      twins.rejoins["{room}/{name}"] = rejoin_line(exchange(room, name, "join {room} {name}"))
     }
 
     Random.below.answer_next(seed)
@@ -63,10 +63,6 @@ fn Twins.pry(edit self) {
     "look\ncopy orange-key\ndelay gift1\ndelay crate\nopen tin\nsend crate bob\nunsend\nwhisper hi",
   )
   @same_for("dan")
-}
-
-fn with_server(scene: fn()) {
-  scenarios.run(main.main, settings: ["--listen", "127.0.0.1:8090"], scene)
 }
 
 test "the cousin's connection gets the same all game, whatever the family hides" with scenarios {

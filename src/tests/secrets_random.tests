@@ -1,10 +1,9 @@
 // Two rooms go through the same random events, while their families do different things in secret.
 // The cousin has to read the same in both, on any connection, unless a turn ends sooner in one.
 import tasks
-import ./clients { connect, disconnect, join, output, type_line }
-import ./command { Refused }
-import ./hall { Shared }
-import ./room { ClientId }
+import /src/hall { Shared }
+import /src/room { ClientId }
+import ./clients { connect, disconnect, join, output, reply_to }
 
 const names = ["ann", "bob", "di", "dan"]
 const dan = 3
@@ -69,10 +68,6 @@ fn Twin.new(name: Str) -> Twin {
   Random.below.answer_next(1)
   twin.type_as(dan, "start")
   twin
-}
-
-fn reply_to(client: ClientId, line: Str) -> Text {
-  type_line(client, line) catch Refused(e) { "! {e.reason}\n" }
 }
 
 fn Twin.type_as(edit self, who: Who, line: Str) {

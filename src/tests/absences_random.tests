@@ -1,10 +1,10 @@
 // Players come and go at random, while the hall's real clock runs. A plain model, which is written
 // from the rules, says when each day ends, and whether there's still a game to come back to.
 import tasks
+import /src/command { Refused }
+import /src/hall { Shared }
+import /src/room { ClientId }
 import ./clients { connect, disconnect, join, output, type_line }
-import ./command { Refused }
-import ./hall { Shared }
-import ./room { ClientId }
 
 // Dan is the cousin. Nothing is mailed, so there are no nights.
 const names = ["ann", "bob", "dan"]

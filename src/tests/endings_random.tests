@@ -1,10 +1,10 @@
 // Players come and go at random through several games in one room, and try any ticket that was ever
 // given out. A plain model, which is written from the rules, says what each ticket shows.
 import tasks
-import ./clients { connect, disconnect, join, output, type_line }
-import ./command { Refused }
-import ./hall { Shared }
-import ./room { ClientId }
+import /src/hall { Shared }
+import /src/room { ClientId }
+import ./clients { connect, disconnect, join, output, reply_to, type_line }
+import ./replies { bad_ticket, game_over }
 
 const names = ["ann", "bob", "dan"]
 
@@ -21,10 +21,6 @@ type Party {
   games: Int = 0,
   is_playing: Bool = false,
   endings: Map<Text, Text> = Map(),  // by ticket, for those that have one to show
-}
-
-fn reply_to(client: ClientId, line: Str) -> ignorable Text {
-  type_line(client, line) catch Refused(e) { "! {e.reason}\n" }
 }
 
 fn Party.clients(self) -> List<ClientId> { @places.filter_map((_, place) => place.client) }
@@ -90,13 +86,7 @@ fn Party.rejoin(edit self, ticket: Str) {
     return
   }
 
-  expect reply
-    == if ending == "" {
-      "! That ticket is no good, or its game is over.\n"
-    } else {
-      "{ending}That game is over. Type `join ROOM NAME` to play again.\n"
-    }
-
+  expect reply == if ending == "" { bad_ticket } else { ending + game_over }
   expect reply_to(client, "look") == "! First type: join ROOM NAME\n"
   disconnect(client)
   for other in @clients() { expect output(other) == "" }

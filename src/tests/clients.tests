@@ -1,8 +1,9 @@
-// Helpers that stand in for connections, for tests that need many steps or exact times.
+// Helpers that stand in for connections, since the random tests need many steps or exact times.
 import shared_state
-import ./command
-import ./hall { Shared }
-import ./room { ClientId }
+import /src/command { Refused }
+import /src/hall { Shared }
+import /src/room { ClientId }
+import ./replies { rejoin_line }
 
 pub fn connect() -> ClientId { shared_state.change(Shared, (state, _) => state.connect()) }
 
@@ -21,8 +22,12 @@ pub fn type_line(client: ClientId, line: Str) -> ignorable Text {
   output(client)
 }
 
+// Like `type_line`, but returns a refusal as its player would read it.
+pub fn reply_to(client: ClientId, line: Str) -> ignorable Text {
+  type_line(client, line) catch Refused(e) { "! {e.reason}\n" }
+}
+
 // Returns the line that would rejoin.
 pub fn join(client: ClientId, room_name: Str, name: Str) -> Text {
-  (_, rest) = type_line(client, "join {room_name} {name}").cut_text("and type: ")
-  (rest else panic("{name} couldn't join")).lines()[0]
+  rejoin_line(type_line(client, "join {room_name} {name}"))
 }
