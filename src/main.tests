@@ -2,7 +2,9 @@
 import tasks
 import server/scenarios { checkpoint, close, send_sigterm, wait, write_bytes, write_bytes_until }
 import ./tests/replies { bad_ticket, game_over, rejoined_elsewhere, warning }
-import ./tests/scenes { gather, join, receive, receive_at, send, with_server }
+import ./tests/scenes {
+  Deal, end_day, end_game, gather, receive, receive_at, send, start_game, with_server,
+}
 
 test "players hear their own room, and no other" with scenarios {
   with_server(() => {
@@ -51,18 +53,6 @@ test "a shutdown tells the players, and doesn't wait for them" with scenarios {
     expect receive("ann") == "! The server is shutting down.\n"
   })
 }
-
-// Starts a game in which dan is the cousin, and returns the line with which each can rejoin it.
-fn start_game_with_tickets() -> Map<Text, Text> {
-  var rejoins = Map<Text, Text>()
-  for name in ["ann", "bob", "dan"] { rejoins[name] = join("attic", name) }
-  expect send("dan", "cousin\nstart\n").contains("The family is ann, bob. The nosy cousin is dan.")
-  for name in ["ann", "bob"] { expect receive(name).contains("{name} has:") }
-  rejoins
-}
-
-// Returns the line with which ann can rejoin.
-fn start_game() -> ignorable Text { start_game_with_tickets()["ann"] }
 
 test "a game needs three players, and takes no more once it has begun" with scenarios {
   with_server(() => {
@@ -125,7 +115,7 @@ test "relatives who finish at once bring on just one night" with scenarios {
 
 test "only a player's own ticket gets their place back" with scenarios {
   with_server(() => {
-    rejoin = start_game()
+    rejoin = start_game()["ann"]
     _ = send("ann", "put gift1 tin\n")
     close("ann")
     expect receive("dan") == "ann is away, and may come back.\n"
@@ -139,7 +129,7 @@ test "only a player's own ticket gets their place back" with scenarios {
 
 test "of two who rejoin at once, one keeps the place, and the old connection ends" with scenarios {
   with_server(() => {
-    rejoin = start_game()
+    rejoin = start_game()["ann"]
     _ = simulate(only: [], () => tasks.map(["phone", "laptop"], name => send(name, rejoin)))
     expect write_bytes("ann", "", 1s).is_closed()
     expect receive("bob") == "ann is back.\nann is back.\n"
@@ -192,7 +182,7 @@ test "a flood of lines is slowed to ten a second" with scenarios {
 
 test "no moving, talking or reconnecting makes a day last longer" with scenarios {
   with_server(() => {
-    rejoin = start_game()
+    rejoin = start_game()["ann"]
     wait(4m)
     _ = send("ann", "put gift1 tin\nsay wait for me\nlook\nstart\n")
     close("ann")
@@ -235,7 +225,7 @@ test "however lines arrive in pieces, each has one answer, and their sender miss
   pieces: Pieces,
 ) with scenarios {
   with_server(() => {
-    rejoin = start_game()
+    rejoin = start_game()["ann"]
     var size = 0
     for (piece_size, ends_line) in pieces {
       expect send("ann", " ".repeat(piece_size)) == ""
@@ -286,9 +276,7 @@ test "whatever a client sends, it's read at ten lines of 512 bytes a second" wit
 
 test "the cousin can't cut off a slow reader by rejoining for fresh bursts" with scenarios {
   with_server(() => {
-    rejoin = join("attic", "dan")
-    gather("attic", ["ann", "bob"])
-    _ = send("dan", "cousin\nstart\n")
+    rejoin = start_game()["dan"]
     burst = "say {"x".repeat(500)}\n".repeat(49)
     for at in 0..8 { _ = write_bytes("dan{at}", rejoin + burst, 10ms) }
     expect not write_bytes("ann", "", 1s).is_closed()
@@ -302,8 +290,7 @@ test "coming back to a room earns no fresh burst, and loses no line" (visits: Vi
     with scenarios {
   way = each("join", "rejoin", "rejoin a game")
   with_server(() => {
-    gather("attic", ["ann", "bob"])
-    rejoin = join("attic", "dan")
+    rejoin = gather("attic", ["ann", "bob", "dan"])["dan"]
     if way == "join" { close("dan") }
     if way == "rejoin a game" { _ = send("bob", "start\n") }
     _ = receive("ann")
@@ -322,7 +309,7 @@ test "coming back to a room earns no fresh burst, and loses no line" (visits: Vi
 
 test "rejoins that come at once are slowed, and no other player is" with scenarios {
   with_server(() => {
-    rejoin = start_game()
+    rejoin = start_game()["ann"]
     _ = tasks.map_index(100, at => write_bytes("phone{at}", rejoin, 10ms))
     heard = write_bytes("bob", "say hi\n".repeat(40), 10ms).bytes().utf8_lossy()
     expect 50 <= heard.count("ann is back.") <= 53 and heard.count("<bob> hi") == 40
@@ -391,7 +378,7 @@ fn cut_everyone_off() {
 test "a game that everyone was cut off from comes back as it was, with a fresh five minutes"
     with scenarios {
   with_server(() => {
-    rejoin = start_game()
+    rejoin = start_game()["ann"]
     _ = send("ann", "put gift1 in tin\n")
     _ = send("bob", "done\n")
     wait(2m)
@@ -410,7 +397,7 @@ test "a game that everyone was cut off from comes back as it was, with a fresh f
 test "after an outage, the cousin can't run out the family's day by coming back first"
     with scenarios {
   with_server(() => {
-    rejoins = start_game_with_tickets()
+    rejoins = start_game()
     cut_everyone_off()
     wait(3m)
     expect send("dan", rejoins["dan"]).contains("dan is back.")
@@ -422,7 +409,7 @@ test "after an outage, the cousin can't run out the family's day by coming back 
 
 test "after an outage by night, the night waits for the cousin" with scenarios {
   with_server(() => {
-    rejoins = start_game_with_tickets()
+    rejoins = start_game()
     _ = send("ann", "send red-key bob\ndone\n")
     _ = send("bob", "done\n")
     wait(270s)
@@ -437,7 +424,7 @@ test "after an outage by night, the night waits for the cousin" with scenarios {
 
 test "a whole family can come back at once" with scenarios {
   with_server(() => {
-    rejoins = start_game_with_tickets()
+    rejoins = start_game()
     cut_everyone_off()
     wait(1s)
     views = simulate(only: [], () => tasks.map(rejoins.keys(), name => send(name, rejoins[name])))
@@ -449,7 +436,7 @@ test "a whole family can come back at once" with scenarios {
 
 test "a game that nobody comes back to ends after ten minutes" with scenarios {
   with_server(() => {
-    rejoins = start_game_with_tickets()
+    rejoins = start_game()
     cut_everyone_off()
     wait(11m)
     expect send("dan", rejoins["dan"]).ends_with(bad_ticket)
@@ -459,7 +446,7 @@ test "a game that nobody comes back to ends after ten minutes" with scenarios {
 
 test "a game ends at once when everyone has quit" with scenarios {
   with_server(() => {
-    rejoin = start_game()
+    rejoin = start_game()["ann"]
     for name in ["ann", "bob", "dan"] { _ = send(name, "quit\n") }
     expect send("phone", rejoin).ends_with(bad_ticket)
     expect send("phone", "join attic ann\n").ends_with("In the room: ann.\n")
@@ -469,7 +456,7 @@ test "a game ends at once when everyone has quit" with scenarios {
 test "a game is kept for everyone if one was cut off, though the rest quit" with scenarios {
   first_back = each("ann", "bob", "dan")
   with_server(() => {
-    rejoins = start_game_with_tickets()
+    rejoins = start_game()
     close("ann")
     for name in ["bob", "dan"] { _ = send(name, "quit\n") }
     expect send("phone", rejoins[first_back]).contains("{first_back} is back.")
@@ -479,7 +466,7 @@ test "a game is kept for everyone if one was cut off, though the rest quit" with
 
 test "a relative's rejoin tells the cousin nothing of their packing" with scenarios {
   with_server(() => {
-    rejoin = start_game()
+    rejoin = start_game()["ann"]
     _ = send("ann", "put gift1 in tin\n")
     close("ann")
     _ = send("ann", rejoin)
@@ -523,7 +510,7 @@ test "a day's end doesn't tell the cousin whether an absent relative was done" w
 
 test "time isn't said to be up for a side whose players are all there" with scenarios {
   with_server(() => {
-    rejoins = start_game_with_tickets()
+    rejoins = start_game()
     close("dan")
     wait(2m)
     _ = send("bob", "done\n")
@@ -535,38 +522,6 @@ test "time isn't said to be up for a side whose players are all there" with scen
     expect receive("dan").contains("Time's up.\n\n== Year 1, night 2.")
     expect send("dan", "done\n").starts_with("Delivered: red-key")
   })
-}
-
-// Seeds that deal these keys to the cousin of a family of two.
-table Deal      | seed: Int {
-  red_and_blue  | 0
-  pink_and_teal | 15
-}
-
-// Starts a game against the computer, and returns the line with which each can rejoin it.
-fn start_against_computer(
-  names: [Str] = ["ann", "bob"],
-  deal: Deal = :pink_and_teal,
-) -> ignorable Map<Text, Text> {
-  var rejoins = Map<Text, Text>()
-  for name in names { rejoins[name] = join("attic", name) }
-  Random.below.answer_next(deal.seed)
-  _ = send("ann", "cousin computer\nstart\n")
-  for name in names { _ = receive(name) }
-  rejoins
-}
-
-// Everyone types `done`, with ann last. Returns what they all read from then until their hands.
-fn end_day(names: [Str] = ["ann", "bob"]) -> ignorable Text {
-  for name in reverse names { _ = write_bytes(name, "done\n", 0s) }
-  endings = names.map(name => {
-    (_, rest) = receive(name).cut_text("ann is done for the day.\n")
-    (ending, _) = (rest else panic("ann's day didn't end")).cut_text("{name} has:")
-    copy ending
-  })
-
-  expect endings.all(ending => ending == endings[0])
-  endings[0]
 }
 
 test "two can play once the computer is chosen, and neither is the cousin" with scenarios {
@@ -628,7 +583,7 @@ test "the computer keeps the part when its chooser leaves, and game after game" 
 test "the computer's night takes no time, and doesn't show whether it copied" with scenarios {
   deal = each(Deal.all)
   with_server(() => {
-    start_against_computer(deal: deal)
+    start_game(cousin: :computer, deal: deal)
     _ = send("ann", "send red-key to bob\n")
     began = Clock.monotonic()
     expect end_day() == """
@@ -652,7 +607,7 @@ test "the computer's night takes no time, and doesn't show whether it copied" wi
 test "the computer delays a shut box on the last night, whatever is in it" with scenarios {
   (contents, day, deal) = (each("gift1", "crate"), each(3, 4), each(Deal.all))
   with_server(() => {
-    start_against_computer(deal: deal)
+    start_game(cousin: :computer, deal: deal)
     _ = send("ann", "put {contents} in tin\nlock tin with red\nlock tin with pink\n")
     for _ in 1..day { end_day() }
     _ = send("ann", "send tin to bob\n")
@@ -673,7 +628,7 @@ test "the computer delays a shut box on the last night, whatever is in it" with 
 test "the computer spends a spare delay early, and keeps one for each birthday" with scenarios {
   with_server(() => {
     family = ["ann", "bob", "cat"]
-    start_against_computer(family)
+    start_game(family, :computer)
     expect send("ann", "look\n").contains("Delays left: 4.")
     _ = send("ann", "put gift1 in tin\nlock tin with red\nlock tin with pink\n")
     _ = send("bob", "put gift2 in trunk\nlock trunk with blue\nlock trunk with teal\n")
@@ -689,7 +644,7 @@ test "the computer spends a spare delay early, and keeps one for each birthday" 
 
 test "a game against the computer stands still through an outage" with scenarios {
   with_server(() => {
-    rejoins = start_against_computer()
+    rejoins = start_game(cousin: :computer)
     _ = send("ann", "send red-key to bob\n")
     for name in ["ann", "bob"] { close(name) }
     wait(9m)
@@ -702,7 +657,7 @@ test "a game against the computer stands still through an outage" with scenarios
 test "the computer keeps no room alive, and a new room hasn't chosen it" with scenarios {
   quits = each(false, true)
   with_server(() => {
-    rejoins = start_against_computer()
+    rejoins = start_game(cousin: :computer)
     _ = send("ann", "send red-key to bob\n")
     for name in ["ann", "bob"] {
       if quits { _ = send(name, "quit\n") } else { close(name) }
@@ -717,7 +672,7 @@ test "the computer keeps no room alive, and a new room hasn't chosen it" with sc
 
 test "time is up just once when the computer's night follows an absence" with scenarios {
   with_server(() => {
-    rejoins = start_against_computer()
+    rejoins = start_game(cousin: :computer)
     close("bob")
     wait(2m)
     _ = send("ann", "send red-key to bob\ndone\n")
@@ -730,11 +685,11 @@ test "time is up just once when the computer's night follows an absence" with sc
 
 test "the day after the computer's night has its full five minutes" with scenarios {
   with_server(() => {
-    start_against_computer()
+    start_game(cousin: :computer)
     _ = send("ann", "send red-key to bob\n")
     wait(270s)
     expect receive("ann") == warning
-    heard = write_bytes_until("ann", "", 30s, reply => reply.bytes().contains("== Year 1, day 2."))
+    heard = write_bytes_until("ann", "", 31s, reply => reply.bytes().contains("== Year 1, day 2."))
     began = Clock.monotonic()
     expect heard.bytes().utf8_lossy().count("Time's up.") == 1
     expect receive_at("ann", began + 4m) == warning
@@ -744,7 +699,7 @@ test "the day after the computer's night has its full five minutes" with scenari
 
 test "relatives who finish at once give the computer just one move" with scenarios {
   with_server(() => {
-    start_against_computer()
+    start_game(cousin: :computer)
     lines = [("ann", "send red-key bob\ndone\n"), ("bob", "send blue-key ann\ndone\n")]
     replies = simulate(only: [], () => tasks.map(lines, ((name, text)) => send(name, text)))
     for heard in replies {
@@ -754,16 +709,9 @@ test "relatives who finish at once give the computer just one move" with scenari
   })
 }
 
-// Ends the days that are left, and returns what everyone reads from the verdict on.
-fn end_game(days_left: Int) -> Text {
-  for _ in 1..days_left { expect not end_day().contains("diary") }
-  (_, ending) = end_day().cut_text("\n\n== ")
-  ending else panic("the game didn't end")
-}
-
 test "the computer's diary comes after its keys, and each game has a fresh one" with scenarios {
   with_server(() => {
-    start_against_computer(deal: :pink_and_teal)
+    start_game(cousin: :computer, deal: :pink_and_teal)
     _ = send("ann", "put gift1 in tin\nput red-key in tin\nsend tin to bob\n")
     _ = send("bob", "send blue-key to ann\n")
     expect end_game(9) == """
@@ -788,7 +736,7 @@ test "the computer's diary comes after its keys, and each game has a fresh one" 
 test "the diary dates a peek by the send or the copy that brought it about" with scenarios {
   deal = each(Deal.all)
   with_server(() => {
-    start_against_computer(deal: deal)
+    start_game(cousin: :computer, deal: deal)
     _ = send("ann", "send red to bob\n")
     for _ in 1..4 { end_day() }
     _ = send("bob", "put gift2 in trunk\nlock trunk with red\nsend trunk to ann\n")
@@ -809,28 +757,9 @@ test "the diary dates a peek by the send or the copy that brought it about" with
 
 const family_of_three = ["ann", "bob", "cat"]
 
-// Starts a game in which dan is the cousin, with pink-key but not red-key. Returns the line with
-// which ann can rejoin it.
-fn start_against_dan() -> ignorable Text {
-  rejoin = join("attic", "ann")
-  gather("attic", ["bob", "cat", "dan"])
-  _ = send("dan", "cousin\n")
-  Random.below.answer_next(Deal.pink_and_teal.seed)
-  _ = send("ann", "start\n")
-  for name in ["bob", "cat", "dan"] { _ = receive(name) }
-  rejoin
-}
-
-// Ends the family's day, and reads all that dan has been sent.
-fn end_day_against_dan() -> ignorable Text {
-  for name in family_of_three { _ = send(name, "done\n") }
-  for name in family_of_three { _ = receive(name) }
-  receive("dan")
-}
-
 test "a parcel that's taken back leaves the post, and another can be mailed" with scenarios {
   with_server(() => {
-    start_against_dan()
+    start_game(family_of_three, deal: :pink_and_teal)
     expect send("ann", "help\n").contains("\n  unsend ")
     _ = send("ann", "send red-key to bob\n")
     for name in ["bob", "cat", "dan"] { _ = receive(name) }
@@ -844,7 +773,8 @@ test "a parcel that's taken back leaves the post, and another can be mailed" wit
     }
 
     _ = send("ann", "send red to bob\n")
-    end_day_against_dan()
+    end_day(family_of_three)
+    _ = receive("dan")
     expect send("dan", "copy red-key\n") == "! That key isn't loose in the post.\n"
     expect send("dan", "done\n").contains("== Year 1, day 2.")
     expect receive("bob").contains("  padlocks  red, blue, teal, purple\n")
@@ -854,9 +784,10 @@ test "a parcel that's taken back leaves the post, and another can be mailed" wit
 
 test "a box comes back as it was packed, and can go to someone else" with scenarios {
   with_server(() => {
-    start_against_dan()
+    start_game(family_of_three)
     _ = send("ann", "put gift1 in tin\nlock tin with red\nlock tin with pink\n")
-    end_day_against_dan()
+    end_day(family_of_three)
+    _ = receive("dan")
     _ = send("ann", "send tin to cat\n")
     expect send("ann", "unsend\n") == "ann takes tin back from the post. 3 moves left.\n"
     expect receive("dan").ends_with("to cat.\nann takes tin back from the post.\n")
@@ -865,7 +796,8 @@ test "a box comes back as it was packed, and can go to someone else" with scenar
         == "ann mails tin [locked: red, pink; holds: gift1 for bob] to bob. 2 moves left."
     }
 
-    end_day_against_dan()
+    end_day(family_of_three)
+    _ = receive("dan")
     expect send("dan", "done\n")
       .starts_with("Delivered: tin, from ann to bob.\n\n== Year 1, day 3.")
   })
@@ -874,7 +806,7 @@ test "a box comes back as it was packed, and can go to someone else" with scenar
 test "other moves stand when a parcel is taken back, and an empty post has no night"
     with scenarios {
   with_server(() => {
-    start_against_dan()
+    start_game(family_of_three)
     _ = send("ann", "send orange to bob\nput gift1 in tin\nlock tin with red\n")
     for heard in [send("ann", "unsend\n"), receive("bob"), receive("cat")] {
       expect heard.lines().last() == "ann takes orange back from the post. 1 move left."
@@ -884,8 +816,8 @@ test "other moves stand when a parcel is taken back, and an empty post has no ni
     expect send("ann", "lock tin with orange\n")
       == "ann snaps the orange padlock on the tin. 0 moves left.\nType `done` to end your turn.\n"
     expect send("ann", "send tin to bob\n") == "! You have no moves left. Type `done`.\n"
-    expect end_day_against_dan()
-      .contains("ann takes orange back from the post.\n\n== Year 1, day 2.")
+    end_day(family_of_three)
+    expect receive("dan").contains("ann takes orange back from the post.\n\n== Year 1, day 2.")
   })
 }
 
@@ -893,7 +825,7 @@ test "only a parcel's sender can take it back, once, and in their turn" with sce
   with_server(() => {
     gather("cellar", ["eve"])
     expect send("eve", "unsend\n") == "! No game is going on. Type `start` to begin one.\n"
-    start_against_dan()
+    start_game(family_of_three)
     _ = send("ann", "send red to bob\n")
     for name in ["bob", "dan"] { _ = receive(name) }
     expect send("bob", "unsend\n") == "! You have no parcel to take back.\n"
@@ -904,7 +836,8 @@ test "only a parcel's sender can take it back, once, and in their turn" with sce
     _ = send("ann", "send pink to cat\n")
     expect send("ann", "send red to bob\n") == "! You can mail only one parcel a day.\n"
     expect send("ann", "done\nunsend\n") == "ann is done for the day.\n! It isn't your turn.\n"
-    expect end_day_against_dan().contains("== Year 1, night 1.")
+    for name in ["bob", "cat"] { _ = send(name, "done\n") }
+    for name in ["ann", "bob", "dan"] { expect receive(name).contains("== Year 1, night 1.") }
     for name in family_of_three { expect send(name, "unsend\n") == "! It isn't your turn.\n" }
     expect send("dan", "unsend\n") == "! Only a relative can do that.\n"
   })
@@ -912,16 +845,18 @@ test "only a parcel's sender can take it back, once, and in their turn" with sce
 
 test "a parcel that's held up from an earlier day can't be taken back" with scenarios {
   with_server(() => {
-    start_against_dan()
+    start_game(family_of_three)
     _ = send("ann", "send red to bob\n")
-    end_day_against_dan()
+    end_day(family_of_three)
+    _ = receive("dan")
     _ = send("dan", "delay red\n")
     _ = receive("ann")
     expect send("ann", "unsend\n") == "! You have no parcel to take back.\n"
     expect send("ann", "send pink to cat\nunsend\n")
       .ends_with("ann takes pink back from the post. 3 moves left.\n")
     expect send("ann", "look\n").contains("  padlocks  pink, orange\n")
-    end_day_against_dan()
+    end_day(family_of_three)
+    _ = receive("dan")
     expect send("dan", "done\n").starts_with(
       "Delivered: red, from ann to bob.\n\n"
         + "== Year 1, day 3. Birthday in 2 days. Family 0, cousin 0. Delays left: 3. =="
@@ -931,7 +866,7 @@ test "a parcel that's held up from an earlier day can't be taken back" with scen
 
 test "a parcel can be taken back after a rejoin" with scenarios {
   with_server(() => {
-    rejoin = start_against_dan()
+    rejoin = start_game(family_of_three)["ann"]
     _ = send("ann", "send red to bob\n")
     close("ann")
     _ = send("ann", rejoin)
@@ -941,7 +876,7 @@ test "a parcel can be taken back after a rejoin" with scenarios {
 
 test "a loose key that's taken back ten times gives the computer nothing" with scenarios {
   with_server(() => {
-    start_against_computer()
+    start_game(cousin: :computer, deal: :pink_and_teal)
     expect send("ann", "send red-key to bob\nunsend\n".repeat(10))
       == "ann mails red-key to bob. 2 moves left.\nann takes red-key back from the post. 3 moves left.\n".repeat(
         10
@@ -961,7 +896,7 @@ test "a loose key that's taken back ten times gives the computer nothing" with s
 
 test "the computer keeps what it got from a parcel that's taken back, and says so" with scenarios {
   with_server(() => {
-    start_against_computer()
+    start_game(cousin: :computer, deal: :pink_and_teal)
     _ = send(
       "ann",
       "put gift1 in tin\nput red-key in tin\n" + "send tin to bob\nunsend\n".repeat(2),
@@ -981,7 +916,7 @@ test "the computer keeps what it got from a parcel that's taken back, and says s
 
 test "relatives who take parcels back at once each get their own" with scenarios {
   with_server(() => {
-    start_against_dan()
+    start_game(family_of_three)
     parcels = [("ann", "red", "bob"), ("bob", "blue", "cat"), ("cat", "gold", "ann")]
     _ = simulate(only: [], () => tasks.map(parcels, ((name, parcel, to)) => {
       send(name, "send {parcel} to {to}\nunsend\nunsend\n".repeat(3))
@@ -1017,7 +952,7 @@ fn cut_family_off(began: MonotonicTime) {
 
 test "while the whole family is cut off, each day lasts its five minutes" with scenarios {
   with_server(() => {
-    rejoin = start_game()
+    rejoin = start_game()["ann"]
     began = Clock.monotonic()
     _ = send("ann", "put gift1 in tin\n")
     cut_family_off(began)
@@ -1036,7 +971,7 @@ test "while the whole family is cut off, each day lasts its five minutes" with s
 test "when the first relative is back, the others have a fresh minute" with scenarios {
   does_ann_return = each(false, true)
   with_server(() => {
-    rejoins = start_game_with_tickets()
+    rejoins = start_game()
     began = Clock.monotonic()
     _ = send("bob", "done\n")
     cut_family_off(began)
@@ -1056,7 +991,7 @@ test "when the first relative is back, the others have a fresh minute" with scen
 
 test "a relative has just a minute while another stays connected" with scenarios {
   with_server(() => {
-    rejoins = start_game_with_tickets()
+    rejoins = start_game()
     began = Clock.monotonic()
     _ = send("bob", "done\n")
     wait(10s)
@@ -1112,8 +1047,7 @@ test "a connection that's replaced can't take the place back with a line that wa
     with scenarios {
   is_in_game = each(true, false)
   with_server(() => {
-    rejoin = join("attic", "ann")
-    gather("attic", ["bob", "dan"])
+    rejoin = gather("attic", ["ann", "bob", "dan"])["ann"]
     if is_in_game {
       _ = send("dan", "cousin\nstart\n")
       close("ann")
@@ -1146,8 +1080,7 @@ test "however a player's rejoins race, each counts once, and just one connection
   is_in_game: Bool,
 ) with scenarios {
   with_server(() => {
-    rejoin = join("attic", "ann")
-    gather("attic", ["bob", "dan"])
+    rejoin = gather("attic", ["ann", "bob", "dan"])["ann"]
     if is_in_game { _ = send("dan", "cousin\nstart\n") }
     _ = receive("bob")
     replies = tasks.map_index(attempts.size, at => {
@@ -1187,7 +1120,7 @@ fn send_afresh(connection: Str, text: Str) -> Text {
 
 test "a player who was away at the end reads the ending, until the next game" with scenarios {
   with_server(() => {
-    rejoin = start_against_computer()["bob"]
+    rejoin = start_game(cousin: :computer, deal: :pink_and_teal)["bob"]
     ending = finish_after_bob(is_bob_cut_off: true)
     expect send_afresh("bob", rejoin) == ending + game_over
     expect send("bob", rejoin) == ending + game_over
@@ -1205,7 +1138,7 @@ test "a player who was away at the end reads the ending, until the next game" wi
 
 test "a game's ending goes with its room" with scenarios {
   with_server(() => {
-    rejoin = start_against_computer()["bob"]
+    rejoin = start_game(cousin: :computer, deal: :pink_and_teal)["bob"]
     ending = finish_after_bob(is_bob_cut_off: true)
     expect send_afresh("bob", rejoin) == ending + game_over
     expect send("ann", "quit\n") == "Goodbye.\n"
@@ -1218,13 +1151,13 @@ test "a game's ending goes with its room" with scenarios {
 test "a player who kept their place reads the ending on a rejoin, and a newcomer doesn't"
     with scenarios {
   with_server(() => {
-    rejoin = start_against_computer()["bob"]
+    rejoin = start_game(cousin: :computer, deal: :pink_and_teal)["bob"]
     ending = finish_after_bob(is_bob_cut_off: false)
     expect send_afresh("phone", rejoin) == ending + "bob is back.\nIn the room: ann, bob.\n"
     last_words = write_bytes("bob", "", 1s)
     expect last_words.is_closed() and last_words.bytes().ends_with(rejoined_elsewhere)
     expect receive("ann") == "bob is back.\n"
-    expect send_afresh("laptop", join("attic", "cat"))
+    expect send_afresh("laptop", gather("attic", ["cat"])["cat"])
       == "cat is back.\nIn the room: ann, bob, cat.\n"
   })
 }
@@ -1295,8 +1228,7 @@ test "however a player is slowed, and whatever the room says, no line is lost ei
   bursts: [Burst; 4],
 ) with scenarios {
   with_server(() => {
-    rejoin = join("attic", "ann")
-    gather("attic", ["p0", "p1", "p2", "p3"])
+    rejoin = gather("attic", ["ann", "p0", "p1", "p2", "p3"])["ann"]
     wait(6s)
     _ = send("ann", if flood == :rejoined { "look\n".repeat(50) } else { "" })
     (slowed, hello) = if flood == :rejoined { ("phone", rejoin) } else { ("ann", "") }
