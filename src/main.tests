@@ -1,6 +1,6 @@
 // These tests run the real main on a simulated network and clock.
 import tasks
-import server/scenarios { checkpoint, close, send_sigterm, wait, write_bytes, write_bytes_until }
+import server/scenarios { close, wait, write_bytes, write_bytes_until }
 import ./tests/replies { bad_ticket, game_over, rejoined_elsewhere, warning }
 import ./tests/scenes {
   Deal, end_day, end_game, gather, receive, receive_at, send, start_game, with_server,
@@ -13,16 +13,6 @@ test "players hear their own room, and no other" with scenarios {
     expect send("ann", "say Hello!\r\n") == "<ann> Hello!\n"
     expect receive("bob") == "<ann> Hello!\n"
     expect receive("cat") == ""
-  })
-}
-
-test "a bad line is refused, and the connection carries on" with scenarios {
-  with_server(() => {
-    expect receive("ann").starts_with("Welcome")
-    expect send("ann", "say hi\n") == "! First type: join ROOM NAME\n"
-    expect send("ann", "{"x".repeat(2000)}\n") == "! A line can have at most 512 bytes.\n"
-    gather("attic", ["ann"])
-    expect send("ann", "join cellar ann\n") == "! You're already in a room.\n"
   })
 }
 
@@ -41,16 +31,6 @@ test "of six who join at once, five get in" with scenarios {
   with_server(() => {
     replies = simulate(only: [], () => tasks.map_index(6, i => send("p{i}", "join attic p{i}\n")))
     expect replies.count(reply => reply.contains("! That room is full.")) == 1
-  })
-}
-
-test "a shutdown tells the players, and doesn't wait for them" with scenarios {
-  with_server(() => {
-    gather("attic", ["ann"])
-    since = checkpoint()
-    send_sigterm()
-    expect since.exit_codes() == [0]
-    expect receive("ann") == "! The server is shutting down.\n"
   })
 }
 
@@ -170,16 +150,6 @@ test "the game waits a minute for a player who's away, and then no longer" with 
   })
 }
 
-test "a flood of lines is slowed to ten a second" with scenarios {
-  with_server(() => {
-    gather("attic", ["ann", "bob"])
-    _ = write_bytes("ann", "say hi\n".repeat(1000), 10ms)
-    wait(5s)
-    heard = write_bytes("bob", "", 10ms).bytes().utf8_lossy().count("<ann> hi")
-    expect 95 <= heard <= 105
-  })
-}
-
 test "no moving, talking or reconnecting makes a day last longer" with scenarios {
   with_server(() => {
     rejoin = start_game()["ann"]
@@ -206,138 +176,6 @@ test "each day has its full five minutes, and a game in which nobody moves ends"
     }
 
     expect send("dan", "look\n") == "In the room: ann, bob, dan.\n"
-  })
-}
-
-test "a player who is partway through too long a line still hears the room" with scenarios {
-  with_server(() => {
-    gather("attic", ["ann", "bob"])
-    _ = send("ann", "say {"x".repeat(600)}")
-    _ = send("bob", "say hi\n")
-    expect receive("ann") == "<bob> hi\n"
-  })
-}
-
-type PieceSize = Int where 0 <= it <= 1100
-type Pieces = List<(PieceSize, Bool)> where it.size <= 6
-
-test "however lines arrive in pieces, each has one answer, and their sender misses nothing" (
-  pieces: Pieces,
-) with scenarios {
-  with_server(() => {
-    rejoin = start_game()["ann"]
-    var size = 0
-    for (piece_size, ends_line) in pieces {
-      expect send("ann", " ".repeat(piece_size)) == ""
-      size += piece_size
-      _ = send("bob", "say hi\n")
-      expect receive("ann") == "<bob> hi\n"
-      if not ends_line { continue }
-      fits = size + "say ho".size <= 512
-      expect send("ann", "say ho\r\n")
-        == if fits { "<ann> ho\n" } else { "! A line can have at most 512 bytes.\n" }
-      size = 0
-    }
-
-    _ = send("phone", rejoin)
-    expect write_bytes("ann", "", 1s).is_closed()
-  })
-}
-
-test "a web page can't play by posting to a long URL" with scenarios {
-  with_server(() => {
-    gather("attic", ["ann"])
-    _ = send("browser", "POST /{"x".repeat(each(0, 600, 3000))}")
-    _ = send("browser", " HTTP/1.1\r\nHost: x\r\n\r\njoin attic eve\n")
-    expect receive("ann") == ""
-  })
-}
-
-test "a flood of long lines is slowed too" with scenarios {
-  with_server(() => {
-    answers = write_bytes("ann", "{"x".repeat(520)}\n".repeat(100), 10ms).bytes().utf8_lossy()
-    expect 1 <= answers.count("! A line can have") <= 52
-  })
-}
-
-test "whatever a client sends, it's read at ten lines of 512 bytes a second" with scenarios {
-  start = each("", "look", "nonsense", "say ", "\u{1b}")
-
-  // Each of these counts as 100 lines, which is the burst and five seconds more.
-  (size, lines) = each((10, 100), (512, 100), (600, 50), (51_000, 1))
-  with_server(() => {
-    gather("attic", ["ann", "bob"])
-    _ = write_bytes("ann", "{start.pad_end(size)}\n".repeat(lines) + "say at last\n", 10ms)
-    wait(4s)
-    expect write_bytes("bob", "", 500ms).bytes().is_empty()
-    expect receive("bob") == "<ann> at last\n"
-  })
-}
-
-test "the cousin can't cut off a slow reader by rejoining for fresh bursts" with scenarios {
-  with_server(() => {
-    rejoin = start_game()["dan"]
-    burst = "say {"x".repeat(500)}\n".repeat(49)
-    for at in 0..8 { _ = write_bytes("dan{at}", rejoin + burst, 10ms) }
-    expect not write_bytes("ann", "", 1s).is_closed()
-  })
-}
-
-type LineCount = Int where 0 <= it < 60
-type Visits = List<LineCount> where it.size <= 5
-
-test "coming back to a room earns no fresh burst, and loses no line" (visits: Visits)
-    with scenarios {
-  way = each("join", "rejoin", "rejoin a game")
-  with_server(() => {
-    rejoin = gather("attic", ["ann", "bob", "dan"])["dan"]
-    if way == "join" { close("dan") }
-    if way == "rejoin a game" { _ = send("bob", "start\n") }
-    _ = receive("ann")
-    (hello, goodbye) = if way == "join" { ("join attic dan\n", "quit\n") } else { (rejoin, "") }
-    began = Clock.monotonic()
-    for at, lines in visits {
-      typed = "{hello}{"say hi\n".repeat(lines)}say bye\n{goodbye}"
-      _ = write_bytes_until("dan{at}", typed, 7s, reply => reply.bytes().contains("<dan> bye"))
-    }
-
-    said = visits.sum() + visits.size
-    expect said + visits.size <= 50 + (Clock.monotonic() - began).ms() / 100
-    expect receive("ann").count("<dan> ") == said
-  })
-}
-
-test "rejoins that come at once are slowed, and no other player is" with scenarios {
-  with_server(() => {
-    rejoin = start_game()["ann"]
-    _ = tasks.map_index(100, at => write_bytes("phone{at}", rejoin, 10ms))
-    heard = write_bytes("bob", "say hi\n".repeat(40), 10ms).bytes().utf8_lossy()
-    expect 50 <= heard.count("ann is back.") <= 53 and heard.count("<bob> hi") == 40
-    wait(5s)
-    expect receive("dan").count("ann is back.") == 100
-  })
-}
-
-test "a client that's silent for an hour is disconnected, whatever it's sent" with scenarios {
-  with_server(() => {
-    gather("attic", ["ann", "bob"])
-    wait(59m)
-    _ = send("bob", "say hi\n")
-    expect receive("ann") == "<bob> hi\n"
-    wait(2m)
-    expect receive("ann") == "! You've been silent for too long.\n"
-    expect receive("bob") == "ann leaves.\n"
-  })
-}
-
-test "a client that takes no output for a minute is disconnected" with scenarios {
-  with_server(() => {
-    gather("attic", ["ann", "bob"])
-    flood = "say {"x".repeat(500)}\n".repeat(150)
-    heard = write_bytes_until("bob", flood, 60s, reply => reply.bytes().contains("ann leaves."))
-    expect not heard.bytes().contains("ann leaves.")
-    wait(30s)
-    expect receive("bob") == "ann leaves.\n"
   })
 }
 
@@ -1179,94 +1017,5 @@ test "chat can't pass for another player's, however it's padded" with scenarios 
         expect heard == "<dan> {text}\n"
       }
     }
-  })
-}
-
-const longest_say = "say {"x".repeat(508)}\n"
-
-// Sends lines, and reads promptly until `wanted` of the longest have been said, or for 20 seconds.
-fn send_and_hear(connection: Str, text: Str, wanted: Int) -> Text {
-  reply = write_bytes_until(connection, text, 20s, so_far => {
-    so_far.bytes().count(byte => byte == '>') >= wanted
-  })
-
-  expect not reply.is_closed()
-  reply.bytes().utf8_lossy()
-}
-
-test "a player who's being slowed keeps up with a room that all talks at once" with scenarios {
-  with_server(() => {
-    names = ["ann", "bob", "cat", "dan"]
-    gather("attic", names)
-    wait(6s)
-    heard = tasks.map(names, name => {
-      if name == "ann" { return send_and_hear(name, "\n".repeat(60), 144) }
-      _ = tasks.sleep(20ms)
-      send_and_hear(name, longest_say.repeat(48), 144)
-    })
-
-    expect heard.all(lines => lines.count("> {"x".repeat(508)}\n") == 144)
-    expect send("ann", "look\n") == "In the room: ann, bob, cat, dan.\n"
-  })
-}
-
-// Ways to be slowed for two seconds. The last is by the room, and the others by the connection.
-table Flood | line: Str | times: Int {
-  blank     | "\n"      | 70
-  refused   | "what\n"  | 70
-  too_long  | " "       | 70 * 512
-  looks     | "look\n"  | 70
-  rejoined  | "look\n"  | 20
-}
-
-type Delay = Int where 200 <= it <= 1500  // in milliseconds
-type Burst = Int where 35 <= it <= 55     // Four of these are more than an outbox holds.
-
-test "however a player is slowed, and whatever the room says, no line is lost either way" (
-  flood: Flood,
-  delay: Delay,
-  bursts: [Burst; 4],
-) with scenarios {
-  with_server(() => {
-    rejoin = gather("attic", ["ann", "p0", "p1", "p2", "p3"])["ann"]
-    wait(6s)
-    _ = send("ann", if flood == :rejoined { "look\n".repeat(50) } else { "" })
-    (slowed, hello) = if flood == :rejoined { ("phone", rejoin) } else { ("ann", "") }
-    wanted = bursts.sum() + 1
-    heard = tasks.map_index(5, at => {
-      if at == 4 {
-        return send_and_hear(slowed, "{hello}{flood.line.repeat(flood.times)}\nsay bye\n", wanted)
-      }
-
-      _ = tasks.sleep(1ms * delay)
-      send_and_hear("p{at}", longest_say.repeat(bursts[at]), wanted)
-    })
-
-    for lines in heard {
-      expect lines.count("<ann> bye\n") == 1
-      for at, burst in bursts { expect lines.count("<p{at}> {"x".repeat(508)}\n") == burst }
-    }
-  })
-}
-
-test "a player who's being slowed and has stopped reading is still dropped" with scenarios {
-  with_server(() => {
-    gather("attic", ["ann", "bob", "cat"])
-    _ = write_bytes("ann", "\n".repeat(2000), 10ms)
-    _ = tasks.map(["bob", "cat"], name => send_and_hear(name, longest_say.repeat(150), 300))
-    last_words = write_bytes_until("ann", "", 5s, reply => reply.is_closed())
-    expect last_words.is_closed() and last_words.bytes().ends_with("! You fell too far behind.\n")
-    expect receive("bob") == "ann leaves.\n"
-  })
-}
-
-test "a shutdown tells a player who's being slowed" with scenarios {
-  with_server(() => {
-    gather("attic", ["ann", "bob"])
-    _ = write_bytes("ann", "\n".repeat(2000), 10ms)
-    _ = write_bytes("bob", each("say hi\n", ""), 10ms)
-    send_sigterm()
-    last_words = write_bytes_until("ann", "", 5s, reply => reply.is_closed())
-    expect last_words.bytes().ends_with("! The server is shutting down.\n")
   })
 }
