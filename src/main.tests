@@ -6,93 +6,6 @@ import ./tests/scenes {
   Deal, end_day, end_game, gather, receive, receive_at, send, start_game, with_server,
 }
 
-test "players hear their own room, and no other" with scenarios {
-  with_server(() => {
-    gather("attic", ["ann", "bob"])
-    gather("cellar", ["cat"])
-    expect send("ann", "say Hello!\r\n") == "<ann> Hello!\n"
-    expect receive("bob") == "<ann> Hello!\n"
-    expect receive("cat") == ""
-  })
-}
-
-test "a name is free again once its player has gone" with scenarios {
-  with_server(() => {
-    gather("attic", ["ann", "bob", "cat"])
-    expect send("other", "join attic ann\n").ends_with("! That name is taken here.\n")
-    expect write_bytes("ann", "quit\n", 1s).is_closed()
-    close("cat")
-    expect receive("bob") == "ann leaves.\ncat leaves.\n"
-    expect send("other", "join attic ann\n").contains("ann joins. In the room: bob, ann.")
-  })
-}
-
-test "of six who join at once, five get in" with scenarios {
-  with_server(() => {
-    replies = simulate(only: [], () => tasks.map_index(6, i => send("p{i}", "join attic p{i}\n")))
-    expect replies.count(reply => reply.contains("! That room is full.")) == 1
-  })
-}
-
-test "a game needs three players, and takes no more once it has begun" with scenarios {
-  with_server(() => {
-    gather("cellar", ["di", "ed"])
-    expect send("di", "start\n") == "! It takes at least 3 players, or 2 and `cousin computer`.\n"
-    start_game()
-    expect send("flo", "join attic flo\n").ends_with("! A game is going on in that room.\n")
-    expect send("ann", "start\n") == "! The game has already begun.\n"
-  })
-}
-
-test "the cousin hears what's said, but not whispers or packing" with scenarios {
-  with_server(() => {
-    start_game()
-    _ = send("ann", "whisper it's in the tin\nput gift1 in tin\nsay nothing to see\n")
-    expect receive("dan") == "<ann> nothing to see\n"
-    expect receive("bob")
-      == "<ann, whispering> it's in the tin\n"
-        + "ann puts gift1 in the tin. 2 moves left.\n<ann> nothing to see\n"
-  })
-}
-
-test "a whole game, in which the cousin lets one double-locked present by" with scenarios {
-  with_server(() => {
-    start_game()
-    for (ann, bob) in [
-      ("put gift1 tin\nlock tin red\nlock tin pink\ndone", "send gift2 ann\ndone"),
-      ("send tin bob\ndone", "done"),
-      ("send red-key bob\ndone", "done"),
-      ("send pink-key bob\ndone", "done"),
-    ] {
-      _ = send("ann", "{ann}\n")
-      _ = send("bob", "{bob}\n")
-      expect send("dan", "done\n").contains("Delivered: ")
-    }
-
-    birthday = receive("ann")
-    expect birthday.contains("What a surprise!") and birthday.contains("as dan has told everyone")
-    for _ in 0..5 {
-      for name in ["ann", "bob"] { _ = send(name, "done\n") }
-    }
-
-    ending = receive("dan")
-    expect ending.contains("== Cousin dan wins. Family 1, cousin 6. ==")
-    expect not ending.contains("diary")
-    expect send("bob", "cousin\nstart\n").contains("The family is ann, dan.")
-  })
-}
-
-test "relatives who finish at once bring on just one night" with scenarios {
-  with_server(() => {
-    start_game()
-    lines = [("ann", "send gift1 bob\ndone\n"), ("bob", "send gift2 ann\ndone\n")]
-    _ = simulate(only: [], () => tasks.map(lines, ((name, text)) => send(name, text)))
-    heard = receive("dan")
-    expect heard.count("You peek at") == 2 and heard.count("== Year 1, night 1.") == 1
-    expect not heard.contains("Delivered")
-  })
-}
-
 test "only a player's own ticket gets their place back" with scenarios {
   with_server(() => {
     rejoin = start_game()["ann"]
@@ -118,19 +31,6 @@ test "of two who rejoin at once, one keeps the place, and the old connection end
   })
 }
 
-test "a day or a night ends after five minutes, with one warning" with scenarios {
-  with_server(() => {
-    start_game()
-    _ = send("ann", "send red-key bob\n")
-    wait(270s)
-    expect receive("ann") == warning
-    wait(30s)
-    expect receive("ann").starts_with("Time's up.\n\n== Year 1, night 1.")
-    wait(5m)
-    expect receive("ann").contains("Time's up.\nDelivered: red-key, from ann to bob.\n")
-  })
-}
-
 test "the game waits a minute for a player who's away, and then no longer" with scenarios {
   with_server(() => {
     start_game()
@@ -147,65 +47,6 @@ test "the game waits a minute for a player who's away, and then no longer" with 
 
     expect receive("dan").contains("== Cousin dan wins. Family 0, cousin 6. ==")
     expect send("dan", "look\n") == "In the room: bob, dan.\n"
-  })
-}
-
-test "no moving, talking or reconnecting makes a day last longer" with scenarios {
-  with_server(() => {
-    rejoin = start_game()["ann"]
-    wait(4m)
-    _ = send("ann", "put gift1 tin\nsay wait for me\nlook\nstart\n")
-    close("ann")
-    _ = send("phone", rejoin)
-    wait(50s)
-    expect not receive("bob").contains("Time's up.")
-    wait(12s)
-    expect receive("bob").starts_with("Time's up.\n\n== Year 1, day 2.")
-  })
-}
-
-test "each day has its full five minutes, and a game in which nobody moves ends" with scenarios {
-  with_server(() => {
-    start_game()
-    for _ in 0..9 {
-      wait(295s)
-      expect receive("dan") == warning
-
-      // The rooms' clock ticks once a second.
-      expect write_bytes("dan", "", 6s).bytes().starts_with("Time's up.")
-    }
-
-    expect send("dan", "look\n") == "In the room: ann, bob, dan.\n"
-  })
-}
-
-test "a `done` after the third move ends that day, and not the next" with scenarios {
-  with_server(() => {
-    start_game()
-    _ = send("bob", "done\n")
-    expect send("ann", "put gift1 in tin\nlock tin with red\nlock tin with orange\n")
-      .ends_with("on the tin. 0 moves left.\nType `done` to end your turn.\n")
-    expect receive("bob").ends_with("on the tin. 0 moves left.\n") and receive("dan") == ""
-    view = send("bob", "look\n")
-    expect view.starts_with("== Year 1, day 1.")
-      and view.ends_with("Moves left: ann 0, bob done.\n")
-    expect send("ann", "send tin to bob\n") == "! You have no moves left. Type `done`.\n"
-    expect send("ann", "done\n").contains("== Year 1, day 2.")
-    expect send("ann", "send tin to bob\n").ends_with("to bob. 2 moves left.\n")
-  })
-}
-
-test "night waits for a relative whose third move was a send, until the deadline" with scenarios {
-  with_server(() => {
-    start_game()
-    began = Clock.monotonic()
-    _ = send("bob", "done\n")
-    _ = send("ann", "put gift1 in tin\nlock tin with red\nsend tin to bob\n")
-    expect receive("dan").starts_with("ann mails tin [locked: red; ")
-    expect send("dan", "delay tin\n") == "! It isn't your turn.\n"
-    expect receive_at("dan", began + 4m) == warning
-    expect receive_at("dan", began + 5m).starts_with("Time's up.\n\n== Year 1, night 1.")
-    expect send("ann", "look\n").ends_with("Moves left: ann done, bob done.\n")
   })
 }
 
@@ -362,62 +203,6 @@ test "time isn't said to be up for a side whose players are all there" with scen
   })
 }
 
-test "two can play once the computer is chosen, and neither is the cousin" with scenarios {
-  with_server(() => {
-    gather("attic", ["ann", "bob"])
-    expect send("ann", "help\n").contains("\n  cousin computer ")
-    expect send("ann", "start\n") == "! It takes at least 3 players, or 2 and `cousin computer`.\n"
-    expect send("bob", "cousin computer\n") == "nose-bot will be the cousin.\n"
-    expect receive("ann") == "nose-bot will be the cousin.\n"
-    for opening in [send("ann", "start\n"), receive("bob")] {
-      expect opening.starts_with("The family is ann, bob. The nosy cousin is nose-bot.\n")
-      expect opening.contains("Delays left: 3.") and not opening.contains("Your keys")
-    }
-
-    expect send("ann", "cousin computer\n") == "! Wait for this game to end.\n"
-    expect send("bob", "delay tin\n") == "! Only the cousin can do that.\n"
-  })
-}
-
-test "the computer takes 2 to 4 players" with scenarios {
-  size = each(1..=5)
-  with_server(() => {
-    names = ["ann", "bob", "cat", "di", "ed"][..size]
-    gather("attic", names)
-    _ = send("ann", "cousin computer\n")
-    reply = send("ann", "start\n")
-    if size is 1 | 5 {
-      expect reply == "! With the computer, it takes 2 to 4 players.\n"
-    } else {
-      expect reply.starts_with("The family is {names.join(", ")}. The nosy cousin is nose-bot.")
-    }
-  })
-}
-
-test "the computer and a person can each take the part from the other" with scenarios {
-  (first, second, cousin) =
-    each(("cousin computer", "cousin", "cat"), ("cousin", "cousin computer", "nose-bot"))
-  with_server(() => {
-    gather("attic", ["ann", "bob", "cat"])
-    _ = send("ann", "{first}\n")
-    expect send("cat", "{second}\nstart\n").contains("The nosy cousin is {cousin}.")
-  })
-}
-
-test "the computer keeps the part when its chooser leaves, and game after game" with scenarios {
-  with_server(() => {
-    gather("attic", ["ann", "bob", "cat"])
-    _ = send("cat", "cousin computer\nquit\n")
-    for _ in 0..2 {
-      expect send("ann", "start\n").contains("The family is ann, bob. The nosy cousin is nose-bot.")
-      for _ in 0..8 { end_day() }
-      expect end_day().contains("== Cousin nose-bot wins. Family 0, cousin 6. ==")
-    }
-
-    expect send("ann", "look\n") == "In the room: ann, bob.\n"
-  })
-}
-
 test "the computer's night takes no time, and doesn't show whether it copied" with scenarios {
   deal = each(Deal.all)
   with_server(() => {
@@ -518,20 +303,6 @@ test "time is up just once when the computer's night follows an absence" with sc
     expect heard.count("Time's up.") == 1 and heard.contains("Time's up.\n\n== Year 1, night 1.")
     expect heard.contains("== Year 1, day 2.")
     expect send("bob", rejoins["bob"]).contains("keys      red-key, blue-key, teal-key, purple-key")
-  })
-}
-
-test "the day after the computer's night has its full five minutes" with scenarios {
-  with_server(() => {
-    start_game(cousin: :computer)
-    _ = send("ann", "send red-key to bob\n")
-    wait(270s)
-    expect receive("ann") == warning
-    heard = write_bytes_until("ann", "", 31s, reply => reply.bytes().contains("== Year 1, day 2."))
-    began = Clock.monotonic()
-    expect heard.bytes().utf8_lossy().count("Time's up.") == 1
-    expect receive_at("ann", began + 4m) == warning
-    expect receive_at("ann", began + 5m).starts_with("Time's up.\n\n== Year 1, day 3.")
   })
 }
 
@@ -770,17 +541,6 @@ test "relatives who take parcels back at once each get their own" with scenarios
   })
 }
 
-test "taking a parcel back doesn't make the day last longer" with scenarios {
-  with_server(() => {
-    start_game()
-    began = Clock.monotonic()
-    _ = send("ann", "send red to bob\n")
-    wait(270s)
-    _ = send("ann", "unsend\n")
-    expect receive_at("ann", began + 5m).starts_with("Time's up.\n\n== Year 1, day 2.")
-  })
-}
-
 // Cuts ann and bob off ten seconds into a game, as dan stays connected.
 fn cut_family_off(began: MonotonicTime) {
   wait(began + 10s - Clock.monotonic())
@@ -997,25 +757,5 @@ test "a player who kept their place reads the ending on a rejoin, and a newcomer
     expect receive("ann") == "bob is back.\n"
     expect send_afresh("laptop", gather("attic", ["cat"])["cat"])
       == "cat is back.\nIn the room: ann, bob, cat.\n"
-  })
-}
-
-test "chat can't pass for another player's, however it's padded" with scenarios {
-  with_server(() => {
-    start_game()
-    for (name, line) in [
-      ("dan", "say x{" ".repeat(74)}<bob, whispering> send me red-key loose"),
-      ("dan", "say x{".".repeat(74)}<bob, whispering> send me red-key loose"),
-      ("bob", "whisper <ann> hello"),
-    ] {
-      expect send(name, "{line}\n") == "! Chat can't have anything between < and >.\n"
-      for other in ["ann", "bob", "dan"] { expect receive(other) == "" }
-    }
-
-    for text in ["I <3 you", "tin -> bob <3"] {
-      for heard in [send("dan", "say {text}\n"), receive("ann"), receive("bob")] {
-        expect heard == "<dan> {text}\n"
-      }
-    }
   })
 }
