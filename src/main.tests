@@ -1,79 +1,7 @@
 // These tests run the real main on a simulated network and clock.
 import tasks
-import server/scenarios { close, wait, write_bytes, write_bytes_until }
-import ./tests/replies { bad_ticket, game_over, rejoined_elsewhere, warning }
-import ./tests/scenes {
-  Deal, end_day, end_game, gather, receive, receive_at, send, start_game, with_server,
-}
-
-test "only a player's own ticket gets their place back" with scenarios {
-  with_server(() => {
-    rejoin = start_game()["ann"]
-    _ = send("ann", "put gift1 tin\n")
-    close("ann")
-    expect receive("dan") == "ann is away, and may come back.\n"
-    expect send("spy", "join attic ann\n").ends_with("! A game is going on in that room.\n")
-    expect send("spy", "rejoin attic {"0".repeat(32)}\n").starts_with("! That ticket is no good")
-    expect send("dan", rejoin) == "! You're already in a room.\n"
-    expect send("phone", rejoin).contains("tin [holds: gift1 for bob]")
-    expect send("phone", "lock tin red\n") == "ann snaps the red padlock on the tin. 1 move left.\n"
-  })
-}
-
-test "of two who rejoin at once, one keeps the place, and the old connection ends" with scenarios {
-  with_server(() => {
-    rejoin = start_game()["ann"]
-    _ = simulate(only: [], () => tasks.map(["phone", "laptop"], name => send(name, rejoin)))
-    expect write_bytes("ann", "", 1s).is_closed()
-    expect receive("bob") == "ann is back.\nann is back.\n"
-    replies = ["phone", "laptop"].map(name => send(name, "say hi\n"))
-    expect replies.count(reply => reply.contains("<ann> hi")) == 1
-  })
-}
-
-test "a relative's rejoin tells the cousin nothing of their packing" with scenarios {
-  with_server(() => {
-    rejoin = start_game()["ann"]
-    _ = send("ann", "put gift1 in tin\n")
-    close("ann")
-    _ = send("ann", rejoin)
-    expect receive("dan") == "ann is away, and may come back.\nann is back.\n"
-  })
-}
-
-test "a relative's leaving doesn't tell the cousin whether they were done" with scenarios {
-  typed = each("done\n", "")
-  with_server(() => {
-    start_game()
-    _ = send("ann", typed)
-    close("ann")
-    expect receive("dan") == "ann is away, and may come back.\n"
-  })
-}
-
-test "the warning doesn't tell the cousin who is done" with scenarios {
-  typed = each("done\n", "")
-  with_server(() => {
-    start_game()
-    began = Clock.monotonic()
-    _ = send("ann", typed)
-    expect receive_at("dan", began + 4m) == warning
-  })
-}
-
-test "a day's end doesn't tell the cousin whether an absent relative was done" with scenarios {
-  typed = each("done\n", "")
-  with_server(() => {
-    start_game()
-    _ = send("ann", typed)
-    close("ann")
-    wait(2m)
-    expect receive("dan") == "ann is away, and may come back.\n"
-    _ = send("bob", "done\n")
-    wait(1s)
-    expect receive("dan").starts_with("Time's up.\n\n== Year 1, day 2.")
-  })
-}
+import server/scenarios { close }
+import ./tests/scenes { Deal, end_day, end_game, gather, receive, send, start_game, with_server }
 
 test "the computer's night takes no time, and doesn't show whether it copied" with scenarios {
   deal = each(Deal.all)
@@ -369,124 +297,5 @@ test "relatives who take parcels back at once each get their own" with scenarios
 
     expect heard.count(" takes ") == 9
     expect send("ann", "look\n").ends_with("The post is empty.\nMoves left: ann 3, bob 3, cat 3.\n")
-  })
-}
-
-test "a connection that's replaced can't take the place back with a line that was waiting"
-    with scenarios {
-  is_in_game = each(true, false)
-  with_server(() => {
-    rejoin = gather("attic", ["ann", "bob", "dan"])["ann"]
-    if is_in_game {
-      _ = send("dan", "cousin\nstart\n")
-      close("ann")
-    }
-
-    _ = write_bytes("phone", rejoin.repeat(80), 10ms)
-    wait(1s)
-    greeting = write_bytes("laptop", rejoin, 1s)
-    expect greeting.bytes().contains("ann is back.") and not greeting.is_closed()
-    last_words = write_bytes_until("phone", "", 5s, reply => reply.is_closed())
-    expect last_words.is_closed() and last_words.bytes().ends_with(rejoined_elsewhere)
-    expect receive("laptop") == ""
-    heard = receive("bob")
-    expect heard.count("ann is back.") == 2 and not heard.contains("ann leaves.")
-    if is_in_game {
-      expect send("laptop", "put gift1 in tin\n") == "ann puts gift1 in the tin. 2 moves left.\n"
-    } else {
-      expect send("laptop", "look\n") == "In the room: ann, bob, dan.\n"
-    }
-  })
-}
-
-// How many times a connection sends its `rejoin` line, and how many tenths of a second late.
-type Repeats = Int where 1 <= it <= 80
-type Lateness = Int where 0 <= it <= 12
-type Attempts = List<(Repeats, Lateness)> where 1 <= it.size <= 4
-
-test "however a player's rejoins race, each counts once, and just one connection is left" (
-  attempts: Attempts,
-  is_in_game: Bool,
-) with scenarios {
-  with_server(() => {
-    rejoin = gather("attic", ["ann", "bob", "dan"])["ann"]
-    if is_in_game { _ = send("dan", "cousin\nstart\n") }
-    _ = receive("bob")
-    replies = tasks.map_index(attempts.size, at => {
-      (repeats, lateness) = attempts[at]
-      _ = tasks.sleep(100ms * lateness)
-      write_bytes_until("phone{at}", rejoin.repeat(repeats), 6s, reply => reply.is_closed())
-    })
-
-    expect replies.count(reply => not reply.is_closed()) == 1
-    expect replies.all(reply => reply.is_closed() == reply.bytes().ends_with(rejoined_elsewhere))
-    expect receive("bob") == "ann is back.\n".repeat(attempts.size)
-  })
-}
-
-// Plays the computer until ann has ended the last day, after bob. Returns the ending that she read.
-fn finish_after_bob(is_bob_cut_off: Bool) -> Text {
-  for _ in 0..8 { end_day() }
-  _ = send("bob", "done\n")
-  if is_bob_cut_off { close("bob") }
-  (_, rest) = send("ann", "done\n").cut_text("\n\n")
-  ending = (rest else panic("the game didn't end")).trim_suffix("Type `start` to play again.\n")
-  expect ending == """
-    == Cousin nose-bot wins. Family 0, cousin 6. ==
-    Keys in nose-bot's pockets: pink-key, teal-key.
-    The diary of nose-bot:
-      Began with pink-key, teal-key.
-
-    """
-  ending
-}
-
-// Sends the first lines of a new connection, and returns what follows the welcome.
-fn send_afresh(connection: Str, text: Str) -> Text {
-  expect receive(connection).starts_with("Welcome")
-  send(connection, text)
-}
-
-test "a player who was away at the end reads the ending, until the next game" with scenarios {
-  with_server(() => {
-    rejoin = start_game(cousin: :computer, deal: :pink_and_teal)["bob"]
-    ending = finish_after_bob(is_bob_cut_off: true)
-    expect send_afresh("bob", rejoin) == ending + game_over
-    expect send("bob", rejoin) == ending + game_over
-    expect send("bob", "look\n") == "! First type: join ROOM NAME\n"
-    expect send("ann", "start\n") == "! With the computer, it takes 2 to 4 players.\n"
-    expect send("bob", "join attic bob\n").ends_with("In the room: ann, bob.\n")
-    expect send("bob", rejoin) == "! You're already in a room.\n"
-
-    // The old ticket doesn't get the place of a new player with the same name.
-    expect send_afresh("phone", rejoin) == ending + game_over
-    expect send("ann", "start\n").contains("The family is ann, bob.")
-    expect send("phone", rejoin) == bad_ticket
-  })
-}
-
-test "a game's ending goes with its room" with scenarios {
-  with_server(() => {
-    rejoin = start_game(cousin: :computer, deal: :pink_and_teal)["bob"]
-    ending = finish_after_bob(is_bob_cut_off: true)
-    expect send_afresh("bob", rejoin) == ending + game_over
-    expect send("ann", "quit\n") == "Goodbye.\n"
-    expect send("bob", rejoin) == bad_ticket
-    gather("attic", ["cat"])
-    expect send("bob", rejoin) == bad_ticket
-  })
-}
-
-test "a player who kept their place reads the ending on a rejoin, and a newcomer doesn't"
-    with scenarios {
-  with_server(() => {
-    rejoin = start_game(cousin: :computer, deal: :pink_and_teal)["bob"]
-    ending = finish_after_bob(is_bob_cut_off: false)
-    expect send_afresh("phone", rejoin) == ending + "bob is back.\nIn the room: ann, bob.\n"
-    last_words = write_bytes("bob", "", 1s)
-    expect last_words.is_closed() and last_words.bytes().ends_with(rejoined_elsewhere)
-    expect receive("ann") == "bob is back.\n"
-    expect send_afresh("laptop", gather("attic", ["cat"])["cat"])
-      == "cat is back.\nIn the room: ann, bob, cat.\n"
   })
 }

@@ -1,8 +1,8 @@
-// Plays two games side by side on the real main, which differ only in what one side mustn't know.
-// Every byte that reaches that side's connections has to be the same in both.
+// What each side may read. Most of these scenes play two games side by side, which differ only in
+// what one side mustn't know. Every byte that reaches that side has to be the same in both.
 import server/scenarios { close, wait, write_bytes }
-import ./replies { rejoin_line }
-import ./scenes { with_server }
+import ./replies { rejoin_line, warning }
+import ./scenes { receive, receive_at, send, start_game, with_server }
 
 const rooms = ["attic", "cellar"]
 
@@ -149,5 +149,51 @@ test "the family's connections get the same until the end, whatever the cousin h
     }
 
     expect twins.same_for("ann").contains("== Year 3, day 2.")
+  })
+}
+
+// Comings and goings, and the clock.
+
+test "a relative's rejoin tells the cousin nothing of their packing" with scenarios {
+  with_server(() => {
+    rejoin = start_game()["ann"]
+    _ = send("ann", "put gift1 in tin\n")
+    close("ann")
+    _ = send("ann", rejoin)
+    expect receive("dan") == "ann is away, and may come back.\nann is back.\n"
+  })
+}
+
+test "a relative's leaving doesn't tell the cousin whether they were done" with scenarios {
+  typed = each("done\n", "")
+  with_server(() => {
+    start_game()
+    _ = send("ann", typed)
+    close("ann")
+    expect receive("dan") == "ann is away, and may come back.\n"
+  })
+}
+
+test "the warning doesn't tell the cousin who is done" with scenarios {
+  typed = each("done\n", "")
+  with_server(() => {
+    start_game()
+    began = Clock.monotonic()
+    _ = send("ann", typed)
+    expect receive_at("dan", began + 4m) == warning
+  })
+}
+
+test "a day's end doesn't tell the cousin whether an absent relative was done" with scenarios {
+  typed = each("done\n", "")
+  with_server(() => {
+    start_game()
+    _ = send("ann", typed)
+    close("ann")
+    wait(2m)
+    expect receive("dan") == "ann is away, and may come back.\n"
+    _ = send("bob", "done\n")
+    wait(1s)
+    expect receive("dan").starts_with("Time's up.\n\n== Year 1, day 2.")
   })
 }
