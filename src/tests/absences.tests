@@ -2,7 +2,7 @@
 import tasks
 import server/scenarios { close, wait }
 import ./replies { bad_ticket, warning }
-import ./scenes { receive, receive_at, send, start_game, with_server }
+import ./scenes { end_day, receive, receive_at, send, start_game, with_server }
 
 // Cuts ann and bob off ten seconds into a game, as dan stays connected.
 fn cut_family_off(began: MonotonicTime) {
@@ -116,6 +116,25 @@ test "when the first relative is back, the others have a fresh minute" with scen
 
     day_ends = began + if does_ann_return { 5m } else { 3m }
     expect receive_at("bob", day_ends).starts_with("Time's up.\n\n== Year 1, day 2.")
+  })
+}
+
+test "a relative who quit has the fresh minute too, even if the first is back by night"
+    with scenarios {
+  with_server(() => {
+    rejoins = start_game()
+    began = Clock.monotonic()
+    _ = send("ann", "send red to bob\n")
+    end_day()
+    wait(began + 10s - Clock.monotonic())
+    close("bob")
+    _ = send("ann", "quit\n")
+    wait(began + 2m - Clock.monotonic())
+    expect send("bob", rejoins["bob"]).contains("== Year 1, night 1.")
+    wait(began + 140s - Clock.monotonic())
+    _ = send("dan", "done\n")
+    expect send("bob", "done\n").ends_with("bob is done for the day.\n")
+    expect receive_at("bob", began + 3m).starts_with("Time's up.\n\n== Year 1, day 3.")
   })
 }
 

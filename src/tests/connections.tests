@@ -15,6 +15,25 @@ test "a bad line is refused, and the connection carries on" with scenarios {
   })
 }
 
+test "a line that can't be read is refused for that, even outside a room" with scenarios {
+  with_server(() => {
+    expect receive("ann").starts_with("Welcome")
+    for (line, reason) in [
+      ("say <hi>", "Chat can't have anything between < and >."),
+      ("dance", "I don't know that command. Type `help` for a list."),
+      ("send cake to bob", "Nothing is called cake. Type `look` for names."),
+      ("lock tin with mauve", "No padlock or key is called mauve."),
+      ("join attic a-b", "A name is up to 16 letters (a to z) and digits."),
+      ("say \u{1b}", "That line has a control character in it."),
+    ] {
+      expect send("ann", "{line}\n") == "! {reason}\n"
+    }
+
+    reply = write_bytes("ann", concat(["say ", [0xff], "\n"]), 1s)
+    expect reply.bytes() == "! That isn't UTF-8 text.\n".bytes and not reply.is_closed()
+  })
+}
+
 test "a player who is partway through too long a line still hears the room" with scenarios {
   with_server(() => {
     gather("attic", ["ann", "bob"])

@@ -31,6 +31,21 @@ test "a game needs three players, and takes no more once it has begun" with scen
   })
 }
 
+test "the third to join is enough to play, even if the computer has been chosen" with scenarios {
+  with_server(() => {
+    gather("attic", ["ann"])
+    _ = send("ann", "cousin computer\n")
+    for name in ["bob", "cat", "dan"] { gather("attic", [name]) }
+    expect receive("ann") == """
+      bob joins. In the room: ann, bob.
+      cat joins. In the room: ann, bob, cat.
+      That's enough to play. Anyone can type `start`.
+      dan joins. In the room: ann, bob, cat, dan.
+
+      """
+  })
+}
+
 test "two can play once the computer is chosen, and neither is the cousin" with scenarios {
   with_server(() => {
     gather("attic", ["ann", "bob"])
@@ -70,6 +85,16 @@ test "the computer and a person can each take the part from the other" with scen
     gather("attic", ["ann", "bob", "cat"])
     _ = send("ann", "{first}\n")
     expect send("cat", "{second}\nstart\n").contains("The nosy cousin is {cousin}.")
+  })
+}
+
+test "the computer doesn't get the part back when the person who took it leaves" with scenarios {
+  with_server(() => {
+    gather("attic", ["ann", "bob", "dan"])
+    _ = send("ann", "cousin computer\n")
+    _ = send("dan", "cousin\nquit\n")
+    expect receive("ann") == "dan will be the cousin.\ndan leaves.\n"
+    expect send("ann", "start\n") == "! It takes at least 3 players, or 2 and `cousin computer`.\n"
   })
 }
 

@@ -1,8 +1,8 @@
-// How days and nights go by while everyone is connected.
+// Moves, and how days and nights go by while everyone is connected.
 import tasks
 import server/scenarios { close, wait, write_bytes, write_bytes_until }
 import ./replies { warning }
-import ./scenes { receive, receive_at, send, start_game, with_server }
+import ./scenes { end_day, receive, receive_at, send, start_game, with_server }
 
 test "a whole game, in which the cousin lets one double-locked present by" with scenarios {
   with_server(() => {
@@ -28,6 +28,65 @@ test "a whole game, in which the cousin lets one double-locked present by" with 
     expect ending.contains("== Cousin dan wins. Family 1, cousin 6. ==")
     expect not ending.contains("diary")
     expect send("bob", "cousin\nstart\n").contains("The family is ann, dan.")
+  })
+}
+
+test "a move that's refused says why, costs nothing and is heard by nobody else" with scenarios {
+  with_server(() => {
+    start_game()
+    _ = send("ann", "lock tin with red\n")
+    _ = receive("bob")
+    for (line, reason) in [
+      ("put gift1 in tin", "The tin is locked, so nothing can go in."),
+      ("put crate in crate", "A box can't go inside itself."),
+      ("unlock tin with pink", "The pink padlock isn't on the tin."),
+      ("open crate", "The crate is already unlocked and empty."),
+      ("send tin to ann", "You can't mail things to yourself."),
+      ("send tin to dan", "No relative has that name."),
+      ("send blue to bob", "That takes blue, which isn't loose in your hand."),
+    ] {
+      expect send("ann", "{line}\n") == "! {reason}\n"
+    }
+
+    expect receive("bob") == "" and receive("dan") == ""
+    view = send("ann", "look\n")
+    expect view.contains("tin [locked: red; empty], crate, hatbox\n")
+    expect view.ends_with("Moves left: ann 2, bob 3.\n")
+  })
+}
+
+test "by night only the family whispers, and the cousin may name a key by its color"
+    with scenarios {
+  with_server(() => {
+    start_game(deal: :pink_and_teal)
+    _ = send("ann", "send red-key to bob\n")
+    end_day()
+    _ = receive("dan")
+    for heard in [send("bob", "whisper good night\n"), receive("ann")] {
+      expect heard == "<bob, whispering> good night\n"
+    }
+
+    expect send("dan", "whisper hello\n") == "! Only a relative can do that.\n"
+    expect send("dan", "delay tin\n")
+      == "! That isn't a parcel in the post, or it has been delayed already.\n"
+    expect send("dan", "copy red\n").starts_with("You pocket a copy of red-key.\n")
+  })
+}
+
+test "a relative who has mailed everything is shown with nothing" with scenarios {
+  with_server(() => {
+    start_game()
+    for things in [
+      ["gift1", "crate", "hatbox"],
+      ["red", "pink", "orange"],
+      ["red-key", "pink-key", "orange-key"],
+    ] {
+      for thing in things { _ = send("ann", "put {thing} in tin\n") }
+      end_day()
+    }
+
+    _ = send("ann", "send tin to bob\n")
+    expect send("ann", "look\n").contains("\nann has:\n  nothing\nbob has:\n")
   })
 }
 
