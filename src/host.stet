@@ -128,7 +128,7 @@ pub fn Host.role_of(self, name: Str) -> Role {
 pub fn Host.look(self, role: Role) -> Text {
   view = match role {
     :cousin => @cousin_view()
-    :relative(_) => "{@cast.family_view(@game)}\n{@cast.moves_left(@game)}"
+    :relative(_) => "{@cast.family_view(@game)}\n{@cast.turn_summary(@game)}"
   }
 
   "{screen.heading(@game)}\n{@cast.calendar(@game)}\n{view}"
@@ -322,7 +322,7 @@ pub fn Host.advance(edit self) {
 pub fn Host.ending(self) -> Text {
   proved require @is_over()
 
-  verdict = @cast.ending(@game)
+  verdict = @cast.verdict(@game)
   if @diary is some(kept) { "{verdict}\n{@cast.diary(kept)}" } else { verdict }
 }
 

@@ -39,7 +39,7 @@ claim never uses screen.Cast.describe except [
   host.Host.look,
 ]
 
-claim never uses screen.Cast.moves_left except [host.Host.look]
+claim never uses screen.Cast.turn_summary except [host.Host.look]
 
 // The diary is worded in just one place, which requires that the game is over.
 claim never uses screen.Cast.diary except [host.Host.ending]

@@ -41,8 +41,10 @@ pub fn heading(game: Game) -> Text {
 pub fn Cast.calendar(self, game: Game) -> Text {
   lines = List.filled_by(presents.years - game.year + 1, ahead => {
     year = game.year + ahead
-    pairs = presents.of_year(game.relatives, year)
-      .map(present => "gift{present.tag} {@names[present.giver]} to {@names[present.recipient]}")
+    pairs = presents.of_year(game.relatives, year).map(present => {
+      "{present_label(present.tag)} {@names[present.giver]} to {@names[present.recipient]}"
+    })
+
     "Year {year}: {pairs.join(", ")}."
   })
 
@@ -72,15 +74,17 @@ pub fn Cast.birthday(self, game: Game, year: Int, gifts: KnownGifts) -> Text {
         "is {gifts[present.tag]}, as {@cousin} has told everyone. (cousin +{outcome.cousin_points})"
     }
 
-    "  gift{present.tag}, from {@names[present.giver]} to {@names[present.recipient]}, {story}"
+    (giver, recipient) = (@names[present.giver], @names[present.recipient])
+    "  {present_label(present.tag)}, from {giver} to {recipient}, {story}"
   })
 
   "** Happy birthday, everyone! **\n{lines.join("\n")}"
 }
 
-pub fn Cast.ending(self, game: Game) -> Text {
+// The final score and the cousin's keys. `Host.ending` adds any diary.
+pub fn Cast.verdict(self, game: Game) -> Text {
   score = presents.score(game.outcomes)
-  verdict = if score.family > score.cousin {
+  headline = if score.family > score.cousin {
     "The family wins"
   } else if score.family < score.cousin {
     "Cousin {@cousin} wins"
@@ -88,17 +92,17 @@ pub fn Cast.ending(self, game: Game) -> Text {
     "It's a draw"
   }
 
-  "== {verdict}. Family {score.family}, cousin {score.cousin}. ==\n"
+  "== {headline}. Family {score.family}, cousin {score.cousin}. ==\n"
     + "Keys in {@cousin}'s pockets: {key_labels(game.cousin.keys)}."
 }
 
 pub fn Cast.diary(self, diary: Diary) -> Text {
   lines = diary.entries.map(entry => {
     deed = match entry.deed {
-      :copied(color) => "copied {Thing.key(color).label()}"
+      :copied(color) => "copied {key_label(color)}"
       :delayed(parcel) => "delayed {parcel.label()}"
-      :found(color) => "found {Thing.key(color).label()}"
-      :peeked(tag) => "peeked at {Thing.present(tag).label()}"
+      :found(color) => "found {key_label(color)}"
+      :peeked(tag) => "peeked at {present_label(tag)}"
     }
 
     "\n  Year {entry.year}, {entry.phase.name} {entry.day}: {deed}."
@@ -129,7 +133,8 @@ pub fn Cast.family_view(self, game: Game) -> Text {
   "{hands.join("\n")}\n{@post(game.world.places, BoxName.all)}"
 }
 
-pub fn Cast.moves_left(self, game: Game) -> Text {
+// As in `Moves left: ann 2, bob done.`
+pub fn Cast.turn_summary(self, game: Game) -> Text {
   counts = List.filled_by(game.relatives, seat => {
     turn = game.turns[seat]
     if turn.is_done { "{@names[seat]} done" } else { "{@names[seat]} {turn.moves_left}" }
@@ -151,6 +156,7 @@ pub fn Cast.move(self, game: Game, seat: Seat, move: Move) -> Text {
   "{@names[seat]} {deed}. {moves_left_for(game, seat)}"
 }
 
+// As in `2 moves left.`
 pub fn moves_left_for(game: Game, seat: Seat) -> Text {
   "{game.turns[seat].moves_left.with_noun("move", "moves")} left."
 }
@@ -158,7 +164,7 @@ pub fn moves_left_for(game: Game, seat: Seat) -> Text {
 // What only the cousin may read. These aren't given the Game, so they can't show what's hidden.
 
 pub fn Cast.cousin_view(self, cousin: Cousin, sight: Sight, gifts: KnownGifts) -> Text {
-  peeks = cousin.seen.map(tag => "gift{tag} is {gifts[tag]}")
+  peeks = cousin.seen.map(tag => "{present_label(tag)} is {gifts[tag]}")
   gossip = if peeks.is_empty() { "" } else { "\nYou know that {peeks.join(", ")}." }
   "{@post(sight.places, sight.opened)}\nYour keys: {key_labels(cousin.keys)}.{gossip}"
 }
@@ -168,8 +174,9 @@ pub fn Cast.parcel_arrives(self, sight: Sight, parcel: Thing, from: Seat, to: Se
 }
 
 pub fn discoveries(before: Cousin, after: Cousin, gifts: KnownGifts) -> List<Text> {
-  keys = after.keys.difference(before.keys).map(color => "You pocket a copy of {color.name}-key.")
-  keys + after.seen.difference(before.seen).map(tag => "You peek at gift{tag}. It's {gifts[tag]}!")
+  keys = after.keys.difference(before.keys).map(color => "You pocket a copy of {key_label(color)}.")
+  keys + after.seen.difference(before.seen)
+    .map(tag => "You peek at {present_label(tag)}. It's {gifts[tag]}!")
 }
 
 // Why a move was refused.
@@ -210,7 +217,7 @@ fn Cast.post(self, places: Places, opened: [BoxName]) -> Text {
 // As in `tin [locked: red, blue; holds: gift1 for bob, crate [holds: pink-key]]`.
 // allow(may-not-terminate): a World has twelve boxes at most, and none is ever inside itself.
 fn Cast.describe(self, places: Places, opened: [BoxName], thing: Thing) -> Text {
-  if thing is :present(tag) { return "gift{tag} for {@recipient(tag)}" }
+  if thing is :present(tag) { return "{present_label(tag)} for {@recipient(tag)}" }
   :box(box) = thing else return thing.label()
   locks = places.filter((_, place) => place == :on(box)).map((padlock, _) => padlock.label())
   contents = places
@@ -240,4 +247,8 @@ table kind_of(thing: Thing) -> Str {
   :key(_)     => "keys"
 }
 
-fn key_labels(keys: Set<Color>) -> Text { keys.map(color => Thing.key(color).label()).join(", ") }
+fn present_label(tag: Tag) -> Text { Thing.present(tag).label() }
+
+fn key_label(color: Color) -> Text { Thing.key(color).label() }
+
+fn key_labels(keys: Set<Color>) -> Text { keys.map(color => key_label(color)).join(", ") }

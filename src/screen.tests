@@ -88,7 +88,7 @@ fn verdict_after(surprises: Int) -> Text {
     for _ in 0..2 { game.advance() }
   }
 
-  cast.ending(game).lines()[0]
+  cast.verdict(game).lines()[0]
 }
 
 test verdict_after {
