@@ -5,7 +5,7 @@
 part secrecy
 
 import random
-import ./command { Action, refused }
+import ./command { Action, Refused, refused }
 import ./computer
 import ./cousin { Cousin, Sight }
 import ./diary { Diary }
@@ -170,6 +170,20 @@ pub fn Host.act(edit self, role: Role, action: Action) {
   claim before Game.end_turn(_, ended) { ended == role }
 
   before = copy @game.cousin
+  @perform(role, action) catch e {
+    fail match e {
+      Foul(foul) => refused(screen.foul_text(foul))
+      Obstacle(obstacle) => refused(screen.obstacle_text(obstacle))
+      Refused(refusal) => refusal
+    }
+  }
+
+  if edit @diary is some(kept) {
+    kept.record(@game, before, if action is :meddle(trick) { trick } else { none })
+  }
+}
+
+fn Host.perform(edit self, role: Role, action: Action) {
   match action {
     :pack(move) => @play(role, move)
     :send(thing, to) => @send(role, thing, to)
@@ -177,10 +191,6 @@ pub fn Host.act(edit self, role: Role, action: Action) {
     :meddle(trick) => @meddle(role, trick)
     :done => @end_turn(role)
     :whisper(text) => @tell(:family, "<{@cast.names[seat_of(role)]}, whispering> {text}")
-  }
-
-  if edit @diary is some(kept) {
-    kept.record(@game, before, if action is :meddle(trick) { trick } else { none })
   }
 }
 
@@ -223,7 +233,7 @@ fn seat_of(role: Role) -> Seat {
 
 fn Host.send(edit self, role: Role, thing: Thing, name: Str) {
   from = seat_of(role)
-  :relative(to) = @role_of(name) else fail refused(screen.foul_text(:no_such_relative))
+  :relative(to) = @role_of(name) else fail Foul.no_such_relative
   before = copy @game.cousin
   @play(role, :send(thing, to))
   @tell(:only(:cousin), @cast.parcel_arrives(@sight(), thing, from, to))
@@ -232,7 +242,7 @@ fn Host.send(edit self, role: Role, thing: Thing, name: Str) {
 
 fn Host.unsend(edit self, role: Role) {
   seat = seat_of(role)
-  parcel = @game.unsend(seat) catch foul { fail refused(screen.foul_text(foul)) }
+  parcel = @game.unsend(seat)
   news = @cast.parcel_taken_back(parcel, seat)
   @tell(:family, "{news} {screen.moves_left_for(@game, seat)}")
   @tell(:only(:cousin), news)
@@ -243,13 +253,7 @@ fn Host.play(edit self, role: Role, move: Move) {
   claim identical(self, Host { ..old self, game: @game, notices: @notices })
 
   seat = seat_of(role)
-  @game.play(seat, move) catch e {
-    fail refused(match e {
-      Foul(foul) => screen.foul_text(foul)
-      Obstacle(obstacle) => screen.obstacle_text(obstacle)
-    })
-  }
-
+  @game.play(seat, move)
   @tell(:family, @cast.move(@game, seat, move))
   if @game.turns[seat].moves_left == 0 { @tell(:only(role), "Type `done` to end your turn.") }
 }
@@ -259,7 +263,7 @@ fn Host.meddle(edit self, role: Role, trick: Trick) {
 
   if role != :cousin { fail refused("Only the cousin can do that.") }
   before = copy @game.cousin
-  @game.meddle(trick) catch foul { fail refused(screen.foul_text(foul)) }
+  @game.meddle(trick)
   if trick is :copy_key(_) {
     @tell_discoveries(before)
     @tell(:only(:cousin), @cousin_view())
@@ -267,7 +271,7 @@ fn Host.meddle(edit self, role: Role, trick: Trick) {
 }
 
 fn Host.end_turn(edit self, role: Role) {
-  @game.end_turn(role) catch foul { fail refused(screen.foul_text(foul)) }
+  @game.end_turn(role)
   if role is :relative(seat) { @tell(:family, "{@cast.names[seat]} is done for the day.") }
 }
 

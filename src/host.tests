@@ -19,7 +19,7 @@ fn overheard(secret: Move) -> Text {
   host.advance()
   var answers = host.look(:cousin)
   for trick in [Trick.copy_key(:pink), Trick.delay(:box(:crate)), Trick.delay(:present(1))] {
-    host.meddle(:cousin, trick) catch e { answers.add(e.reason) }
+    host.act(:cousin, :meddle(trick)) catch e { answers.add(e.reason) }
   }
 
   host.advance()
@@ -55,11 +55,11 @@ test "the cousin is told of a peek and a copy, and the family of neither" {
 
 test "each side is kept to its own moves" {
   var host = new_host()
-  expect host.play(:cousin, :lock(:tin, :red)) fails command.Refused { .. }
-  expect host.send(ann, :key(:red), each("dan", "zed")) fails command.Refused { .. }
+  expect host.act(:cousin, :pack(:lock(:tin, :red))) fails Refused { .. }
+  expect host.act(ann, :send(:key(:red), each("dan", "zed"))) fails Refused { .. }
   host.send(ann, :key(:red), "bob")
   host.advance()
-  expect host.meddle(bob, :copy_key(:red)) fails command.Refused { .. }
+  expect host.act(bob, :meddle(:copy_key(:red))) fails Refused { .. }
   expect host.waiting_for() == [:cousin]
 }
 
