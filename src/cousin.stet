@@ -8,6 +8,20 @@ pub type Cousin { pub readonly keys: Set<Color>, pub readonly seen: Set<Tag> }
 // All that the cousin is shown of the post: the things in sight, and which of the boxes open.
 pub data Sight { places: Places, opened: List<BoxName> }
 
+// The keys that one move got the cousin, and the presents that it showed for the first time.
+pub type Discoveries {
+  pub readonly keys: Set<Color>,
+  pub readonly presents: Set<Tag>,
+  pub readonly before: ProofOnly<Cousin>,
+  pub readonly after: ProofOnly<Cousin>,
+}
+  claim every color: Color {
+    @keys.has(color) == (@after.keys.has(color) and not @before.keys.has(color))
+  }
+  claim every tag: Tag {
+    @presents.has(tag) == (@after.seen.has(tag) and not @before.seen.has(tag))
+  }
+
 pub fn Cousin.new(keys: [Color]) -> Cousin {
   claim result.seen.is_empty() and every color: Color { result.keys.has(color) == keys.has(color) }
 
@@ -77,6 +91,15 @@ pub fn Cousin.peek(edit self, places: Places) {
     }
 
     if thing is :present(tag) and place is not :on(_) { @seen.add(tag) }
+  }
+}
+
+pub fn Cousin.discoveries_since(self, before: Cousin) -> Discoveries {
+  Discoveries {
+    keys: @keys.difference(before.keys),
+    presents: @seen.difference(before.seen),
+    before: proof_only(before),
+    after: proof_only(self),
   }
 }
 

@@ -1,5 +1,5 @@
 // What the computer got and did in one game. It's shown when that game is over.
-import ./cousin { Cousin }
+import ./cousin { Cousin, Discoveries }
 import ./game { Game, Phase, Trick }
 import ./things { Color, Tag, Thing }
 
@@ -41,20 +41,18 @@ pub spec fn has_recorded(
 }
 
 // Writes down what came of a move that has just been made in `game`, and its trick if it was one.
-pub fn Diary.record(edit self, game: Game, before: Cousin, trick: Trick?) {
-  claim has_recorded(old self, self, game, before, trick)
+pub fn Diary.record(edit self, game: Game, news: Discoveries, trick: Trick?) {
+  proved require identical(news.after, game.cousin)
+  claim has_recorded(old self, self, game, news.before, trick)
 
-  news = deeds(before, game.cousin, trick)
-  @entries.append(news.map(deed => Entry {
-    year: game.year,
-    phase: game.phase,
-    day: game.day,
-    deed,
-  }))
+  @entries.append(deeds(news, trick)
+    .map(deed => Entry { year: game.year, phase: game.phase, day: game.day, deed }))
 }
 
-fn deeds(before: Cousin, after: Cousin, trick: Trick?) -> List<Deed> {
-  claim every deed: Deed { result.has(deed) == has_happened(deed, before, after, trick) }
+fn deeds(news: Discoveries, trick: Trick?) -> List<Deed> {
+  claim every deed: Deed {
+    result.has(deed) == has_happened(deed, news.before, news.after, trick)
+  }
 
   played: List<Deed> = match trick {
     some(:copy_key(color)) => [:copied(color)]
@@ -62,14 +60,14 @@ fn deeds(before: Cousin, after: Cousin, trick: Trick?) -> List<Deed> {
     none => []
   }
 
-  keys = after.keys.difference(before.keys).keys().filter(color => trick != :copy_key(color))
-  tags = after.seen.difference(before.seen).keys()
+  keys = news.keys.keys().filter(color => trick != :copy_key(color))
+  tags = news.presents.keys()
   prove every color: Color {
-    keys.has(color) == has_happened(:found(color), before, after, trick)
+    keys.has(color) == has_happened(:found(color), news.before, news.after, trick)
   }
 
   prove every tag: Tag {
-    tags.has(tag) == has_happened(:peeked(tag), before, after, trick)
+    tags.has(tag) == has_happened(:peeked(tag), news.before, news.after, trick)
   }
 
   (finds, peeks) = (keys.map(color => Deed.found(color)), tags.map(tag => Deed.peeked(tag)))

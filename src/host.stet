@@ -7,7 +7,7 @@ part secrecy
 import random
 import ./command { Action, Refused, refused }
 import ./computer
-import ./cousin { Cousin, Sight }
+import ./cousin { Cousin, Discoveries, Sight }
 import ./diary { Diary }
 import ./game { Foul, Game, Phase, Role, Trick }
 import ./presents { Outcome }
@@ -178,12 +178,15 @@ pub fn Host.act(edit self, role: Role, action: Action) {
     }
   }
 
-  if edit @diary is some(kept) {
-    kept.record(@game, before, if action is :meddle(trick) { trick } else { none })
-  }
+  news = @game.cousin.discoveries_since(before)
+  trick: Trick? = if action is :meddle(played) { played } else { none }
+  if action is :send(_, _) | :meddle(_) { @tell_discoveries(news, trick) }
+  if edit @diary is some(kept) { kept.record(@game, news, trick) }
 }
 
 fn Host.perform(edit self, role: Role, action: Action) {
+  claim identical(self, Host { ..old self, game: @game, notices: @notices })
+
   match action {
     :pack(move) => @play(role, move)
     :send(thing, to) => @send(role, thing, to)
@@ -192,6 +195,14 @@ fn Host.perform(edit self, role: Role, action: Action) {
     :done => @end_turn(role)
     :whisper(text) => @tell(:family, "<{@cast.names[seat_of(role)]}, whispering> {text}")
   }
+}
+
+// Tells the cousin what a send or a trick has turned up. A new key earns a fresh look at the post.
+fn Host.tell_discoveries(edit self, news: Discoveries, trick: Trick?) {
+  claim has_told_only_cousin(old @notices, @notices)
+
+  @tell_each(:only(:cousin), screen.discoveries(news, @known_gifts()))
+  if trick is some(:copy_key(_)) { @tell(:only(:cousin), @cousin_view()) }
 }
 
 pub spec fn Host.has_computer(self) -> Bool { @diary is not none }
@@ -234,10 +245,8 @@ fn seat_of(role: Role) -> Seat {
 fn Host.send(edit self, role: Role, thing: Thing, name: Str) {
   from = seat_of(role)
   :relative(to) = @role_of(name) else fail Foul.no_such_relative
-  before = copy @game.cousin
   @play(role, :send(thing, to))
   @tell(:only(:cousin), @cast.parcel_arrives(@sight(), thing, from, to))
-  @tell_discoveries(before)
 }
 
 fn Host.unsend(edit self, role: Role) {
@@ -259,15 +268,8 @@ fn Host.play(edit self, role: Role, move: Move) {
 }
 
 fn Host.meddle(edit self, role: Role, trick: Trick) {
-  claim has_told_only_cousin(old @notices, @notices)
-
   if role != :cousin { fail refused("Only the cousin can do that.") }
-  before = copy @game.cousin
   @game.meddle(trick)
-  if trick is :copy_key(_) {
-    @tell_discoveries(before)
-    @tell(:only(:cousin), @cousin_view())
-  }
 }
 
 fn Host.end_turn(edit self, role: Role) {
@@ -373,10 +375,6 @@ fn revealed(gifts: [Text], seen: Set<Tag>, outcomes: [Outcome]) -> KnownGifts {
   }
 
   known
-}
-
-fn Host.tell_discoveries(edit self, before: Cousin) {
-  @tell_each(:only(:cousin), screen.discoveries(before, @game.cousin, @known_gifts()))
 }
 
 fn Host.tell_each(edit self, audience: Audience, lines: [Text]) {

@@ -15,7 +15,7 @@ fn overheard(secret: Move) -> Text {
   var host = new_host()
   host.play(ann, secret)
   host.play(ann, :lock(:tin, :red))
-  host.send(ann, :box(:tin), "bob")
+  host.act(ann, :send(:box(:tin), "bob"))
   host.advance()
   var answers = host.look(:cousin)
   for trick in [Trick.copy_key(:pink), Trick.delay(:box(:crate)), Trick.delay(:present(1))] {
@@ -36,10 +36,10 @@ fn night_with(copied_keys: [Color], copies: Bool) -> Host {
   var host = new_host(copied_keys)
   host.play(ann, :put(:present(1), :tin))
   host.play(ann, :lock(:tin, :red))
-  host.send(ann, :box(:tin), "bob")
-  host.send(bob, :key(:blue), "ann")
+  host.act(ann, :send(:box(:tin), "bob"))
+  host.act(bob, :send(:key(:blue), "ann"))
   host.advance()
-  if copies { host.meddle(:cousin, :copy_key(:blue)) } else { host.end_turn(:cousin) }
+  if copies { host.act(:cousin, :meddle(:copy_key(:blue))) } else { host.end_turn(:cousin) }
   host.advance()
   host
 }
@@ -57,7 +57,7 @@ test "each side is kept to its own moves" {
   var host = new_host()
   expect host.act(:cousin, :pack(:lock(:tin, :red))) fails Refused { .. }
   expect host.act(ann, :send(:key(:red), each("dan", "zed"))) fails Refused { .. }
-  host.send(ann, :key(:red), "bob")
+  host.act(ann, :send(:key(:red), "bob"))
   host.advance()
   expect host.act(bob, :meddle(:copy_key(:red))) fails Refused { .. }
   expect host.waiting_for() == [:cousin]
@@ -78,9 +78,9 @@ test "a birthday tells everyone what a surprise is, and keeps a late present sec
   var host = new_host()
   host.play(bob, :put(:present(2), :trunk))
   host.play(bob, :lock(:trunk, :blue))
-  host.send(bob, :box(:trunk), "ann")
+  host.act(bob, :send(:box(:trunk), "ann"))
   for _ in 0..2 { host.advance() }
-  host.send(bob, :key(:blue), "ann")
+  host.act(bob, :send(:key(:blue), "ann"))
   for _ in 0..3 { host.advance() }
   expect not host.transcript(:cousin).contains("ukulele")
   host.advance()
@@ -103,10 +103,10 @@ test "the diary has a copy, then the keys and presents that it leads to, as a co
 
   host.advance()
   host.play(ann, :lock(:tin, :red))
-  host.send(ann, :key(:red), "bob")
+  host.act(ann, :send(:key(:red), "bob"))
   for _ in 0..2 { host.advance() }
-  host.send(ann, :box(:tin), "bob")
-  host.send(bob, :key(:red), "ann")
+  host.act(ann, :send(:box(:tin), "bob"))
+  host.act(bob, :send(:key(:red), "ann"))
   host.advance()
   host.play_computer(0)
   expect host.transcript(:cousin).contains(

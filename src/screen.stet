@@ -1,5 +1,5 @@
 // Puts a game into words. Who gets to read them is up to host.stet.
-import ./cousin { Cousin, Sight }
+import ./cousin { Cousin, Discoveries, Sight }
 import ./diary { Diary }
 import ./game { Foul, Game }
 import ./presents
@@ -173,10 +173,9 @@ pub fn Cast.parcel_arrives(self, sight: Sight, parcel: Thing, from: Seat, to: Se
   "{@names[from]} mails {@describe(sight.places, sight.opened, parcel)} to {@names[to]}."
 }
 
-pub fn discoveries(before: Cousin, after: Cousin, gifts: KnownGifts) -> List<Text> {
-  keys = after.keys.difference(before.keys).map(color => "You pocket a copy of {key_label(color)}.")
-  keys + after.seen.difference(before.seen)
-    .map(tag => "You peek at {present_label(tag)}. It's {gifts[tag]}!")
+pub fn discoveries(news: Discoveries, gifts: KnownGifts) -> List<Text> {
+  news.keys.map(color => "You pocket a copy of {key_label(color)}.")
+    + news.presents.map(tag => "You peek at {present_label(tag)}. It's {gifts[tag]}!")
 }
 
 // Why a move was refused.
