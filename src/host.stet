@@ -19,14 +19,17 @@ pub type Audience = everyone | family | only(Role)
 
 pub data Notice { audience: Audience, text: Text }
 
-// Who plays the cousin.
+// Who is chosen to play the cousin.
 pub type Opponent = person(Text) | computer
+
+// Who plays the cousin in a game. Only the computer keeps a diary.
+type PlayedBy = person | computer(Diary)
 
 pub type Host {
   game: Game,
   pub readonly cast: Cast,
-  gifts: List<Text>,     // what each present is, in order of Tag
-  diary: Diary? = none,  // There is one just when the computer is the cousin.
+  gifts: List<Text>,  // what each present is, in order of Tag
+  played_by: PlayedBy = :person,
   notices: List<Notice> = [],
 }
   claim @cast.names.size <= things.max_relatives
@@ -34,7 +37,7 @@ pub type Host {
   claim every method { @has_computer() == (old self).has_computer() }
   // Only a move changes the diary, or anything that it tells of.
   claim every pub method except [act, play_computer] {
-    identical(@diary, old @diary)
+    identical(@played_by, old @played_by)
       and identical(@game.cousin, old @game.cousin)
       and @game.delays_left == old @game.delays_left
   }
@@ -65,7 +68,7 @@ pub fn Host.new(relatives: [Text], opponent: Opponent, seed: Int) -> Host {
   claim result.cast.names == relatives and result.cast.cousin == opponent.name()
   claim result.is_waiting_for(:relative(0))
   claim result.has_computer() == (opponent == :computer)
-  claim if result.diary is some(kept) {
+  claim if result.played_by is :computer(kept) {
     kept.entries.is_empty() and kept.first_keys == result.game.cousin.keys
   }
 
@@ -81,7 +84,10 @@ pub fn Host.new(relatives: [Text], opponent: Opponent, seed: Int) -> Host {
     game: Game(relatives.size, copied_keys),
     cast: Cast { names: relatives, cousin },
     gifts,
-    diary: if opponent == :computer { Diary(Set.of(copied_keys)) } else { none },
+    played_by: match opponent {
+      :person(_) => :person
+      :computer => :computer(Diary(Set.of(copied_keys)))
+    },
   }
 
   host.tell(:everyone, "The family is {relatives.join(", ")}. The nosy cousin is {cousin}.")
@@ -159,7 +165,7 @@ pub fn Host.act(edit self, role: Role, action: Action) {
   claim if role == :cousin { has_told_only_cousin(old @notices, @notices) }
 
   // The diary gains all that the cousin got and did by this action, and nothing else.
-  claim if succeeds and old @diary is some(was) and @diary is some(now) {
+  claim if succeeds and old @played_by is :computer(was) and @played_by is :computer(now) {
     trick: Trick? = if action is :meddle(played) { played } else { none }
     diary.has_recorded(was, now, @game, old @game.cousin, trick)
   }
@@ -181,7 +187,7 @@ pub fn Host.act(edit self, role: Role, action: Action) {
   news = @game.cousin.discoveries_since(before)
   trick: Trick? = if action is :meddle(played) { played } else { none }
   if action is :send(_, _) | :meddle(_) { @tell_discoveries(news, trick) }
-  if edit @diary is some(kept) { kept.record(@game, news, trick) }
+  if edit @played_by is :computer(kept) { kept.record(@game, news, trick) }
 }
 
 fn Host.perform(edit self, role: Role, action: Action) {
@@ -203,39 +209,6 @@ fn Host.tell_discoveries(edit self, news: Discoveries, trick: Trick?) {
 
   @tell_each(:only(:cousin), screen.discoveries(news, @known_gifts()))
   if trick is some(:copy_key(_)) { @tell(:only(:cousin), @cousin_view()) }
-}
-
-pub spec fn Host.has_computer(self) -> Bool { @diary is not none }
-
-pub fn Host.is_computers_night(self) -> Bool {
-  claim result == (@has_computer() and @phases_left() % 2 == 1)
-
-  @diary is not none and @game.phase == :night
-}
-
-// Takes the computer's turn. `seed` is for drawing lots.
-pub fn Host.play_computer(edit self, seed: Int) {
-  // It never moves for a person, or out of turn.
-  proved require @has_computer() and @is_waiting_for(:cousin)
-  claim @phases_left() == (old self).phases_left()
-  claim every role: Role { not @is_waiting_for(role) }
-
-  // It makes the one move that it chose, in the way that a person makes theirs.
-  claim Host.act.calls.size == 1
-  claim before Host.act(host, role, action) {
-    identical(host, old self) and role == :cousin and action == host.computers_action(seed)
-  }
-
-  // So the family is told nothing of it.
-  claim has_told_only_cousin(old @notices, @notices)
-
-  @act(:cousin, @computers_action(seed)) catch _ {
-    panic("the computer chooses only what the rules allow")
-  }
-}
-
-fn Host.computers_action(self, seed: Int) -> Action {
-  if computer.View(@game).choose(seed) is some(trick) { :meddle(trick) } else { :done }
 }
 
 fn seat_of(role: Role) -> Seat {
@@ -275,6 +248,39 @@ fn Host.meddle(edit self, role: Role, trick: Trick) {
 fn Host.end_turn(edit self, role: Role) {
   @game.end_turn(role)
   if role is :relative(seat) { @tell(:family, "{@cast.names[seat]} is done for the day.") }
+}
+
+pub spec fn Host.has_computer(self) -> Bool { @played_by is :computer(_) }
+
+pub fn Host.is_computers_night(self) -> Bool {
+  claim result == (@has_computer() and @phases_left() % 2 == 1)
+
+  @played_by is :computer(_) and @game.phase == :night
+}
+
+// Takes the computer's turn. `seed` is for drawing lots.
+pub fn Host.play_computer(edit self, seed: Int) {
+  // It never moves for a person, or out of turn.
+  proved require @has_computer() and @is_waiting_for(:cousin)
+  claim @phases_left() == (old self).phases_left()
+  claim every role: Role { not @is_waiting_for(role) }
+
+  // It makes the one move that it chose, in the way that a person makes theirs.
+  claim Host.act.calls.size == 1
+  claim before Host.act(host, role, action) {
+    identical(host, old self) and role == :cousin and action == host.computers_action(seed)
+  }
+
+  // So the family is told nothing of it.
+  claim has_told_only_cousin(old @notices, @notices)
+
+  @act(:cousin, @computers_action(seed)) catch _ {
+    panic("the computer chooses only what the rules allow")
+  }
+}
+
+fn Host.computers_action(self, seed: Int) -> Action {
+  if computer.View(@game).choose(seed) is some(trick) { :meddle(trick) } else { :done }
 }
 
 pub fn Host.end_all_turns(edit self) {
@@ -329,7 +335,7 @@ pub fn Host.ending(self) -> Text {
   proved require @is_over()
 
   verdict = @cast.verdict(@game)
-  if @diary is some(kept) { "{verdict}\n{@cast.diary(kept)}" } else { verdict }
+  if @played_by is :computer(kept) { "{verdict}\n{@cast.diary(kept)}" } else { verdict }
 }
 
 fn Host.announce_phase(edit self) {

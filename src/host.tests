@@ -96,7 +96,7 @@ test "any of a relative's keys may be the copied one, and a present may be anyth
 }
 
 test "the diary has a copy, then the keys and presents that it leads to, as a cousin is told them" {
-  var host = Host { ..new_host(), diary: Diary(Set()) }
+  var host = Host { ..new_host(), played_by: :computer(Diary(Set())) }
   for thing in [Thing.present(1), Thing.key(:orange), Thing.key(:pink)] {
     host.play(ann, :put(thing, :tin))
   }
@@ -113,7 +113,7 @@ test "the diary has a copy, then the keys and presents that it leads to, as a co
     "red-key.\nYou pocket a copy of pink-key.\nYou pocket a copy of orange-key.\nYou peek at gift1."
   )
 
-  kept = host.diary else panic("the diary is gone")
+  :computer(kept) = host.played_by else panic("the diary is gone")
   expect kept.entries.map(entry => entry.deed)
     == [:copied(:red), :found(:pink), :found(:orange), :peeked(1)]
   expect kept.entries.all(entry => entry.phase == :night and entry.day == 3)

@@ -14,7 +14,7 @@ data Known {
   sight: Sight,
   gifts: KnownGifts,
   is_cousins_turn: Bool,
-  diary: Diary?,  // A person has none.
+  played_by: PlayedBy,  // with the computer's diary
 }
 
 // This doesn't call `Host.sight` or `Host.known_gifts`, so as not to share a slip in them.
@@ -29,7 +29,7 @@ fn Host.known(self) -> Known {
     sight: @game.cousin.sight(@game.world.places),
     gifts: revealed(@gifts, @game.cousin.seen, @game.outcomes),
     is_cousins_turn: @game.is_waiting_for(:cousin),
-    diary: @diary,
+    played_by: @played_by,
   }
 }
 
