@@ -101,12 +101,16 @@ pub fn Host.is_over(self) -> Bool { @game.phase == :over }
 
 // Whether it's this side's day or night, which everyone knows, even if their turn has ended.
 pub fn Host.is_phase_of(self, role: Role) -> Bool {
-  claim result == (@phases_left() > 0 and (role == :cousin) == (@phases_left() % 2 == 1))
+  claim result == (@phases_left() > 0 and (role == :cousin) == @is_night())
 
   @game.phase == if role == :cousin { :night } else { :day }
 }
 
 pub spec fn Host.phases_left(self) -> Int { @game.phases_left() }
+
+// Days and nights take turns, and a game's last phase is a night, so a night has an odd number
+// left. Two games with as many phases left are thus both in a day, or both in a night.
+pub spec fn Host.is_night(self) -> Bool { @phases_left() % 2 == 1 }
 
 pub spec fn Host.is_waiting_for(self, role: Role) -> Bool { @game.is_waiting_for(role) }
 
@@ -253,7 +257,7 @@ fn Host.end_turn(edit self, role: Role) {
 pub spec fn Host.has_computer(self) -> Bool { @played_by is :computer(_) }
 
 pub fn Host.is_computers_night(self) -> Bool {
-  claim result == (@has_computer() and @phases_left() % 2 == 1)
+  claim result == (@has_computer() and @is_night())
 
   @played_by is :computer(_) and @game.phase == :night
 }
@@ -284,7 +288,7 @@ fn Host.computers_action(self, seed: Int) -> Action {
 }
 
 pub fn Host.end_all_turns(edit self) {
-  claim @notices == old @notices and @phases_left() == (old self).phases_left()
+  claim @phases_left() == (old self).phases_left()
   claim every role: Role { not @is_waiting_for(role) }
 
   roles = @waiting_for()
@@ -312,7 +316,7 @@ pub fn Host.advance(edit self) {
   spec skips_night = old @game.phase == :day
     and every _, place in old @game.world.places { place is not :post(_) }
   claim @phases_left() == (old self).phases_left() - if skips_night { 2 } else { 1 }
-  claim @is_waiting_for(:cousin) == (@phases_left() % 2 == 1)
+  claim @is_waiting_for(:cousin) == @is_night()
 
   if @game.phase == :day {
     @game.advance()

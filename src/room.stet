@@ -89,8 +89,7 @@ pub type Room {
   }
   // Nobody ever waits for the computer, and no person has its part, to read what it's told.
   claim if @playing is some(now) and now.host.has_computer() {
-    now.host.phases_left() % 2 == 0
-      and every player in @players { now.host.cast.names.has(player.name) }
+    not now.host.is_night() and every player in @players { now.host.cast.names.has(player.name) }
   }
   // While anyone is connected, nothing puts off a deadline, until the game moves on. It never goes
   // back.
