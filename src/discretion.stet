@@ -86,7 +86,7 @@ pub fn rejoining_tells_nothing(
   claim result
 
   (a_refusal, b_refusal) = (a.try_rejoin(client, ticket, now), b.try_rejoin(client, ticket, now))
-  prove (old a).holder_of(ticket) == (old b).holder_of(ticket)
+  prove holder_of(old a.players, ticket) == holder_of(old b.players, ticket)
   prove a.players == b.players
   prove if a.playing is not none { a.unsent.own_lines == b.unsent.own_lines }
   prove a.unsent.own_lines == b.unsent.own_lines

@@ -4,7 +4,8 @@ import rate_limit
 import shared_state { KeyQueue, SharedState, Table, Tx, Visitor }
 import tasks
 import ./command { Command, Request, refused }
-import ./room { ClientId, Room }
+import ./player { ClientId }
+import ./room { Room }
 
 pub const max_outbox_size = 64 << 10  // A client that falls further behind is disconnected.
 const max_deserted_games = 1_000

@@ -1,6 +1,6 @@
 // A room's lines, until the hall takes them. There are just two ways to add one, and main.stet says
 // who may use each, so that no line escapes the proofs of secrecy.
-import ./room { ClientId }
+import ./player { ClientId }
 
 // One or more lines for a client, without the last line's ending.
 pub data Message { to: ClientId, text: Text }

@@ -9,6 +9,7 @@ import ./command { Action, Command, Refused, Request, refused }
 import ./game { Role }
 import ./host { Audience, Host, Notice, Opponent }
 import ./outgoing { Message, Outgoing }
+import ./player { Absence, ClientId, Player, holder_of, is_deserted, is_everyone_away, position_of }
 import ./things
 
 const min_relatives = 2
@@ -25,15 +26,6 @@ const play_again_line = "Type `start` to play again."
 
 // Faster lines are slowed, so that one player can't flood another's outbox and cut them off.
 pub const pace = rate_limit.BucketLimit { n: 10, per: 1s, burst: 50 }
-
-pub type ClientId = distinct Int
-
-// A player who is cut off during a game keeps their place, and can come back with their ticket.
-type Presence = here(ClientId) | away(Absence)
-
-data Absence { since: MonotonicTime, has_quit: Bool }
-
-data Player { name: Text, ticket: Text, presence: Presence }
 
 // The time limit of a day or a night.
 data Timer { deadline: MonotonicTime, has_warned: Bool = false }
@@ -134,10 +126,6 @@ pub fn Room.new(name: Str) -> Room {
   Room { name, allowances: List.filled(max_players, allowance) }
 }
 
-spec fn is_everyone_away(players: [Player]) -> Bool {
-  every player in players { player.presence is not :here(_) }
-}
-
 spec fn has_no_relative_here(host: Host, players: [Player]) -> Bool {
   every player in players {
     if host.cast.names.has(player.name) { player.presence is not :here(_) }
@@ -150,7 +138,7 @@ spec fn is_family_cut_off(host: Host, players: [Player]) -> Bool {
   }
 }
 
-pub fn Room.is_deserted(self) -> Bool { @players.all(player => player.presence is :away(_)) }
+pub fn Room.is_deserted(self) -> Bool { is_deserted(@players) }
 
 // Whether there's no reason to keep the room any longer.
 pub fn Room.is_abandoned(self, now: MonotonicTime) -> Bool {
@@ -167,10 +155,6 @@ pub fn Room.is_abandoned(self, now: MonotonicTime) -> Bool {
     or @players.all(player => player.has_been_away(deserted_time, now))
 }
 
-fn Player.has_been_away(self, time: Duration, now: MonotonicTime) -> Bool {
-  @presence is :away(absence) and now - absence.since >= time
-}
-
 pub fn Room.take_messages(edit self) -> List<Message> {
   claim result == old @unsent.messages and @unsent.messages.is_empty()
 
@@ -182,8 +166,8 @@ pub fn Room.take_messages(edit self) -> List<Message> {
 pub fn Room.count_line(edit self, client: ClientId, typed: Command) -> rate_limit.Decision {
   position: Int? = match typed {
     :join(_, _) => if @players.size < max_players { @players.size } else { none }
-    :rejoin(_, ticket) => @holder_of(ticket)
-    else => @position_of(client)
+    :rejoin(_, ticket) => holder_of(@players, ticket)
+    else => position_of(@players, client)
   }
 
   at = position else return :allowed  // It'll be refused, which nobody else hears.
@@ -246,7 +230,7 @@ pub fn Room.rejoin(edit self, client: ClientId, ticket: Str, now: MonotonicTime)
     identical(@playing, old @playing)
   }
 
-  at = @holder_of(ticket) else fail bad_ticket()
+  at = holder_of(@players, ticket) else fail bad_ticket()
   if @is_deserted() and edit @playing is some(playing) {
     playing.timer = Timer.start(now)
     playing.waits_for_all_until = playing.timer.deadline
@@ -276,7 +260,7 @@ pub fn Room.ending_for(self, ticket: Str) -> Text? {
   finished.ending
 }
 
-pub fn Room.has_place_for(self, ticket: Str) -> Bool { @holder_of(ticket) is not none }
+pub fn Room.has_place_for(self, ticket: Str) -> Bool { holder_of(@players, ticket) is not none }
 
 pub fn bad_ticket() -> Refused { refused("That ticket is no good, or its game is over.") }
 
@@ -295,7 +279,7 @@ pub fn Room.disconnect(edit self, client: ClientId, has_quit: Bool, now: Monoton
     }
   }
 
-  at = @position_of(client)
+  at = position_of(@players, client)
   if @playing is not none {
     @players[at].presence = :away(Absence { since: now, has_quit })
     return @tell_all("{@players[at].name} is away, and may come back.")
@@ -334,7 +318,7 @@ pub fn Room.handle(edit self, client: ClientId, request: Request, now: Monotonic
     }
   }
 
-  name = copy @players[@position_of(client)].name
+  name = copy @players[position_of(@players, client)].name
   match request {
     :say(text) => @tell_all("<{name}> {text}")
     :volunteer => @choose_cousin(:person(name))
@@ -403,7 +387,7 @@ fn Room.show(edit self, client: ClientId) {
     }
   }
 
-  name = @players[@position_of(client)].name
+  name = @players[position_of(@players, client)].name
   playing = @playing else return @unsent.tell(client, "In the room: {@names().join(", ")}.")
   @unsent.relay(client, playing.host.look(playing.host.role_of(name)))
 }
@@ -563,15 +547,6 @@ fn Room.has(self, client: ClientId) -> Bool {
 }
 
 fn Room.names(self) -> List<Text> { @players.map(player => player.name) }
-
-fn Room.holder_of(self, ticket: Str) -> Int? {
-  @players.find_where(player => sha256.constant_time_eq(player.ticket, ticket))
-}
-
-fn Room.position_of(self, client: ClientId) -> Int {
-  @players.find_where(player => player.presence == :here(client))
-    else panic("the hall sends a client only to the room that it's in")
-}
 
 spec fn copies_for(players: [Player], text: Str) -> [Message] {
   opaque

@@ -3,7 +3,7 @@
 import tasks
 import /src/command { Refused }
 import /src/hall { Shared }
-import /src/room { ClientId }
+import /src/player { ClientId }
 import ./clients { connect, disconnect, join, output, type_line }
 
 // Dan is the cousin. Nothing is mailed, so there are no nights.

@@ -2,7 +2,7 @@
 import shared_state
 import /src/command { Refused }
 import /src/hall { Shared }
-import /src/room { ClientId }
+import /src/player { ClientId }
 import ./replies { rejoin_line }
 
 pub fn connect() -> ClientId { shared_state.change(Shared, (state, _) => state.connect()) }

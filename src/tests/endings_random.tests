@@ -2,7 +2,7 @@
 // given out. A plain model, which is written from the rules, says what each ticket shows.
 import tasks
 import /src/hall { Shared }
-import /src/room { ClientId }
+import /src/player { ClientId }
 import ./clients { connect, disconnect, join, output, reply_to, type_line }
 import ./replies { bad_ticket, game_over }
 

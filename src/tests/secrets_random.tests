@@ -2,7 +2,7 @@
 // The cousin has to read the same in both, on any connection, unless a turn ends sooner in one.
 import tasks
 import /src/hall { Shared }
-import /src/room { ClientId }
+import /src/player { ClientId }
 import ./clients { connect, disconnect, join, output, reply_to }
 
 const names = ["ann", "bob", "di", "dan"]
