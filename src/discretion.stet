@@ -18,7 +18,7 @@ spec fn are_alike(a: Room, b: Room) -> Bool {
   are_in_step(a, b)
     and a.name == b.name
     and a.players == b.players
-    and a.volunteer == b.volunteer
+    and a.chosen_cousin == b.chosen_cousin
     and a.unsent.own_lines == b.unsent.own_lines
     and if a.playing is some(one) and b.playing is some(other) {
       one.timer == other.timer and one.waits_for_all_until == other.waits_for_all_until
@@ -32,7 +32,7 @@ spec fn has_run_discreetly(before: Room, after: Room, now: MonotonicTime) -> Boo
   told = before.unsent.own_lines
     + if before.is_time_up(now) { copies_for(before.players, time_up_line) } else { [] }
   after.name == before.name
-    and after.volunteer == before.volunteer
+    and after.chosen_cousin == before.chosen_cousin
     and if after.playing is some(next) {
       after.players == before.players
         and after.unsent.own_lines == told
@@ -122,7 +122,7 @@ pub fn requests_tell_nothing(
   (a_refusal, b_refusal) = (a.try_handle(client, request, now), b.try_handle(client, request, now))
   prove a_refusal == b_refusal
   prove if are_in_step(a, b) { a.players == b.players }
-  prove if are_in_step(a, b) { a.name == b.name and a.volunteer == b.volunteer }
+  prove if are_in_step(a, b) { a.name == b.name and a.chosen_cousin == b.chosen_cousin }
   prove if are_in_step(a, b) and a.playing is some(one) and b.playing is some(other) {
     one.timer == other.timer and one.waits_for_all_until == other.waits_for_all_until
   }
@@ -152,7 +152,7 @@ pub fn actions_tell_nothing(
   _ = a.try_handle(in_a.0, :act(in_a.1), now)
   _ = b.try_handle(in_b.0, :act(in_b.1), now)
   prove if are_in_step(a, b) { a.players == b.players }
-  prove if are_in_step(a, b) { a.name == b.name and a.volunteer == b.volunteer }
+  prove if are_in_step(a, b) { a.name == b.name and a.chosen_cousin == b.chosen_cousin }
   prove if are_in_step(a, b) and a.playing is some(one) and b.playing is some(other) {
     one.timer == other.timer and one.waits_for_all_until == other.waits_for_all_until
   }
@@ -173,7 +173,7 @@ pub fn alarms_tell_nothing(edit a: Room, edit b: Room, now: MonotonicTime) -> Pr
 
   // Without a step for each field, this proof needs a long search.
   prove if are_in_step(a, b) { a.players == b.players }
-  prove if are_in_step(a, b) { a.name == b.name and a.volunteer == b.volunteer }
+  prove if are_in_step(a, b) { a.name == b.name and a.chosen_cousin == b.chosen_cousin }
   prove if are_in_step(a, b) and a.playing is some(one) and b.playing is some(other) {
     one.timer == other.timer and one.waits_for_all_until == other.waits_for_all_until
   }
@@ -203,7 +203,7 @@ pub fn endings_tell_nothing(
   b.sound_alarm(now)
   prove if are_in_step(a, b) and not are_in_step(old a, a) { a.players == b.players }
   prove if are_in_step(a, b) and not are_in_step(old a, a) {
-    a.name == b.name and a.volunteer == b.volunteer
+    a.name == b.name and a.chosen_cousin == b.chosen_cousin
   }
 
   prove if are_in_step(a, b)

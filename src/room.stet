@@ -5,16 +5,12 @@ part discretion
 import codec
 import rate_limit
 import sha256
+import ./casting { cast_cousin, max_players, min_players }
 import ./command { Action, Command, Refused, Request, refused }
 import ./game { Role }
 import ./host { Audience, Host, Notice, Opponent }
 import ./outgoing { Message, Outgoing }
 import ./player { Absence, ClientId, Player, holder_of, is_deserted, is_everyone_away, position_of }
-import ./things
-
-const min_relatives = 2
-const min_players = min_relatives + 1
-const max_players = things.max_relatives + 1
 
 const turn_time = 5m  // the longest that a day or a night can last
 const warning_time = 1m
@@ -67,7 +63,7 @@ pub type Room {
   name: Text,
   players: List<Player> = [],
   allowances: List<rate_limit.Bucket>,  // for each position in `players`, even an empty one
-  volunteer: Opponent? = none,          // who is to be the cousin in the next game
+  chosen_cousin: Opponent? = none,      // for the next game
   playing: Playing? = none,
   finished: Finished? = none,
   unsent: Outgoing = Outgoing(),
@@ -286,7 +282,7 @@ pub fn Room.disconnect(edit self, client: ClientId, has_quit: Bool, now: Monoton
   }
 
   player = @players.remove(at)
-  if @volunteer == :person(player.name) { @volunteer = none }
+  if @chosen_cousin == :person(player.name) { @chosen_cousin = none }
   @tell_all("{player.name} leaves.")
 }
 
@@ -336,7 +332,7 @@ pub fn Room.handle(edit self, client: ClientId, request: Request, now: Monotonic
 
 fn Room.choose_cousin(edit self, opponent: Opponent) {
   if @playing is not none { fail refused("Wait for this game to end.") }
-  @volunteer = opponent
+  @chosen_cousin = opponent
   @tell_all("{opponent.name()} will be the cousin.")
 }
 
@@ -349,28 +345,11 @@ fn Room.start(edit self, now: MonotonicTime) {
   }
 
   if @playing is not none { fail refused("The game has already begun.") }
-  opponent = @cast_cousin()
+  opponent = cast_cousin(edit @chosen_cousin, @players)
   relatives = @names().filter(name => opponent != :person(name))
   host = Host(relatives, opponent, new_seed())
   @playing = Playing { host, timer: Timer.start(now) }
   @finished = none
-}
-
-// Settles who is the cousin, if the room has the right number of people. A person has the part for
-// one game, and the computer keeps it.
-fn Room.cast_cousin(edit self) -> Opponent {
-  if @volunteer == :computer {
-    if min_relatives <= @players.size <= things.max_relatives { return :computer }
-    fail refused("With the computer, it takes {min_relatives} to {things.max_relatives} players.")
-  }
-
-  if @players.size < min_players {
-    fail refused(
-      "It takes at least {min_players} players, or {min_relatives} and `cousin computer`."
-    )
-  }
-
-  @volunteer.take() else :person(@players[Random.below(@players.size)].name)
 }
 
 fn new_seed() -> Int { Random.below(1 << 62) }
