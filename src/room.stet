@@ -10,6 +10,7 @@ import ./command { Action, Command, Refused, Request, refused }
 import ./game { Role }
 import ./host { Audience, Host, Notice, Opponent }
 import ./outgoing { Message, Outgoing }
+import ./pacing { Allowances }
 import ./player { Absence, ClientId, Player, holder_of, is_deserted, is_everyone_away, position_of }
 
 const turn_time = 5m  // the longest that a day or a night can last
@@ -19,9 +20,6 @@ const deserted_time = 10m  // how long a game is kept with nobody connected
 
 const time_up_line = "Time's up."
 const play_again_line = "Type `start` to play again."
-
-// Faster lines are slowed, so that one player can't flood another's outbox and cut them off.
-pub const pace = rate_limit.BucketLimit { n: 10, per: 1s, burst: 50 }
 
 // The time limit of a day or a night.
 data Timer { deadline: MonotonicTime, has_warned: Bool = false }
@@ -62,8 +60,8 @@ data Finished { ending: Text, tickets: List<Text> }
 pub type Room {
   name: Text,
   players: List<Player> = [],
-  allowances: List<rate_limit.Bucket>,  // for each position in `players`, even an empty one
-  chosen_cousin: Opponent? = none,      // for the next game
+  allowances: Allowances,
+  chosen_cousin: Opponent? = none,  // for the next game
   playing: Playing? = none,
   finished: Finished? = none,
   unsent: Outgoing = Outgoing(),
@@ -117,10 +115,7 @@ pub type Room {
     if old @playing is none and @playing is none { @finished == old @finished }
   }
 
-pub fn Room.new(name: Str) -> Room {
-  allowance = rate_limit.Bucket.full(pace, Clock.monotonic())
-  Room { name, allowances: List.filled(max_players, allowance) }
-}
+pub fn Room.new(name: Str) -> Room { Room { name, allowances: Allowances() } }
 
 spec fn has_no_relative_here(host: Host, players: [Player]) -> Bool {
   every player in players {
@@ -157,17 +152,8 @@ pub fn Room.take_messages(edit self) -> List<Message> {
   @unsent.take_messages()
 }
 
-// Counts a line against the place that its client has, or is asking for. The allowance stays with
-// the place, so that coming back on a new connection earns no fresh burst.
 pub fn Room.count_line(edit self, client: ClientId, typed: Command) -> rate_limit.Decision {
-  position: Int? = match typed {
-    :join(_, _) => if @players.size < max_players { @players.size } else { none }
-    :rejoin(_, ticket) => holder_of(@players, ticket)
-    else => position_of(@players, client)
-  }
-
-  at = position else return :allowed  // It'll be refused, which nobody else hears.
-  @allowances[at].try_take(pace, Clock.monotonic())
+  @allowances.count_line(@players, client, typed)
 }
 
 pub fn Room.join(edit self, client: ClientId, name: Str) {

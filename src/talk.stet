@@ -6,8 +6,8 @@ import tasks
 import server/listener
 import ./command { Refused, refused }
 import ./hall { Shared }
+import ./pacing { pace }
 import ./player { ClientId }
-import ./room { pace }
 
 const max_line_size = 512
 
