@@ -8,8 +8,8 @@ import sha256
 import ./casting { cast_cousin, max_players, min_players }
 import ./command { Action, Command, Refused, Request, refused }
 import ./game { Role }
-import ./host { Audience, Host, Notice, Opponent }
-import ./outgoing { Message, Outgoing }
+import ./host { Host, Opponent }
+import ./outgoing { Message, Outgoing, copies_for }
 import ./pacing { Allowances }
 import ./player { Absence, ClientId, Player, holder_of, is_deserted, is_everyone_away, position_of }
 
@@ -438,11 +438,11 @@ fn Room.run_game(edit self, now: MonotonicTime) {
   }
 
   claim has_run_discreetly(old self, self, now)
-  claim if old @playing is not none { pass_on_notices called }
-  claim before pass_on_notices(_, players, _) { players == old @players }
+  claim if old @playing is not none { Outgoing.pass_on_notices called }
+  claim before Outgoing.pass_on_notices(_, _, players) { players == old @players }
 
   edit playing = @playing else return
-  pass_on_notices(edit playing.host, @players, edit @unsent)
+  @unsent.pass_on_notices(edit playing.host, @players)
   if playing.host.waiting_for().is_empty() { @move_on(now) }
 }
 
@@ -456,7 +456,7 @@ fn Room.move_on(edit self, now: MonotonicTime) {
   }
 
   playing.timer = Timer.start(now)
-  pass_on_notices(edit playing.host, @players, edit @unsent)
+  @unsent.pass_on_notices(edit playing.host, @players)
   if playing.host.is_over() {
     tickets = @players.map(player => player.ticket)
     @finished = Finished { ending: playing.host.ending(), tickets }
@@ -475,56 +475,15 @@ fn Room.is_time_up(self, now: MonotonicTime) -> Bool {
   })
 }
 
-// Whether a message is a copy of a notice, for a player who may read that.
-spec fn is_for_reader(message: Message, notice: Notice, host: Host, players: [Player]) -> Bool {
-  message.text == notice.text and any player in players {
-    player.presence == :here(message.to) and notice.audience.includes(host.role_of(player.name))
-  }
-}
-
-fn pass_on_notices(edit host: Host, players: [Player], edit unsent: Outgoing) {
-  claim (old unsent.messages).is_prefix_of(unsent.messages)
-  claim unsent.own_lines == old unsent.own_lines
-  claim every message in unsent.messages[(old unsent.messages).size..] {
-    any notice in (old host).pending_notices() { is_for_reader(message, notice, host, players) }
-  }
-
-  // Nobody who's connected misses a notice that's for them.
-  claim every notice in (old host).pending_notices() {
-    every player in players {
-      if player.presence is :here(client) and notice.audience.includes(host.role_of(player.name)) {
-        unsent.messages.has(Message { to: client, text: notice.text })
-      }
-    }
-  }
-
-  for notice in host.take_notices() {
-    for player in players {
-      if player.presence is :here(client) and notice.audience.includes(host.role_of(player.name)) {
-        unsent.relay(client, notice.text)
-      }
-    }
-  }
-}
-
 fn Room.has(self, client: ClientId) -> Bool {
   @players.any(player => player.presence == :here(client))
 }
 
 fn Room.names(self) -> List<Text> { @players.map(player => player.name) }
 
-spec fn copies_for(players: [Player], text: Str) -> [Message] {
-  opaque
-  players.filter_map(player => {
-    if player.presence is :here(client) { Message { to: client, text } } else { none }
-  })
-}
-
 fn Room.tell_all(edit self, text: Str) {
   claim identical(self, Room { ..old self, unsent: @unsent })
   claim @unsent.own_lines == old @unsent.own_lines + copies_for(@players, text)
 
-  for player in @players {
-    if player.presence is :here(client) { @unsent.tell(client, text) }
-  }
+  @unsent.tell_all(@players, text)
 }
