@@ -30,7 +30,7 @@ spec fn has_run_discreetly(before: Room, after: Room, now: MonotonicTime) -> Boo
   if are_in_step(before, after) { return are_alike(before, after) }
   was = before.playing else return false
   told = before.unsent.own_lines
-    + if before.is_time_up(now) { copies_for(before.players, time_up_line) } else { [] }
+    + if before.would_say_time_is_up(now) { copies_for(before.players, time_up_line) } else { [] }
   after.name == before.name
     and after.chosen_cousin == before.chosen_cousin
     and if after.playing is some(next) {
@@ -42,6 +42,10 @@ spec fn has_run_discreetly(before: Room, after: Room, now: MonotonicTime) -> Boo
       after.players == before.players.filter(player => player.presence is :here(_))
         and after.unsent.own_lines == told + copies_for(after.players, play_again_line)
     }
+}
+
+spec fn Room.would_say_time_is_up(self, now: MonotonicTime) -> Bool {
+  @playing is some(playing) and playing.should_say_time_is_up(@players, now)
 }
 
 // Each of these returns the reason, if the room refuses.
@@ -118,7 +122,7 @@ pub fn requests_tell_nothing(
   proved require are_alike(a, b) and request is not :act(_)
   claim result
 
-  prove a.is_time_up(now) == b.is_time_up(now)
+  prove a.would_say_time_is_up(now) == b.would_say_time_is_up(now)
   (a_refusal, b_refusal) = (a.try_handle(client, request, now), b.try_handle(client, request, now))
   prove a_refusal == b_refusal
   prove if are_in_step(a, b) { a.players == b.players }
@@ -148,7 +152,7 @@ pub fn actions_tell_nothing(
   proved require are_alike(a, b)
   claim result
 
-  prove a.is_time_up(now) == b.is_time_up(now)
+  prove a.would_say_time_is_up(now) == b.would_say_time_is_up(now)
   _ = a.try_handle(in_a.0, :act(in_a.1), now)
   _ = b.try_handle(in_b.0, :act(in_b.1), now)
   prove if are_in_step(a, b) { a.players == b.players }
@@ -167,7 +171,7 @@ pub fn alarms_tell_nothing(edit a: Room, edit b: Room, now: MonotonicTime) -> Pr
   claim result
 
   // Either both rooms say "Time's up.", or neither does.
-  prove a.is_time_up(now) == b.is_time_up(now)
+  prove a.would_say_time_is_up(now) == b.would_say_time_is_up(now)
   a.sound_alarm(now)
   b.sound_alarm(now)
 
@@ -179,7 +183,7 @@ pub fn alarms_tell_nothing(edit a: Room, edit b: Room, now: MonotonicTime) -> Pr
   }
 
   prove if are_in_step(a, b) { (old a).alarm(now) == (old b).alarm(now) }
-  prove if are_in_step(a, b) and (old a).alarm(now) == :time_up {
+  prove if are_in_step(a, b) and (old a).alarm(now) == :end_turns {
     a.unsent.own_lines == b.unsent.own_lines
   }
 
@@ -198,7 +202,7 @@ pub fn endings_tell_nothing(
   proved require are_alike(a, b)
   claim result
 
-  prove a.is_time_up(now) == b.is_time_up(now)
+  prove a.would_say_time_is_up(now) == b.would_say_time_is_up(now)
   _ = a.try_handle(client, :act(action), now)
   b.sound_alarm(now)
   prove if are_in_step(a, b) and not are_in_step(old a, a) { a.players == b.players }

@@ -12,47 +12,12 @@ import ./host { Host, Opponent }
 import ./outgoing { Message, Outgoing, copies_for }
 import ./pacing { Allowances }
 import ./player { Absence, ClientId, Player, holder_of, is_deserted, is_everyone_away, position_of }
+import ./playing { Alarm, Playing, Timer, has_no_relative_here, is_family_cut_off, warning_time }
 
-const turn_time = 5m  // the longest that a day or a night can last
-const warning_time = 1m
-const away_time = 1m       // how long the game waits for a player who has been cut off
 const deserted_time = 10m  // how long a game is kept with nobody connected
 
 const time_up_line = "Time's up."
 const play_again_line = "Type `start` to play again."
-
-// The time limit of a day or a night.
-data Timer { deadline: MonotonicTime, has_warned: Bool = false }
-
-type Alarm = warning | time_up
-
-fn Timer.start(now: MonotonicTime) -> Timer { Timer { deadline: now + turn_time } }
-
-data Playing {
-  host: Host,
-  timer: Timer,
-  // After everyone or the whole family has been away, turns wait until then for those not back.
-  waits_for_all_until: MonotonicTime = MonotonicTime.distant_past(),
-}
-
-fn Playing.has_given_up_on(self, player: Player, now: MonotonicTime) -> Bool {
-  player.has_been_away(away_time, now) and now >= @waits_for_all_until
-}
-
-fn Playing.is_relative(self, player: Player) -> Bool { @host.role_of(player.name) != :cousin }
-
-fn Playing.is_family_away(self, players: [Player]) -> Bool {
-  players.all(player => player.presence is :away(_) or not @is_relative(player))
-}
-
-// A family that has gone is waited for, unless all of it has quit.
-fn Playing.waits_for_family(self, players: [Player]) -> Bool {
-  claim result == is_family_cut_off(@host, players)
-
-  @is_family_away(players) and players.any(player => {
-    @is_relative(player) and player.presence is :away(absence) and not absence.has_quit
-  })
-}
 
 // The end of a game, and the tickets of all who played it.
 data Finished { ending: Text, tickets: List<Text> }
@@ -116,18 +81,6 @@ pub type Room {
   }
 
 pub fn Room.new(name: Str) -> Room { Room { name, allowances: Allowances() } }
-
-spec fn has_no_relative_here(host: Host, players: [Player]) -> Bool {
-  every player in players {
-    if host.cast.names.has(player.name) { player.presence is not :here(_) }
-  }
-}
-
-spec fn is_family_cut_off(host: Host, players: [Player]) -> Bool {
-  has_no_relative_here(host, players) and any player in players {
-    host.cast.names.has(player.name) and player.presence is :away(gone) and not gone.has_quit
-  }
-}
 
 pub fn Room.is_deserted(self) -> Bool { is_deserted(@players) }
 
@@ -213,16 +166,7 @@ pub fn Room.rejoin(edit self, client: ClientId, ticket: Str, now: MonotonicTime)
   }
 
   at = holder_of(@players, ticket) else fail bad_ticket()
-  if @is_deserted() and edit @playing is some(playing) {
-    playing.timer = Timer.start(now)
-    playing.waits_for_all_until = playing.timer.deadline
-  } else if edit @playing is some(playing)
-      and playing.is_family_away(@players)
-      and playing.is_relative(@players[at]) {
-    // The cousin is connected, so this gives time only to relatives.
-    playing.waits_for_all_until = max(playing.waits_for_all_until, now + away_time)
-  }
-
+  if edit @playing is some(playing) { playing.welcome_back(@players, @players[at], now) }
   before = replace(edit @players[at].presence, :here(client))
   @tell_all("{@players[at].name} is back.")
   @show(client)
@@ -333,12 +277,9 @@ fn Room.start(edit self, now: MonotonicTime) {
   if @playing is not none { fail refused("The game has already begun.") }
   opponent = cast_cousin(edit @chosen_cousin, @players)
   relatives = @names().filter(name => opponent != :person(name))
-  host = Host(relatives, opponent, new_seed())
-  @playing = Playing { host, timer: Timer.start(now) }
+  @playing = Playing(relatives, opponent, now)
   @finished = none
 }
-
-fn new_seed() -> Int { Random.below(1 << 62) }
 
 // Sends a client the view of its own player. It takes no name, so it can't be given the wrong one.
 fn Room.show(edit self, client: ClientId) {
@@ -369,18 +310,9 @@ pub fn Room.has_alarm(self, now: MonotonicTime) -> Bool {
 }
 
 fn Room.alarm(self, now: MonotonicTime) -> Alarm? {
-  claim if @is_overdue(now) { result == :time_up }
+  claim if @is_overdue(now) { result == :end_turns }
 
-  if @is_deserted() { return none }
-  playing = try @playing
-  waiting_for = playing.host.waiting_for()
-  may_still_move = playing.waits_for_family(@players) or @players.any(player => {
-    not playing.has_given_up_on(player, now) and waiting_for.has(playing.host.role_of(player.name))
-  })
-
-  if now >= playing.timer.deadline or not may_still_move { return :time_up }
-  is_late = now + warning_time >= playing.timer.deadline
-  if is_late and not playing.timer.has_warned { :warning } else { none }
+  (try @playing).alarm(@players, now)
 }
 
 pub fn Room.sound_alarm(edit self, now: MonotonicTime) {
@@ -406,16 +338,16 @@ pub fn Room.sound_alarm(edit self, now: MonotonicTime) {
     next.host.phases_left() < was.host.phases_left()
   }
 
-  claim (old self).alarm(now) == :warning or has_run_discreetly(old self, self, now)
+  claim (old self).alarm(now) == :warn or has_run_discreetly(old self, self, now)
 
   alarm = @alarm(now) else return
   edit playing = @playing else panic("only a game has alarms")
   match alarm {
-    :warning => {
-      playing.timer.has_warned = true
+    :warn => {
+      playing.note_warning()
       @tell_all("{warning_time.seconds()} seconds left for this turn.")
     }
-    :time_up => {
+    :end_turns => {
       playing.host.end_all_turns()
       @run_game(now)
     }
@@ -443,36 +375,22 @@ fn Room.run_game(edit self, now: MonotonicTime) {
 
   edit playing = @playing else return
   @unsent.pass_on_notices(edit playing.host, @players)
-  if playing.host.waiting_for().is_empty() { @move_on(now) }
-}
-
-fn Room.move_on(edit self, now: MonotonicTime) {
-  if @is_time_up(now) { @tell_all(time_up_line) }
-  edit playing = @playing else panic("only a game moves on")
-  playing.host.advance()
-  if playing.host.is_computers_night() {
-    playing.host.play_computer(new_seed())
-    playing.host.advance()
-  }
-
-  playing.timer = Timer.start(now)
+  if not playing.host.waiting_for().is_empty() { return }
+  if playing.should_say_time_is_up(@players, now) { @unsent.tell_all(@players, time_up_line) }
+  playing.move_on(now)
   @unsent.pass_on_notices(edit playing.host, @players)
-  if playing.host.is_over() {
-    tickets = @players.map(player => player.ticket)
-    @finished = Finished { ending: playing.host.ending(), tickets }
-    @playing = none
-    @players.retain(player => player.presence is :here(_))
-    @tell_all(play_again_line)
-  }
+  if playing.host.is_over() { @finish_game() }
 }
 
-// The cousin reads the answer, so this mustn't ask whether an absent relative was done.
-fn Room.is_time_up(self, now: MonotonicTime) -> Bool {
-  playing = @playing else return false
-  now >= playing.timer.deadline or @players.any(player => {
-    playing.has_given_up_on(player, now)
-      and playing.host.is_phase_of(playing.host.role_of(player.name))
-  })
+// Keeps the game's ending, and frees the places of those who are away.
+fn Room.finish_game(edit self) {
+  proved require @playing is some(ended) and ended.host.is_over()
+
+  playing = @playing.take() else panic("only a game can finish")
+  tickets = @players.map(player => player.ticket)
+  @finished = Finished { ending: playing.host.ending(), tickets }
+  @players.retain(player => player.presence is :here(_))
+  @tell_all(play_again_line)
 }
 
 fn Room.has(self, client: ClientId) -> Bool {
