@@ -1,6 +1,7 @@
-// One room: who is in it, which connection each of them has, and the game that they're playing.
-// discretion.stet proves that the room's own lines give away nothing of the game.
-part discretion
+// One room: it takes its players' requests, runs their game and passes on what the game says. Its
+// part membership.stet has their comings and goings, and discretion.stet proves that the room's own
+// lines give away nothing of the game.
+part membership, discretion
 
 import codec
 import rate_limit
@@ -18,9 +19,6 @@ const deserted_time = 10m  // how long a game is kept with nobody connected
 
 const time_up_line = "Time's up."
 const play_again_line = "Type `start` to play again."
-
-// The end of a game, and the tickets of all who played it.
-data Finished { ending: Text, tickets: List<Text> }
 
 pub type Room {
   name: Text,
@@ -107,113 +105,6 @@ pub fn Room.take_messages(edit self) -> List<Message> {
 
 pub fn Room.count_line(edit self, client: ClientId, typed: Command) -> rate_limit.Decision {
   @allowances.count_line(@players, client, typed)
-}
-
-pub fn Room.join(edit self, client: ClientId, name: Str) {
-  require not @has(client)
-
-  // A newcomer gets no part in a game that has begun, and takes nobody's place.
-  claim succeeds
-    == (old @playing is none
-      and old @players.size < 5
-      and every player in old @players { player.name != name })
-  claim (old @players).is_prefix_of(@players) and identical(@playing, old @playing)
-
-  if @playing is not none { fail refused("A game is going on in that room.") }
-  if @players.any(player => player.name == name) { fail refused("That name is taken here.") }
-  if @players.size >= max_players { fail refused("That room is full.") }
-  ticket = codec.hex(Random.bytes(16))
-  @players.push(Player { name, ticket, presence: :here(client) })
-  @unsent.tell(
-    client,
-    "If you're cut off in a game, connect again and type: rejoin {@name} {ticket}",
-  )
-  @tell_all("{name} joins. In the room: {@names().join(", ")}.")
-  if @players.size == min_players { @tell_all("That's enough to play. Anyone can type `start`.") }
-}
-
-// Gives `client` the place of whoever has this ticket. Returns their old client if it's still
-// connected, since a dead connection can take a long time to be noticed.
-pub fn Room.rejoin(edit self, client: ClientId, ticket: Str, now: MonotonicTime) -> ClientId? {
-  require not @has(client)
-
-  // Only a player's own ticket takes their place.
-  claim @players.size == old @players.size
-  claim every at, player in old @players { @players[at] == player or player.ticket == ticket }
-
-  // It always does.
-  claim succeeds == any player in old @players { player.ticket == ticket }
-  claim if succeeds {
-    any at, player in old @players { @players[at] == Player { ..player, presence: :here(client) } }
-  }
-
-  // The game comes back just as it was left. The first one back restarts its clock.
-  claim if succeeds and is_everyone_away(old @players) and old @playing is some(was) {
-    @playing is some(next)
-      and identical(next.host, was.host)
-      and next.timer == Timer { deadline: now + 5m, has_warned: false }
-      and next.waits_for_all_until == now + 5m
-  } else if old @playing is some(was)
-      and has_no_relative_here(was.host, old @players)
-      and not has_no_relative_here(was.host, @players) {
-    // The first relative back earns the others a fresh minute, and moves no deadline.
-    @playing is some(next)
-      and identical(next.host, was.host)
-      and next.timer == was.timer
-      and next.waits_for_all_until == max(was.waits_for_all_until, now + 1m)
-  } else {
-    identical(@playing, old @playing)
-  }
-
-  at = holder_of(@players, ticket) else fail bad_ticket()
-  if edit @playing is some(playing) { playing.welcome_back(@players, @players[at], now) }
-  before = replace(edit @players[at].presence, :here(client))
-  @tell_all("{@players[at].name} is back.")
-  @show(client)
-  if before is :here(replaced) { replaced } else { none }
-}
-
-// The ending of the room's last game, if this was a ticket to it.
-pub fn Room.ending_for(self, ticket: Str) -> Text? {
-  claim if @finished is some(kept) and (any known in kept.tickets { known == ticket }) {
-    result == kept.ending
-  } else {
-    result is none
-  }
-
-  finished = try @finished
-  if not finished.tickets.any(known => sha256.constant_time_eq(known, ticket)) { return none }
-  finished.ending
-}
-
-pub fn Room.has_place_for(self, ticket: Str) -> Bool { holder_of(@players, ticket) is not none }
-
-pub fn bad_ticket() -> Refused { refused("That ticket is no good, or its game is over.") }
-
-pub fn Room.disconnect(edit self, client: ClientId, has_quit: Bool, now: MonotonicTime) {
-  // A player who is cut off in a game keeps their place, and the game goes on.
-  claim identical(@playing, old @playing)
-  claim if @playing is not none {
-    @players.size == old @players.size and every at, player in old @players {
-      @players[at] == Player { ..player, presence: @players[at].presence }
-        and @players[at].presence
-          == if player.presence == :here(client) {
-            :away(Absence { since: now, has_quit })
-          } else {
-            player.presence
-          }
-    }
-  }
-
-  at = position_of(@players, client)
-  if @playing is not none {
-    @players[at].presence = :away(Absence { since: now, has_quit })
-    return @tell_all("{@players[at].name} is away, and may come back.")
-  }
-
-  player = @players.remove(at)
-  if @chosen_cousin == :person(player.name) { @chosen_cousin = none }
-  @tell_all("{player.name} leaves.")
 }
 
 pub fn Room.handle(edit self, client: ClientId, request: Request, now: MonotonicTime) {
@@ -380,21 +271,6 @@ fn Room.run_game(edit self, now: MonotonicTime) {
   playing.move_on(now)
   @unsent.pass_on_notices(edit playing.host, @players)
   if playing.host.is_over() { @finish_game() }
-}
-
-// Keeps the game's ending, and frees the places of those who are away.
-fn Room.finish_game(edit self) {
-  proved require @playing is some(ended) and ended.host.is_over()
-
-  playing = @playing.take() else panic("only a game can finish")
-  tickets = @players.map(player => player.ticket)
-  @finished = Finished { ending: playing.host.ending(), tickets }
-  @players.retain(player => player.presence is :here(_))
-  @tell_all(play_again_line)
-}
-
-fn Room.has(self, client: ClientId) -> Bool {
-  @players.any(player => player.presence == :here(client))
 }
 
 fn Room.names(self) -> List<Text> { @players.map(player => player.name) }
