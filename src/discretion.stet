@@ -19,6 +19,7 @@ spec fn are_alike(a: Room, b: Room) -> Bool {
     and a.name == b.name
     and a.players == b.players
     and a.chosen_cousin == b.chosen_cousin
+    and a.finished?.tickets == b.finished?.tickets
     and a.unsent.own_lines == b.unsent.own_lines
     and if a.playing is some(one) and b.playing is some(other) {
       one.timer == other.timer and one.waits_for_all_until == other.waits_for_all_until

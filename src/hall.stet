@@ -9,7 +9,6 @@ import ./room { Room }
 
 pub const max_outbox_size = 64 << 10  // A client that falls further behind is disconnected.
 const max_deserted_games = 1_000
-const game_over_line = "That game is over. Type `join ROOM NAME` to play again."
 const output_added = tasks.Notify.new()
 
 pub shared port Shared = SharedState<Hall>
@@ -122,6 +121,8 @@ fn Hall.quit(edit self, edit tx: Tx, client: ClientId) {
 
 fn Hall.join(edit self, edit tx: Tx, client: ClientId, room_name: Str, name: Str) {
   if @clients.at(client).room is not none { fail refused("You're already in a room.") }
+
+  // allow(slow-guard): to check that the client is new, the room looks at five players at most.
   @rooms.get_or_insert(room_name, Room(room_name)).join(client, name)
   @clients.at_to_edit(client).room = room_name
   @deliver_messages(edit tx, room_name)
@@ -129,20 +130,22 @@ fn Hall.join(edit self, edit tx: Tx, client: ClientId, room_name: Str, name: Str
 
 fn Hall.rejoin(edit self, edit tx: Tx, client: ClientId, room_name: Str, ticket: Str) {
   if @clients.at(client).room is not none { fail refused("You're already in a room.") }
-  joined = @rooms.get(room_name) else fail room.bad_ticket()
-  if joined.ending_for(ticket) is some(ending) {
-    has_place = joined.has_place_for(ticket)
-    @tell(edit tx, client, ending)
-    if not has_place { return @tell(edit tx, client, game_over_line) }
+
+  // A room that doesn't exist knows no ticket, just like a new one. Its refusal undoes this.
+  if not @rooms.has(room_name) { @rooms.put(room_name, Room(room_name)) }
+
+  // allow(slow-guard): to check that the client is new, the room looks at five players at most.
+  rejoined = @rooms.at_to_edit(room_name).rejoin(client, ticket, Clock.monotonic())
+  if rejoined is :back(old_client) {
+    if old_client is some(replaced) {
+      @clients.at_to_edit(replaced).room = none
+      @dismiss(edit tx, replaced, "! You've rejoined from somewhere else.")
+    }
+
+    @deserted.remove(room_name)
+    @clients.at_to_edit(client).room = room_name
   }
 
-  if @rooms.at_to_edit(room_name).rejoin(client, ticket, Clock.monotonic()) is some(replaced) {
-    @clients.at_to_edit(replaced).room = none
-    @dismiss(edit tx, replaced, "! You've rejoined from somewhere else.")
-  }
-
-  @deserted.remove(room_name)
-  @clients.at_to_edit(client).room = room_name
   @deliver_messages(edit tx, room_name)
 }
 

@@ -1,4 +1,10 @@
-import ./tests/replies { rejoin_line }
+import ./tests/clients { connect, reply_to }
+import ./tests/replies { bad_ticket, rejoin_line }
+
+test "a ticket to a room that doesn't exist leaves no room behind" with Shared = new() {
+  expect reply_to(connect(), "rejoin attic 0") == bad_ticket
+  expect shared_state.read(Shared, hall => hall.rooms.is_empty())
+}
 
 test "a client that falls too far behind is cut off, and the others aren't" {
   var hall = Hall {}, tx = Tx.for_test()

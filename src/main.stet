@@ -13,10 +13,16 @@ import ./room
 import ./screen
 import ./talk
 
-// While a game goes on, its words leave it in just two ways, and each claims who gets them.
+// A game's words leave it in just two ways, or once it's over as its ending. Each claims who gets
+// them.
 claim never uses host.Host.look except [room.Room.show]
 claim never uses host.Host.take_notices except [outgoing.Outgoing.pass_on_notices]
-claim never uses outgoing.Outgoing.relay except [room.Room.show, outgoing.Outgoing.pass_on_notices]
+
+claim never uses outgoing.Outgoing.relay except [
+  room.Room.show,
+  room.Room.show_ending,
+  outgoing.Outgoing.pass_on_notices,
+]
 
 // A room's own lines come only from the steps that discretion.stet has proofs for.
 claim never uses outgoing.Outgoing.tell except [

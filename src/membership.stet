@@ -4,6 +4,10 @@ part of room
 // The end of a game, and the tickets of all who played it.
 data Finished { ending: Text, tickets: List<Text> }
 
+// `replaced` is the player's old client if it's still connected, since a dead connection can take a
+// long time to be noticed.
+pub type Rejoined = back(replaced: ClientId?) | no_place
+
 pub fn Room.join(edit self, client: ClientId, name: Str) {
   require not @has(client)
 
@@ -27,23 +31,25 @@ pub fn Room.join(edit self, client: ClientId, name: Str) {
   if @players.size == min_players { @tell_all("That's enough to play. Anyone can type `start`.") }
 }
 
-// Gives `client` the place of whoever has this ticket. Returns their old client if it's still
-// connected, since a dead connection can take a long time to be noticed.
-pub fn Room.rejoin(edit self, client: ClientId, ticket: Str, now: MonotonicTime) -> ClientId? {
+// Answers a ticket. It shows the ending of the room's last game if it was a ticket to that, and it
+// gets back its player's place if they still have one. A ticket that does neither is refused.
+pub fn Room.rejoin(edit self, client: ClientId, ticket: Str, now: MonotonicTime) -> Rejoined {
   require not @has(client)
+  spec has_place = any player in old @players { player.ticket == ticket }
+  claim succeeds == (has_place or (old self).has_ending_for(ticket))
 
   // Only a player's own ticket takes their place.
   claim @players.size == old @players.size
   claim every at, player in old @players { @players[at] == player or player.ticket == ticket }
 
   // It always does.
-  claim succeeds == any player in old @players { player.ticket == ticket }
-  claim if succeeds {
+  claim if succeeds { (result is :back(_)) == has_place }
+  claim if has_place {
     any at, player in old @players { @players[at] == Player { ..player, presence: :here(client) } }
   }
 
   // The game comes back just as it was left. The first one back restarts its clock.
-  claim if succeeds and is_everyone_away(old @players) and old @playing is some(was) {
+  claim if has_place and is_everyone_away(old @players) and old @playing is some(was) {
     @playing is some(next)
       and identical(next.host, was.host)
       and next.timer == Timer { deadline: now + 5m, has_warned: false }
@@ -60,30 +66,40 @@ pub fn Room.rejoin(edit self, client: ClientId, ticket: Str, now: MonotonicTime)
     identical(@playing, old @playing)
   }
 
-  at = holder_of(@players, ticket) else fail bad_ticket()
+  has_shown_ending = @show_ending(client, ticket)
+  at = holder_of(@players, ticket) else {
+    if not has_shown_ending { fail refused("That ticket is no good, or its game is over.") }
+    @unsent.tell(client, "That game is over. Type `join ROOM NAME` to play again.")
+    return :no_place
+  }
+
   if edit @playing is some(playing) { playing.welcome_back(@players, @players[at], now) }
   before = replace(edit @players[at].presence, :here(client))
   @tell_all("{@players[at].name} is back.")
   @show(client)
-  if before is :here(replaced) { replaced } else { none }
+  :back(if before is :here(replaced) { replaced } else { none })
 }
 
-// The ending of the room's last game, if this was a ticket to it.
-pub fn Room.ending_for(self, ticket: Str) -> Text? {
-  claim if @finished is some(kept) and (any known in kept.tickets { known == ticket }) {
-    result == kept.ending
+spec fn Room.has_ending_for(self, ticket: Str) -> Bool {
+  @finished is some(kept) and any known in kept.tickets { known == ticket }
+}
+
+// Sends the ending of the room's last game if this was a ticket to it, and returns whether it was.
+fn Room.show_ending(edit self, client: ClientId, ticket: Str) -> Bool {
+  claim result == @has_ending_for(ticket)
+  claim identical(self, Room { ..old self, unsent: @unsent })
+  claim @unsent.own_lines == old @unsent.own_lines
+  claim if result and @finished is some(kept) {
+    @unsent.messages == old @unsent.messages + [Message { to: client, text: kept.ending }]
   } else {
-    result is none
+    @unsent.messages == old @unsent.messages
   }
 
-  finished = try @finished
-  if not finished.tickets.any(known => sha256.constant_time_eq(known, ticket)) { return none }
-  finished.ending
+  finished = @finished else return false
+  if not finished.tickets.any(known => sha256.constant_time_eq(known, ticket)) { return false }
+  @unsent.relay(client, finished.ending)
+  true
 }
-
-pub fn Room.has_place_for(self, ticket: Str) -> Bool { holder_of(@players, ticket) is not none }
-
-pub fn bad_ticket() -> Refused { refused("That ticket is no good, or its game is over.") }
 
 pub fn Room.disconnect(edit self, client: ClientId, has_quit: Bool, now: MonotonicTime) {
   // A player who is cut off in a game keeps their place, and the game goes on.
