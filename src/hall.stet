@@ -13,10 +13,20 @@ const output_added = tasks.Notify.new()
 
 pub shared port Shared = SharedState<Hall>
 
-// What a client has yet to be sent. If `is_last` is set, its connection ends after that.
-pub data Outbox { text: Text = "", is_last: Bool = false }
+// The text to send a client next. If `is_last` is set, its connection closes after that.
+pub data Output { text: Text, is_last: Bool }
 
-data Client { room: Text? = none, outbox: Outbox = Outbox {}, has_quit: Bool = false }
+// What became of a client's line. If the answer is to wait, it hasn't run, and is to be tried
+// again.
+pub type LineResult = ran | ignored | wait(Duration)
+
+data Client {
+  room: Text? = none,
+  outbox: Text = "",  // what it has yet to be sent
+  // It has been given its last line, though its connection may still be open.
+  is_ended: Bool = false,
+  has_quit: Bool = false,
+}
 
 // A room has a client in it or is in `deserted`, so the listener's limit on clients bounds the
 // rest.
@@ -34,7 +44,7 @@ pub type Hall {
   }
 
 spec fn Hall.has_ended(self, client: ClientId) -> Bool {
-  if @clients.get(client) is some(known) { known.outbox.is_last } else { true }
+  if @clients.get(client) is some(known) { known.is_ended } else { true }
 }
 
 fn Hall.visit_tables(edit self, edit visitor: Visitor) {
@@ -84,12 +94,13 @@ fn Hall.close(edit self, room_name: Str) {
   @deserted.remove(room_name)
 }
 
-// Runs a client's line, unless its room says to wait and try again.
-pub fn Hall.run(edit self, edit tx: Tx, client: ClientId, typed: Command) -> rate_limit.Decision {
+pub fn Hall.run(edit self, edit tx: Tx, client: ClientId, typed: Command) -> LineResult {
   // Once the server has ended a connection, nothing more from it takes effect.
-  claim if (old self).has_ended(client) { succeeds and identical(self, old self) }
+  claim if (old self).has_ended(client) {
+    succeeds and result == :ignored and identical(self, old self)
+  }
 
-  if @clients.at(client).outbox.is_last { return :allowed }
+  if @clients.at(client).is_ended { return :ignored }
   if @count_line(client, typed) is :wait(delay) { return :wait(delay) }
   match typed {
     :help => @tell(edit tx, client, command.help)
@@ -100,7 +111,7 @@ pub fn Hall.run(edit self, edit tx: Tx, client: ClientId, typed: Command) -> rat
     :in_room(request) => @handle(edit tx, client, request)
   }
 
-  :allowed
+  :ran
 }
 
 fn Hall.count_line(edit self, client: ClientId, typed: Command) -> rate_limit.Decision {
@@ -180,25 +191,25 @@ fn Hall.sound_alarm(edit self, edit tx: Tx, room_name: Str, now: MonotonicTime) 
   @deliver_messages(edit tx, room_name)
 }
 
-pub fn Hall.has_output(self, client: ClientId) -> Bool { @clients.at(client).outbox.text != "" }
+pub fn Hall.has_output(self, client: ClientId) -> Bool { @clients.at(client).outbox != "" }
 
-pub fn Hall.take_output(edit self, client: ClientId) -> Outbox {
-  edit outbox = @clients.at_to_edit(client).outbox
-  Outbox { text: replace(edit outbox.text, ""), is_last: outbox.is_last }
+pub fn Hall.take_output(edit self, client: ClientId) -> Output {
+  edit reader = @clients.at_to_edit(client)
+  Output { text: replace(edit reader.outbox, ""), is_last: reader.is_ended }
 }
 
 pub fn Hall.tell(edit self, edit tx: Tx, client: ClientId, text: Str) {
-  edit outbox = @clients.at_to_edit(client).outbox
-  if outbox.is_last { return }
-  outbox.is_last = outbox.text.size + text.size > max_outbox_size
-  outbox.text.add(if outbox.is_last { "! You fell too far behind.\n" } else { "{text}\n" })
+  edit reader = @clients.at_to_edit(client)
+  if reader.is_ended { return }
+  reader.is_ended = reader.outbox.size + text.size > max_outbox_size
+  reader.outbox.add(if reader.is_ended { "! You fell too far behind.\n" } else { "{text}\n" })
   tx.wake_all(output_signal(client))
 }
 
 // Sends a last line, after which the connection ends.
 pub fn Hall.dismiss(edit self, edit tx: Tx, client: ClientId, text: Str) {
   @tell(edit tx, client, text)
-  @clients.at_to_edit(client).outbox.is_last = true
+  @clients.at_to_edit(client).is_ended = true
 }
 
 fn Hall.deliver_messages(edit self, edit tx: Tx, room_name: Str) {

@@ -51,10 +51,10 @@ pub fn handle_connection(edit connection: listener.Connection) {
 
 // Sends what's in the client's outbox, and returns whether that's the last.
 fn send_output(edit connection: listener.Connection, client: ClientId) -> Bool {
-  outbox = shared_state.change(Shared, (state, _) => state.take_output(client))
-  connection.send(outbox.text)
+  output = shared_state.change(Shared, (state, _) => state.take_output(client))
+  connection.send(output.text)
   connection.mark_idle()
-  outbox.is_last
+  output.is_last
 }
 
 fn has_output(client: ClientId) -> Bool {
@@ -82,8 +82,8 @@ fn serve_line(edit connection: listener.Connection, edit input: Input, client: C
 
   typed = command.parse(line) else return
   loop {
-    decision = shared_state.change(Shared, (state, tx) => state.run(edit tx, client, typed))
-    :wait(delay) = decision else return
+    outcome = shared_state.change(Shared, (state, tx) => state.run(edit tx, client, typed))
+    :wait(delay) = outcome else return
     pause(edit connection, client, delay)
   }
 }
@@ -108,6 +108,9 @@ fn pause(edit connection: listener.Connection, client: ClientId, delay: Duration
     if time_left <= 0s { return }
     is_output_ready = hall.output_signal(client).wait_until(time_left, () => has_output(client))
     if not tasks.may_wait() { fail listener.EndReason.draining }
+
+    // Even if this is the last output, the pause can run its course. The hall ignores the line
+    // that's held up, and `handle_connection` is told again that the output has ended.
     if is_output_ready { _ = send_output(edit connection, client) }
   }
 }

@@ -17,8 +17,8 @@ pub fn output(client: ClientId) -> Text {
 
 pub fn type_line(client: ClientId, line: Str) -> ignorable Text {
   typed = command.parse(line) else panic("that line is blank")
-  decision = shared_state.change(Shared, (state, tx) => state.run(edit tx, client, typed))
-  expect decision == :allowed
+  outcome = shared_state.change(Shared, (state, tx) => state.run(edit tx, client, typed))
+  expect outcome == :ran
   output(client)
 }
 
