@@ -1,7 +1,6 @@
 // Proves that a room's own lines and refusals don't depend on what's hidden in its game. Each proof
 // takes a step in two rooms that are alike, but whose games may differ in every hand, box and key,
-// and in who has moved or is done. Nothing calls this code. The proofs compare the rooms one field
-// at a time, since a search for them all at once is too long to be steady.
+// and in who has moved or is done. Nothing calls this code.
 part of room
 
 // Whether two games have the same players, and have come to the same day or night.
@@ -24,6 +23,21 @@ spec fn are_alike(a: Room, b: Room) -> Bool {
     and if a.playing is some(one) and b.playing is some(other) {
       one.timer == other.timer and one.waits_for_all_until == other.waits_for_all_until
     }
+}
+
+// Shows that two rooms are alike, if `applies`. Each `require` is a goal of its own, since a search
+// for all the fields at once is too long to be steady.
+proof fn compare_fields(a: Room, b: Room, applies: Bool) {
+  require if applies { are_in_step(a, b) }
+  require if applies { a.players == b.players }
+  require if applies { a.name == b.name and a.chosen_cousin == b.chosen_cousin }
+  require if applies { a.finished?.tickets == b.finished?.tickets }
+  require if applies and a.playing is some(one) and b.playing is some(other) {
+    one.timer == other.timer and one.waits_for_all_until == other.waits_for_all_until
+  }
+
+  require if applies { a.unsent.own_lines == b.unsent.own_lines }
+  claim if applies { are_alike(a, b) }
 }
 
 // What running a game does to all that: nothing, unless a day or a night ends.
@@ -126,12 +140,6 @@ pub fn requests_tell_nothing(
   prove a.would_say_time_is_up(now) == b.would_say_time_is_up(now)
   (a_refusal, b_refusal) = (a.try_handle(client, request, now), b.try_handle(client, request, now))
   prove a_refusal == b_refusal
-  prove if are_in_step(a, b) { a.players == b.players }
-  prove if are_in_step(a, b) { a.name == b.name and a.chosen_cousin == b.chosen_cousin }
-  prove if are_in_step(a, b) and a.playing is some(one) and b.playing is some(other) {
-    one.timer == other.timer and one.waits_for_all_until == other.waits_for_all_until
-  }
-
   prove if are_in_step(a, b) and request is :say(_) { a.unsent.own_lines == b.unsent.own_lines }
   prove if are_in_step(a, b) and request is :volunteer | :choose_computer {
     a.unsent.own_lines == b.unsent.own_lines
@@ -139,6 +147,7 @@ pub fn requests_tell_nothing(
 
   prove if are_in_step(a, b) and request is :look { a.unsent.own_lines == b.unsent.own_lines }
   prove if are_in_step(a, b) and request is :start { a.unsent.own_lines == b.unsent.own_lines }
+  proof compare_fields(a, b, are_in_step(a, b))
   proof_only(a_refusal == b_refusal and if are_in_step(a, b) { are_alike(a, b) })
 }
 
@@ -156,13 +165,7 @@ pub fn actions_tell_nothing(
   prove a.would_say_time_is_up(now) == b.would_say_time_is_up(now)
   _ = a.try_handle(in_a.0, :act(in_a.1), now)
   _ = b.try_handle(in_b.0, :act(in_b.1), now)
-  prove if are_in_step(a, b) { a.players == b.players }
-  prove if are_in_step(a, b) { a.name == b.name and a.chosen_cousin == b.chosen_cousin }
-  prove if are_in_step(a, b) and a.playing is some(one) and b.playing is some(other) {
-    one.timer == other.timer and one.waits_for_all_until == other.waits_for_all_until
-  }
-
-  prove if are_in_step(a, b) { a.unsent.own_lines == b.unsent.own_lines }
+  proof compare_fields(a, b, are_in_step(a, b))
   proof_only(if are_in_step(a, b) { are_alike(a, b) })
 }
 
@@ -176,19 +179,12 @@ pub fn alarms_tell_nothing(edit a: Room, edit b: Room, now: MonotonicTime) -> Pr
   a.sound_alarm(now)
   b.sound_alarm(now)
 
-  // Without a step for each field, this proof needs a long search.
-  prove if are_in_step(a, b) { a.players == b.players }
-  prove if are_in_step(a, b) { a.name == b.name and a.chosen_cousin == b.chosen_cousin }
-  prove if are_in_step(a, b) and a.playing is some(one) and b.playing is some(other) {
-    one.timer == other.timer and one.waits_for_all_until == other.waits_for_all_until
-  }
-
   prove if are_in_step(a, b) { (old a).alarm(now) == (old b).alarm(now) }
   prove if are_in_step(a, b) and (old a).alarm(now) == :end_turns {
     a.unsent.own_lines == b.unsent.own_lines
   }
 
-  prove if are_in_step(a, b) { a.unsent.own_lines == b.unsent.own_lines }
+  proof compare_fields(a, b, are_in_step(a, b))
   proof_only(if are_in_step(a, b) { are_alike(a, b) })
 }
 
@@ -206,21 +202,6 @@ pub fn endings_tell_nothing(
   prove a.would_say_time_is_up(now) == b.would_say_time_is_up(now)
   _ = a.try_handle(client, :act(action), now)
   b.sound_alarm(now)
-  prove if are_in_step(a, b) and not are_in_step(old a, a) { a.players == b.players }
-  prove if are_in_step(a, b) and not are_in_step(old a, a) {
-    a.name == b.name and a.chosen_cousin == b.chosen_cousin
-  }
-
-  prove if are_in_step(a, b)
-      and not are_in_step(old a, a)
-      and a.playing is some(one)
-      and b.playing is some(other) {
-    one.timer == other.timer and one.waits_for_all_until == other.waits_for_all_until
-  }
-
-  prove if are_in_step(a, b) and not are_in_step(old a, a) {
-    a.unsent.own_lines == b.unsent.own_lines
-  }
-
+  proof compare_fields(a, b, are_in_step(a, b) and not are_in_step(old a, a))
   proof_only(if are_in_step(a, b) and not are_in_step(old a, a) { are_alike(a, b) })
 }
