@@ -189,7 +189,7 @@ pub fn alarms_tell_nothing(edit a: Room, edit b: Room, now: MonotonicTime) -> Pr
 }
 
 // The room says the same, whether it's a player or the clock that ends a day or a night.
-pub fn endings_tell_nothing(
+pub fn dusk_and_dawn_tell_nothing(
   edit a: Room,
   edit b: Room,
   client: ClientId,

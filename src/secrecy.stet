@@ -52,16 +52,6 @@ fn Host.attempt(edit self, role: Role, action: Action) -> Text? {
   none
 }
 
-// No action tells the cousin anything, but a send, an unsend or a trick that's accepted.
-pub fn packing_tells_nothing(edit host: Host, role: Role, action: Action) -> ProofOnly<Bool>
-    fails nothing {
-  claim result
-
-  refusal = host.attempt(role, action)
-  if action is :send(_, _) | :unsend | :meddle(_) and refusal is none { return proof_only(true) }
-  proof_only(overheard_in(host.notices) == overheard_in(old host.notices))
-}
-
 fn look_alike(a: Host, b: Host) -> ProofOnly<Bool> {
   (a_known, b_known) = (a.known(), b.known())
   proof_only(identical(a_known, b_known))
@@ -126,6 +116,17 @@ pub fn meddling_shows_nothing_hidden(edit a: Host, edit b: Host, trick: Trick) -
   a.act(:cousin, :meddle(trick)) catch _ { return proof_only(true) }
   b.act(:cousin, :meddle(trick)) catch _ { return proof_only(true) }
   is_told_the_same(a, b, looked_alike)
+}
+
+// Any other action adds nothing to what the cousin hears: packing, a whisper, `done`, or any action
+// that's refused.
+pub fn other_actions_tell_nothing(edit host: Host, role: Role, action: Action) -> ProofOnly<Bool>
+    fails nothing {
+  claim result
+
+  refusal = host.attempt(role, action)
+  if action is :send(_, _) | :unsend | :meddle(_) and refusal is none { return proof_only(true) }
+  proof_only(overheard_in(host.notices) == overheard_in(old host.notices))
 }
 
 pub fn refusals_show_nothing_hidden(edit a: Host, edit b: Host, action: Action) -> ProofOnly<Bool>
