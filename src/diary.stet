@@ -62,6 +62,11 @@ fn deeds(news: Discoveries, trick: Trick?) -> List<Deed> {
 
   keys = news.keys.keys().filter(color => trick != :copy_key(color))
   tags = news.presents.keys()
+  all = played + keys.map(color => Deed.found(color)) + tags.map(tag => Deed.peeked(tag))
+
+  // The prover doesn't split the claim by the kind of deed, so these steps do. The first two say
+  // that `keys` and `tags` are right, and the rest that joining the lists neither adds nor loses a
+  // deed.
   prove every color: Color {
     keys.has(color) == has_happened(:found(color), news.before, news.after, trick)
   }
@@ -70,11 +75,6 @@ fn deeds(news: Discoveries, trick: Trick?) -> List<Deed> {
     tags.has(tag) == has_happened(:peeked(tag), news.before, news.after, trick)
   }
 
-  (finds, peeks) = (keys.map(color => Deed.found(color)), tags.map(tag => Deed.peeked(tag)))
-  prove every color: Color { finds.has(:found(color)) == keys.has(color) }
-  prove every tag: Tag { peeks.has(:peeked(tag)) == tags.has(tag) }
-  all = played + finds + peeks
-  prove every color: Color { all.has(:copied(color)) == (trick == :copy_key(color)) }
   prove every parcel: Thing { all.has(:delayed(parcel)) == (trick == :delay(parcel)) }
   prove every color: Color { all.has(:found(color)) == keys.has(color) }
   prove every tag: Tag { all.has(:peeked(tag)) == tags.has(tag) }

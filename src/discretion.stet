@@ -179,7 +179,6 @@ pub fn alarms_tell_nothing(edit a: Room, edit b: Room, now: MonotonicTime) -> Pr
   a.sound_alarm(now)
   b.sound_alarm(now)
 
-  prove if are_in_step(a, b) { (old a).alarm(now) == (old b).alarm(now) }
   prove if are_in_step(a, b) and (old a).alarm(now) == :end_turns {
     a.unsent.own_lines == b.unsent.own_lines
   }
@@ -202,6 +201,10 @@ pub fn dusk_and_dawn_tell_nothing(
   prove a.would_say_time_is_up(now) == b.would_say_time_is_up(now)
   _ = a.try_handle(client, :act(action), now)
   b.sound_alarm(now)
+
+  // Both rooms have run their games, so each is as `has_run_discreetly` says.
+  prove if not are_in_step(old a, a) { has_run_discreetly(old a, a, now) }
+  prove if not are_in_step(old b, b) { has_run_discreetly(old b, b, now) }
   proof compare_fields(a, b, are_in_step(a, b) and not are_in_step(old a, a))
   proof_only(if are_in_step(a, b) and not are_in_step(old a, a) { are_alike(a, b) })
 }
