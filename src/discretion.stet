@@ -70,11 +70,6 @@ fn Room.try_join(edit self, client: ClientId, name: Str) -> Text? {
   none
 }
 
-fn Room.try_rejoin(edit self, client: ClientId, ticket: Str, now: MonotonicTime) -> Text? {
-  _ = @rejoin(client, ticket, now) catch e { return e.reason }
-  none
-}
-
 fn Room.try_handle(edit self, client: ClientId, request: Request, now: MonotonicTime) -> Text? {
   @handle(client, request, now) catch e { return e.reason }
   none
@@ -104,12 +99,12 @@ pub fn rejoining_tells_nothing(
   proved require are_alike(a, b)
   claim result
 
-  (a_refusal, b_refusal) = (a.try_rejoin(client, ticket, now), b.try_rejoin(client, ticket, now))
+  (a_answer, b_answer) = (a.rejoin(client, ticket, now), b.rejoin(client, ticket, now))
   prove holder_of(old a.players, ticket) == holder_of(old b.players, ticket)
   prove a.players == b.players
   prove if a.playing is not none { a.unsent.own_lines == b.unsent.own_lines }
   prove a.unsent.own_lines == b.unsent.own_lines
-  proof_only(are_alike(a, b) and a_refusal == b_refusal)
+  proof_only(are_alike(a, b) and a_answer == b_answer)
 }
 
 pub fn leaving_tells_nothing(

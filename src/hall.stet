@@ -5,7 +5,7 @@ import shared_state { KeyQueue, SharedState, Table, Tx, Visitor }
 import tasks
 import ./command { Command, Request, refused }
 import ./player { ClientId }
-import ./room { Room }
+import ./room { Rejoined, Room }
 
 pub const max_outbox_size = 64 << 10  // A client that falls further behind is disconnected.
 const max_deserted_games = 1_000
@@ -141,20 +141,25 @@ fn Hall.join(edit self, edit tx: Tx, client: ClientId, room_name: Str, name: Str
 
 fn Hall.rejoin(edit self, edit tx: Tx, client: ClientId, room_name: Str, ticket: Str) {
   if @clients.at(client).room is not none { fail refused("You're already in a room.") }
+  rejoined: Rejoined = if edit @rooms.get_to_edit(room_name) is some(addressed) {
+    // allow(slow-guard): to check that the client is new, the room looks at five players at most.
+    addressed.rejoin(client, ticket, Clock.monotonic())
+  } else {
+    :bad_ticket
+  }
 
-  // A room that doesn't exist knows no ticket, just like a new one. Its refusal undoes this.
-  if not @rooms.has(room_name) { @rooms.put(room_name, Room(room_name)) }
+  match rejoined {
+    :bad_ticket => fail refused("That ticket is no good, or its game is over.")
+    :ending_only => {}
+    :back(old_client) => {
+      if old_client is some(replaced) {
+        @clients.at_to_edit(replaced).room = none
+        @dismiss(edit tx, replaced, "! You've rejoined from somewhere else.")
+      }
 
-  // allow(slow-guard): to check that the client is new, the room looks at five players at most.
-  rejoined = @rooms.at_to_edit(room_name).rejoin(client, ticket, Clock.monotonic())
-  if rejoined is :back(old_client) {
-    if old_client is some(replaced) {
-      @clients.at_to_edit(replaced).room = none
-      @dismiss(edit tx, replaced, "! You've rejoined from somewhere else.")
+      @deserted.remove(room_name)
+      @clients.at_to_edit(client).room = room_name
     }
-
-    @deserted.remove(room_name)
-    @clients.at_to_edit(client).room = room_name
   }
 
   @deliver_messages(edit tx, room_name)

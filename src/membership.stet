@@ -4,9 +4,9 @@ part of room
 // The end of a game, and the tickets of all who played it.
 data Finished { ending: Text, tickets: List<Text> }
 
-// `replaced` is the player's old client if it's still connected, since a dead connection can take a
-// long time to be noticed.
-pub type Rejoined = back(replaced: ClientId?) | no_place
+// What a ticket was good for. `replaced` is the player's old client if it's still connected, since
+// a dead connection can take a long time to be noticed.
+pub type Rejoined = back(replaced: ClientId?) | ending_only | bad_ticket
 
 pub fn Room.join(edit self, client: ClientId, name: Str) {
   require not @has(client)
@@ -32,18 +32,18 @@ pub fn Room.join(edit self, client: ClientId, name: Str) {
 }
 
 // Answers a ticket. It shows the ending of the room's last game if it was a ticket to that, and it
-// gets back its player's place if they still have one. A ticket that does neither is refused.
+// gets back its player's place if they still have one. A ticket that does neither is bad.
 pub fn Room.rejoin(edit self, client: ClientId, ticket: Str, now: MonotonicTime) -> Rejoined {
   require not @has(client)
   spec has_place = any player in old @players { player.ticket == ticket }
-  claim succeeds == (has_place or (old self).has_ending_for(ticket))
+  claim (result == :bad_ticket) == not (has_place or (old self).has_ending_for(ticket))
 
   // Only a player's own ticket takes their place.
   claim @players.size == old @players.size
   claim every at, player in old @players { @players[at] == player or player.ticket == ticket }
 
   // It always does.
-  claim if succeeds { (result is :back(_)) == has_place }
+  claim (result is :back(_)) == has_place
   claim if has_place {
     any at, player in old @players { @players[at] == Player { ..player, presence: :here(client) } }
   }
@@ -68,9 +68,9 @@ pub fn Room.rejoin(edit self, client: ClientId, ticket: Str, now: MonotonicTime)
 
   has_shown_ending = @show_ending(client, ticket)
   at = holder_of(@players, ticket) else {
-    if not has_shown_ending { fail refused("That ticket is no good, or its game is over.") }
+    if not has_shown_ending { return :bad_ticket }
     @unsent.tell(client, "That game is over. Type `join ROOM NAME` to play again.")
-    return :no_place
+    return :ending_only
   }
 
   if edit @playing is some(playing) { playing.welcome_back(@players, @players[at], now) }
