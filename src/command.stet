@@ -26,8 +26,17 @@ fn has_name_tag(text: Str) -> Bool {
 // What a player can ask of the room that they're in.
 pub type Request = say(Chat) | volunteer | choose_computer | start | look | act(Action)
 
-// What a player can do only in a game. `pack` is any move but a send, which names a relative.
-pub type Action = pack(Move) | send(Thing, to: Text) | unsend | meddle(Trick) | done | whisper(Chat)
+// Any move but a send, which is an action of its own, since it names a relative.
+pub type Packing = Move where it is not :send(_, _)
+
+// What a player can do only in a game.
+pub type Action =
+  | pack(Packing)
+  | send(Thing, to: Text)
+  | unsend
+  | meddle(Trick)
+  | done
+  | whisper(Chat)
 
 // A line that changed nothing, and what to tell whoever typed it.
 pub data Refused { reason: Text }

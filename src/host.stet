@@ -179,40 +179,45 @@ pub fn Host.act(edit self, role: Role, action: Action) {
   claim before Game.meddle(_, _) { role == :cousin }
   claim before Game.end_turn(_, ended) { ended == role }
 
+  // Only a send or a trick can get the cousin anything.
+  if action is not :send(_, _) | :meddle(_) { return @perform(role, action) }
   before = copy @game.cousin
-  @perform(role, action) catch e {
+  @perform(role, action)
+  trick: Trick? = if action is :meddle(played) { played } else { none }
+  @report_discoveries(@game.cousin.discoveries_since(before), trick)
+}
+
+fn Host.perform(edit self, role: Role, action: Action) {
+  claim identical(self, Host { ..old self, game: @game, notices: @notices })
+  claim action is :send(_, _) | :meddle(_) or identical(@game.cousin, old @game.cousin)
+
+  {
+    match action {
+      :pack(move) => @play(role, move)
+      :send(thing, to) => @send(role, thing, to)
+      :unsend => @unsend(role)
+      :meddle(trick) => @meddle(role, trick)
+      :done => @end_turn(role)
+      :whisper(text) => @tell(:family, "<{@cast.names[seat_of(role)]}, whispering> {text}")
+    }
+  } catch e {
     fail match e {
       Foul(foul) => refused(screen.foul_text(foul))
       Obstacle(obstacle) => refused(screen.obstacle_text(obstacle))
       Refused(refusal) => refusal
     }
   }
-
-  news = @game.cousin.discoveries_since(before)
-  trick: Trick? = if action is :meddle(played) { played } else { none }
-  if action is :send(_, _) | :meddle(_) { @tell_discoveries(news, trick) }
-  if edit @played_by is :computer(kept) { kept.record(@game, news, trick) }
 }
 
-fn Host.perform(edit self, role: Role, action: Action) {
-  claim identical(self, Host { ..old self, game: @game, notices: @notices })
-
-  match action {
-    :pack(move) => @play(role, move)
-    :send(thing, to) => @send(role, thing, to)
-    :unsend => @unsend(role)
-    :meddle(trick) => @meddle(role, trick)
-    :done => @end_turn(role)
-    :whisper(text) => @tell(:family, "<{@cast.names[seat_of(role)]}, whispering> {text}")
-  }
-}
-
-// Tells the cousin what a send or a trick has turned up. A new key earns a fresh look at the post.
-fn Host.tell_discoveries(edit self, news: Discoveries, trick: Trick?) {
+// Tells the cousin what a send or a trick has turned up, and has the computer write that down. A
+// copied key earns a fresh look at the post.
+fn Host.report_discoveries(edit self, news: Discoveries, trick: Trick?) {
+  proved require identical(news.after, @game.cousin)
   claim has_told_only_cousin(old @notices, @notices)
 
   @tell_each(:only(:cousin), screen.discoveries(news, @known_gifts()))
   if trick is some(:copy_key(_)) { @tell(:only(:cousin), @cousin_view()) }
+  if edit @played_by is :computer(kept) { kept.record(@game, news, trick) }
 }
 
 fn seat_of(role: Role) -> Seat {
@@ -237,6 +242,7 @@ fn Host.unsend(edit self, role: Role) {
 fn Host.play(edit self, role: Role, move: Move) {
   claim overheard_in(@notices) == overheard_in(old @notices)
   claim identical(self, Host { ..old self, game: @game, notices: @notices })
+  claim move is :send(_, _) or identical(@game.cousin, old @game.cousin)
 
   seat = seat_of(role)
   @game.play(seat, move)

@@ -135,6 +135,10 @@ pub fn refusals_show_nothing_hidden(edit a: Host, edit b: Host, action: Action) 
 
   looked_alike = look_alike(a, b)
   (a_refusal, b_refusal) = (a.attempt(:cousin, action), b.attempt(:cousin, action))
+
+  // Only a trick's refusal depends on the post. Taking it by itself keeps the search short.
+  prove if looked_alike and action is :meddle(_) { (a_refusal is none) == (b_refusal is none) }
+  prove if looked_alike and action is :meddle(_) { a_refusal == b_refusal }
   proof_only(if looked_alike { a_refusal == b_refusal })
 }
 
