@@ -46,8 +46,8 @@
 - The cousin is always shown a parcel's sender, addressee and outermost thing, and its padlocks.
 - The family and the cousin are told the outermost thing of a parcel that's taken back, and the family
   alone is told the moves left. The lines are the same whether or not the cousin got anything from it.
-- What the cousin got from other parcels with that parcel's keys outlasts `unsend` too. All of it stays in
-  nose-bot's diary.
+- What the cousin got from other parcels with that parcel's keys outlasts `unsend` too, and all of it stays
+  in nose-bot's diary. Otherwise, the game goes on as though the parcel had never been mailed.
 - What a present is stays secret until the cousin sees it, or a birthday announces it. A late one's is
   never announced.
 - Each side can tell when the other's turn ended, and what that gives away is accepted. For example, a
@@ -78,8 +78,8 @@
   cousin that they weren't.
 
 ### Rooms and tickets
-- Anyone who knows a room's name can join it before a game, and start one. Nobody can join a game that
-  has begun. A room with no game ends when its last player has gone.
+- Anyone who knows a room's name can join it before a game, and start one. A room with no game ends when
+  its last player has gone.
 - A room holds five people, and says "That's enough to play" when the third joins, whoever is to be the
   cousin.
 - The last `cousin` or `cousin computer` decides the part. A person gets it for one game, and nose-bot
