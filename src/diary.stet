@@ -75,7 +75,6 @@ fn deeds(news: Discoveries, trick: Trick?) -> List<Deed> {
     tags.has(tag) == has_happened(:peeked(tag), news.before, news.after, trick)
   }
 
-  prove every parcel: Thing { all.has(:delayed(parcel)) == (trick == :delay(parcel)) }
   prove every color: Color { all.has(:found(color)) == keys.has(color) }
   prove every tag: Tag { all.has(:peeked(tag)) == tags.has(tag) }
   all

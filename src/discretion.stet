@@ -193,13 +193,10 @@ pub fn dusk_and_dawn_tell_nothing(
   proved require are_alike(a, b)
   claim result
 
-  prove a.would_say_time_is_up(now) == b.would_say_time_is_up(now)
   _ = a.try_handle(client, :act(action), now)
   b.sound_alarm(now)
 
-  // Both rooms have run their games, so each is as `has_run_discreetly` says.
+  // `sound_alarm` claims this of `b`, and `handle` doesn't of `a`. Without it, the search is long.
   prove if not are_in_step(old a, a) { has_run_discreetly(old a, a, now) }
-  prove if not are_in_step(old b, b) { has_run_discreetly(old b, b, now) }
-  proof compare_fields(a, b, are_in_step(a, b) and not are_in_step(old a, a))
   proof_only(if are_in_step(a, b) and not are_in_step(old a, a) { are_alike(a, b) })
 }
